@@ -2,6 +2,14 @@
 
 pub module
 
-import ./recording
+import ./profile as profiles
+import ./recording { Recording }
+import ./sessions
 
 pub type Event = recording.Event
+pub type Pair = sessions.Pair
+pub type Profile = profiles.Profile
+
+// Describes one recording. The events can be in any order, and those at the same time are taken
+// to have happened in the order given.
+export fn profile(events: [Event]) -> Profile { profiles.profile_of(Recording.of(events)) }

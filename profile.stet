@@ -1,0 +1,33 @@
+// Describes one recording, without judging it.
+
+import ./mix { tally }
+import ./recording { Recording }
+import ./sessions { Pair, occurrences, pairs }
+
+pub data Profile {
+  events: Int,
+  sessions: Int,
+  keys: Int,
+  // The time from the first event to the last.
+  duration: Duration,
+  operations: Map<Text, Int>,
+  // How often one operation came right after another in the same session.
+  pairs: Map<Pair, Int>,
+}
+
+pub fn profile_of(recording: Recording) -> Profile {
+  claim every pair: Pair {
+    (result.pairs.get(pair) else 0)
+      == occurrences(recording.sessions, recording.operations, pair, recording.sessions.size)
+  }
+
+  times = recording.times
+  Profile {
+    events: times.size,
+    sessions: tally(recording.sessions).size,
+    keys: tally(recording.keys).size,
+    duration: if times.is_empty() { 0s } else { times[times.size - 1] - times[0] },
+    operations: tally(recording.operations),
+    pairs: tally(pairs(recording.sessions, recording.operations)),
+  }
+}

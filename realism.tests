@@ -1,0 +1,29 @@
+fn event(ms: Int, session: Str, operation: Str, key: Str, size: Size) -> Event {
+  Event { time: Moment.from_ms(ms), session, operation, key, size }
+}
+
+fn two_shoppers() -> List<Event> {
+  [
+    event(2500, "ann", "pay", "hat", 900),
+    event(0, "ann", "view", "hat", 100),
+    event(100, "bob", "view", "cap", 100),
+    event(200, "bob", "view", "bag", 100),
+    event(1000, "ann", "view", "cap", 300),
+  ]
+}
+
+test "a profile counts operations, and pairs in time order within each session" {
+  found = profile(two_shoppers())
+  expect (found.events, found.sessions, found.keys, found.duration) == (5, 2, 3, 2.5s)
+  expect found.operations == Map.of_pairs([("view", 4), ("pay", 1)])
+  expect found.pairs == Map.of_pairs([
+    (Pair { first: "view", next: "view" }, 2),
+    (Pair { first: "view", next: "pay" }, 1),
+  ])
+}
+
+test "an empty recording has an empty profile" {
+  found = profile([])
+  expect (found.events, found.sessions, found.keys, found.duration) == (0, 0, 0, 0s)
+  expect found.operations.is_empty() and found.pairs.is_empty()
+}

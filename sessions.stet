@@ -1,0 +1,45 @@
+// Finds which operations follow which within a session.
+
+// Two operations that one session ran one after the other.
+pub data Pair { first: Text, next: Text }
+
+// Returns a pair for each event that isn't the first of its session, in the order of those events.
+pub fn pairs(sessions: [Int], operations: [Text]) -> List<Pair> {
+  require sessions.size == operations.size
+  claim every pair: Pair {
+    result.count(found => found == pair) == occurrences(sessions, operations, pair, sessions.size)
+  }
+
+  var latest = Map<Int, Int>(), found = List<Pair>()
+  for at, session in sessions {
+    invariant every done in 0..at { latest.has(sessions[done]) }
+    invariant every known, last in latest { is_latest(sessions, known, last, at) }
+    invariant every pair: Pair {
+      found.count(each => each == pair) == occurrences(sessions, operations, pair, at)
+    }
+
+    if latest.put(session, at) is some(before) {
+      found.push(Pair { first: operations[before], next: operations[at] })
+    }
+  }
+
+  found
+}
+
+// How many of the events before `end` complete this pair.
+pub spec fn occurrences(sessions: [Int], operations: [Text], pair: Pair, end: Int) -> Int {
+  if not 0 < end <= min(sessions.size, operations.size) { return 0 }
+  at = end - 1
+  completes = operations[at] == pair.next and any before in 0..at {
+    is_latest(sessions, sessions[at], before, at) and operations[before] == pair.first
+  }
+
+  occurrences(sessions, operations, pair, at) + Int(completes)
+}
+
+// Whether the event at `last` is the session's last one before `end`.
+spec fn is_latest(sessions: [Int], session: Int, last: Int, end: Int) -> Bool {
+  0 <= last < end <= sessions.size
+    and sessions[last] == session
+    and every later in last + 1..end { sessions[later] != session }
+}
