@@ -1,5 +1,7 @@
 // Describes one recording, without judging it.
 
+import ./distribution { Distribution }
+import ./key_use { popularity, repetition }
 import ./mix { tally }
 import ./recording { Recording }
 import ./sessions { Pair, occurrences, pairs }
@@ -13,6 +15,11 @@ pub data Profile {
   operations: Map<Text, Int>,
   // How often one operation came right after another in the same session.
   pairs: Map<Pair, Int>,
+  // For each request, its key's rank. `at_most(10)` is the requests for the ten most popular keys.
+  popularity: Distribution,
+  // For each request, how many different other keys passed since its key was last used. A key's
+  // first use is infinite. `at_most(n - 1)` is the hits of an LRU cache that holds n keys.
+  repetition: Distribution,
 }
 
 pub fn profile_of(recording: Recording) -> Profile {
@@ -29,5 +36,7 @@ pub fn profile_of(recording: Recording) -> Profile {
     duration: if times.is_empty() { 0s } else { times[times.size - 1] - times[0] },
     operations: tally(recording.operations),
     pairs: tally(pairs(recording.sessions, recording.operations)),
+    popularity: popularity(recording.keys),
+    repetition: repetition(recording.keys),
   }
 }

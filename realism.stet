@@ -2,10 +2,13 @@
 
 pub module
 
+import ./distribution
 import ./profile as profiles
 import ./recording { Recording }
 import ./sessions
 
+pub type Distribution = distribution.Distribution
+pub type Step = distribution.Step
 pub type Event = recording.Event
 pub type Pair = sessions.Pair
 pub type Profile = profiles.Profile

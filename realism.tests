@@ -27,3 +27,10 @@ test "an empty recording has an empty profile" {
   expect (found.events, found.sessions, found.keys, found.duration) == (0, 0, 0, 0s)
   expect found.operations.is_empty() and found.pairs.is_empty()
 }
+
+test "a profile has the keys' popularity and repetition" {
+  // In time order, the keys are hat, cap, bag, cap and hat.
+  found = profile(two_shoppers())
+  expect [1, 2, 3].map(rank => found.popularity.at_most(rank)) == [2, 4, 5]
+  expect [0, 1, 2].map(others => found.repetition.at_most(others)) == [0, 1, 2]
+}
