@@ -1,5 +1,6 @@
 // Describes one recording, without judging it.
 
+import ./bursts { Interval, crowding, loads }
 import ./distribution { Distribution }
 import ./key_use { popularity, repetition }
 import ./mix { tally }
@@ -20,9 +21,12 @@ pub data Profile {
   // For each request, how many different other keys passed since its key was last used. A key's
   // first use is infinite. `at_most(n - 1)` is the hits of an LRU cache that holds n keys.
   repetition: Distribution,
+  // For each request, how many requests its interval had. `percentile(100)` is the peak.
+  bursts: Distribution,
+  sizes: Distribution,
 }
 
-pub fn profile_of(recording: Recording) -> Profile {
+pub fn profile_of(recording: Recording, burst_interval: Interval) -> Profile {
   claim every pair: Pair {
     (result.pairs.get(pair) else 0)
       == occurrences(recording.sessions, recording.operations, pair, recording.sessions.size)
@@ -38,5 +42,7 @@ pub fn profile_of(recording: Recording) -> Profile {
     pairs: tally(pairs(recording.sessions, recording.operations)),
     popularity: popularity(recording.keys),
     repetition: repetition(recording.keys),
+    bursts: crowding(loads(times, burst_interval)),
+    sizes: Distribution.of(tally(recording.sizes)),
   }
 }

@@ -34,3 +34,10 @@ test "a profile has the keys' popularity and repetition" {
   expect [1, 2, 3].map(rank => found.popularity.at_most(rank)) == [2, 4, 5]
   expect [0, 1, 2].map(others => found.repetition.at_most(others)) == [0, 1, 2]
 }
+
+test "a profile has bursts and sizes" {
+  found = profile(two_shoppers())
+  expect [1, 2, 3].map(load => found.bursts.at_most(load)) == [2, 2, 5]
+  expect profile(two_shoppers(), 2s).bursts.percentile(100) == 4
+  expect found.sizes.percentile(50) == 100 and found.sizes.percentile(100) == 900
+}
