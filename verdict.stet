@@ -1,0 +1,69 @@
+// Decides what a gap between generated and real traffic means.
+
+import ./bursts { Interval }
+import ./percent { Hundredths, Percent }
+
+pub data Options {
+  // The number of slices that the real recording is cut into, to see how much it varies.
+  slices: Int = 8,
+  // The observations that a trait needs in each slice, and in the generated traffic.
+  min_observations: Int = 30,
+  burst_interval: Interval = 1s,
+  // A gap this small is allowed, however steady the real recording is.
+  negligible_gap: Percent = 2,
+  // A larger gap never passes, however much the real recording varies.
+  max_passing_gap: Percent = 25,
+} where slices >= 2 and min_observations >= 1 and 0 < negligible_gap <= max_passing_gap
+
+pub type Trait = operation_mix | popularity | repetition | bursts | session_order | sizes
+
+// Which way generated traffic is off. Operations have no order, so a mix can be just different.
+pub type Lean = too_easy | too_hard | different
+pub type Doubt = too_few_observations | real_varies_too_much
+pub type Verdict = realistic | unrealistic(Lean) | unknown(Doubt)
+
+// Some kind of request, and its share of each side's traffic.
+pub data Example { what: Text, real: Percent, generated: Percent }
+
+// What comparing one trait found.
+pub data Evidence {
+  // From 0 if the two sides are alike, to 100 if they have nothing in common.
+  gap: Percent,
+  // The same measure, between the real recording's slices and their average.
+  variation: Percent,
+  // The largest gap that this variation explains.
+  allowed: Percent,
+  // Where the gap shows, if there is one.
+  example: Example?,
+}
+
+pub data Observations { real: Int, generated: Int }
+
+// A finding has evidence unless there were too few observations.
+pub data Finding { kind: Trait, verdict: Verdict, observations: Observations, evidence: Evidence? }
+
+// Allows twice the variation, since both sides have noise of their own. It goes no more than
+// halfway from the variation to 100, or an unsteady recording would explain any gap at all.
+pub fn allowed_gap(variation: Percent, options: Options) -> Percent {
+  claim result >= variation and result >= options.negligible_gap
+  claim result <= max(variation * 2, options.negligible_gap)
+
+  max(variation + min(variation, Hundredths(100 - variation).div(2, :down)), options.negligible_gap)
+}
+
+pub fn is_enough(observations: Observations, options: Options) -> Bool {
+  claim result
+    == (observations.generated >= options.min_observations
+      and observations.real >= options.slices * options.min_observations)
+
+  min(observations.real / options.slices, observations.generated) >= options.min_observations
+}
+
+pub fn verdict_of(evidence: Evidence, lean: Lean, options: Options) -> Verdict {
+  claim (result is :unrealistic(_)) == (evidence.gap > evidence.allowed)
+  claim if result is :realistic { evidence.gap <= options.max_passing_gap }
+  claim if evidence.gap == 0 { result is :realistic }
+
+  if evidence.gap > evidence.allowed { return :unrealistic(lean) }
+  if evidence.gap > options.max_passing_gap { :unknown(:real_varies_too_much) } else { :realistic }
+}
