@@ -41,3 +41,35 @@ test "a profile has bursts and sizes" {
   expect profile(two_shoppers(), 2s).bursts.percentile(100) == 4
   expect found.sizes.percentile(50) == 100 and found.sizes.percentile(100) == 900
 }
+
+// Ten requests a second, in sessions that each run the script once.
+fn scripted(script: [Str], count: Size) -> List<Event> {
+  List.filled_by(count, at => {
+    event(at * 100, "user {at / script.size}", script[at % script.size], "item {at}", 100)
+  })
+}
+
+test "a different mix of operations is unrealistic" {
+  report = compare(
+    scripted(["view", "view", "add", "pay"], 800),
+    scripted(["view", "view", "view", "view", "add", "pay"], 600),
+  )
+  finding = report.finding(:operation_mix)
+  expect finding.verdict == :unrealistic(:different)
+  expect finding.evidence?.gap == 16.66
+  expect finding.evidence?.example
+    == Example { what: "requests that are view", real: 50, generated: 66.66 }
+}
+
+test "the right operations in the wrong order are unrealistic" {
+  report = compare(scripted(["view", "add", "pay"], 960), scripted(["pay", "add", "view"], 960))
+  expect report.finding(:operation_mix).verdict == :realistic
+  expect report.findings[0].kind == :session_order and report.findings[0].evidence?.gap == 100
+}
+
+test "sessions of one request leave the order unknown" {
+  report = compare(scripted(["view", "view"], 800), scripted(["view"], 800))
+  finding = report.finding(:session_order)
+  expect finding.verdict == :unknown(:too_few_observations) and not report.passes()
+  expect finding.observations == Observations { real: 400, generated: 0 }
+}

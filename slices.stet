@@ -1,0 +1,29 @@
+// Cuts observations into slices, to see how much real traffic differs from itself.
+
+import ./percent { Percent }
+import ./verdict { Observations, Options }
+
+// A slice is no longer than the generated traffic, so it's at least as noisy.
+pub fn slice_size(observations: Observations, options: Options) -> Int {
+  min(observations.real.ceil_div(options.slices), observations.generated)
+}
+
+// Measures the fewest evenly spaced slices of this size that cover all the items. They overlap
+// where the size doesn't divide evenly, since slices of different sizes can't be compared.
+pub fn measure_slices<T, R: Owned>(items: [T], size: Int, measure: fn([T]) -> R) -> List<R> {
+  require 1 <= size <= items.size
+
+  count = items.size.ceil_div(size)
+  List.filled_by(count, index => {
+    start = index * (items.size - size) / max(count - 1, 1)
+    measure(items[start..start + size])
+  })
+}
+
+// Returns the largest of the slices' gaps, after leaving out the worst one in eight. Otherwise a
+// single incident in the recording would excuse any generator.
+pub fn variation_among(gaps: [Percent]) -> Percent {
+  require not gaps.is_empty()
+
+  gaps.sorted()[gaps.size - 1 - gaps.size / 8]
+}
