@@ -1,5 +1,7 @@
 // Counts observations that have an order, such as sizes.
 
+import ./percent { Percent, percent }
+
 // Says that `running` observations are at most `value`.
 pub data Step { value: Int, running: Int }
 
@@ -34,4 +36,62 @@ export fn Distribution.percentile(self, percent: Int) -> Int? {
 
 fn Distribution.in_first_steps(self, count: Int) -> Int {
   if count == 0 { 0 } else { @steps[count - 1].running }
+}
+
+// Puts the observations of several distributions together.
+internal fn Distribution.pool(parts: [Distribution]) -> Distribution {
+  var counts = Map<Int, Int>(), infinite = 0
+  for part in parts {
+    for at, step in part.steps {
+      counts.get_or_insert(step.value, 0) += step.running - part.in_first_steps(at)
+    }
+
+    infinite += part.total - part.in_first_steps(part.steps.size)
+  }
+
+  Distribution.of(counts, infinite)
+}
+
+// One side has `share` more of its observations at or under `value` than the other has.
+pub data Surplus { share: Percent, value: Int }
+
+// How far a distribution strays from another, in each direction.
+pub data Shift { lower: Surplus, higher: Surplus }
+
+pub fn Shift.gap(self) -> Percent { max(@lower.share, @higher.share) }
+
+// Finds the largest differences between the two running shares, as a Kolmogorov-Smirnov test does.
+// It only visits self's steps, so call it on the smaller distribution.
+internal fn Distribution.shift_from(self, other: Distribution) -> Shift {
+  var lower = Surplus { share: 0, value: 0 }, higher = lower
+  for step in @steps {
+    share = lead(step.running, @total, other.at_most(with_slack(step.value)), other.total)
+    if share > lower.share { lower = Surplus { share, value: step.value } }
+  }
+
+  // The other's lead is largest just before one of self's steps, or after the last of them.
+  for at in 0..=@steps.size {
+    count = other.steps.partition_point(
+      step => at == @steps.size or with_slack(step.value) < @steps[at].value
+    )
+    last = other.steps.get(count - 1) else continue
+    share = lead(last.running, other.total, @in_first_steps(at), @total)
+    if share > higher.share { higher = Surplus { share, value: last.value } }
+  }
+
+  Shift { lower, higher }
+}
+
+// Values within a tenth count as the same. Without that, payloads of 1,000 and of 1,001 bytes would
+// have nothing in common.
+pub fn with_slack(value: Int) -> Int { value + value / 10 }
+
+// How much larger the first fraction is than the second, or 0 if it isn't.
+fn lead(part: Int, whole: Int, other_part: Int, other_whole: Int) -> Percent {
+  surplus = i128(part) * other_whole - i128(other_part) * whole
+  if surplus <= 0 { 0 } else { percent(surplus, i128(whole) * other_whole) }
+}
+
+internal fn Distribution.share_at_most(self, value: Int) -> Percent {
+  percent(@at_most(value), @total)
 }
