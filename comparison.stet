@@ -1,6 +1,10 @@
 // Measures the gap in each trait, and the real recording's variation in it.
 
-import ./mix { Mix }
+import ./bursts { crowding, loads }
+import ./distribution { Distribution, Shift }
+import ./key_use { popularity, repetition }
+import ./mix { Mix, tally }
+import ./percent { Percent }
 import ./recording { Recording }
 import ./report { Report }
 import ./sessions { pairs }
@@ -13,6 +17,7 @@ pub fn compare_recordings(real: Recording, generated: Recording, options: Option
   // Pairs are found before any slicing, so that none is lost at the edge of a slice.
   real_pairs = pairs(real.sessions, real.operations)
   generated_pairs = pairs(generated.sessions, generated.operations)
+  interval = options.burst_interval
   Report.ranking([
     compare_mixes(
       :operation_mix,
@@ -28,6 +33,10 @@ pub fn compare_recordings(real: Recording, generated: Recording, options: Option
       options,
       pair => "steps from {pair.first} to {pair.next}",
     ),
+    compare_scales(:popularity, real.keys, generated.keys, options),
+    compare_scales(:repetition, real.keys, generated.keys, options),
+    compare_scales(:bursts, loads(real.times, interval), loads(generated.times, interval), options),
+    compare_scales(:sizes, real.sizes, generated.sizes, options),
   ])
 }
 
@@ -58,6 +67,77 @@ fn compare_mixes<T: Key + Copy + Owned>(
 
   evidence = Evidence { gap, variation, allowed: allowed_gap(variation, options), example }
   Finding { kind, verdict: verdict_of(evidence, :different, options), observations, evidence }
+}
+
+// The traits whose observations are numbers. On each scale, low numbers are easy on a server.
+table Scale  | kind: Trait | depends_on_length: Bool {
+  popularity | :popularity | true
+  repetition | :repetition | true
+  bursts     | :bursts     | false
+  sizes      | :sizes      | false
+}
+
+fn Scale.measure(self, items: [Int]) -> Distribution {
+  match self {
+    :popularity => popularity(items)
+    :repetition => repetition(items)
+    :bursts => crowding(items)
+    :sizes => Distribution.of(tally(items))
+  }
+}
+
+// A longer recording has more keys and more repeats, so for those traits both sides are measured in
+// stretches of the longest length that they share.
+fn Scale.measure_beside(self, items: [Int], other_size: Int) -> Distribution {
+  if not @depends_on_length or items.size <= other_size { return @measure(items) }
+  Distribution.pool(measure_slices(items, other_size, slice => @measure(slice)))
+}
+
+// Names the requests that are at or under this value.
+fn Scale.describe(self, value: Int, options: Options) -> Text {
+  match self {
+    :popularity => "requests for the top {value.with_noun("key", "keys")}"
+    :repetition => "hits in an LRU cache of {(value + 1).with_noun("key", "keys")}"
+    :bursts => "requests at a load of up to {value.with_commas()} per {options.burst_interval}"
+    :sizes => "requests with a size of up to {value.with_commas()}"
+  }
+}
+
+fn compare_scales(scale: Scale, real: [Int], generated: [Int], options: Options) -> Finding {
+  observations = Observations { real: real.size, generated: generated.size }
+  if not is_enough(observations, options) { return too_few(scale.kind, observations) }
+
+  slices = measure_slices(real, slice_size(observations, options), slice => scale.measure(slice))
+  average = Distribution.pool(slices)
+  variation = variation_among(slices.map(slice => slice.shift_from(average).gap()))
+  allowed = allowed_gap(variation, options)
+
+  real_values = scale.measure_beside(real, generated.size)
+  generated_values = scale.measure_beside(generated, real.size)
+  shift = generated_values.shift_from(real_values)
+  is_easier = leans_lower(shift, allowed)
+  value = if is_easier { shift.lower.value } else { shift.higher.value }
+  example = Example {
+    what: scale.describe(value, options),
+    real: real_values.share_at_most(value),
+    generated: generated_values.share_at_most(value),
+  }
+
+  gap = shift.gap()
+  evidence = Evidence { gap, variation, allowed, example: if gap == 0 { none } else { example } }
+  verdict = verdict_of(evidence, if is_easier { :too_easy } else { :too_hard }, options)
+  Finding { kind: scale.kind, verdict, observations, evidence }
+}
+
+// Traffic can be off in both directions, as a steady rate is above the real lulls and below the
+// real peaks. The top of the scale then decides, since that's what strains a server. The smaller
+// shift counts from half of what's allowed, because it only has to stand out from the variation.
+fn leans_lower(shift: Shift, allowed: Percent) -> Bool {
+  if min(shift.lower.share, shift.higher.share) * 2 > allowed {
+    shift.lower.value > shift.higher.value
+  } else {
+    shift.lower.share > shift.higher.share
+  }
 }
 
 fn too_few(kind: Trait, observations: Observations) -> Finding {

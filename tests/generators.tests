@@ -1,0 +1,101 @@
+// Tries load generators, good and bad, against a made-up shop's traffic.
+
+import random
+import realism { Event, Report, Trait, Verdict, compare }
+import ../demo/shop
+
+const length = 24_000
+
+// Compares the shop with another run of it, in which each event has been changed.
+fn with_flaw(change: fn(Int, Event) -> Event) -> Report {
+  other = shop.traffic(2, length)
+  compare(shop.traffic(1, length), List.filled_by(length, at => change(at, other[at])))
+}
+
+fn flaws(report: Report) -> Map<Trait, Verdict> {
+  Map.of(
+    report.findings.filter(each => each.verdict != :realistic),
+    each => (each.kind, each.verdict),
+  )
+}
+
+fn only(kinds: [Trait], verdict: Verdict) -> Map<Trait, Verdict> {
+  Map.of(kinds, kind => (kind, verdict))
+}
+
+test "another run of the same shop passes, whether it's shorter or longer" {
+  expect compare(shop.traffic(1, length), shop.traffic(2, each(length / 3, length, length * 3)))
+    .passes()
+}
+
+test "asking for the same ten records is too easy" {
+  report = with_flaw((at, event) => Event { ..event, key: "product {at % 10}" })
+  expect flaws(report) == only([:popularity, :repetition], :unrealistic(:too_easy))
+  expect report.finding(:popularity).evidence?.example?.what == "requests for the top 10 keys"
+  expect report.finding(:repetition).evidence?.example?.what == "hits in an LRU cache of 10 keys"
+}
+
+test "never asking for a record twice is too hard" {
+  report = with_flaw((at, event) => Event { ..event, key: "product {at}" })
+  expect flaws(report) == only([:popularity, :repetition], :unrealistic(:too_hard))
+}
+
+test "looping over one slice of the real keys is too easy" {
+  real = shop.traffic(1, length)
+  report = with_flaw((at, event) => Event { ..event, key: real[at % (length / 8)].key })
+  expect flaws(report) == only([:popularity, :repetition], :unrealistic(:too_easy))
+}
+
+test "the right popularity doesn't hide repeats that come too soon" {
+  keys = shop.traffic(2, length).map(event => event.key).sorted()
+  report = with_flaw((at, event) => Event { ..event, key: keys[at] })
+  expect flaws(report) == only([:repetition], :unrealistic(:too_easy))
+}
+
+test "the right average rate with no bursts is too easy" {
+  report = with_flaw((at, event) => Event { ..event, time: Moment.from_ms(at * 16) })
+  expect flaws(report) == only([:bursts], :unrealistic(:too_easy))
+}
+
+test "ten times the rate is too hard" {
+  report = with_flaw((_, event) => Event { ..event, time: Moment.from_ms(event.time.ms() / 10) })
+  expect flaws(report) == only([:bursts], :unrealistic(:too_hard))
+}
+
+test "a clock that only has seconds changes nothing" {
+  expect with_flaw((_, event) => Event { ..event, time: event.time.round_down(1s) }).passes()
+}
+
+test "the average size every time is too easy" {
+  report = with_flaw((_, event) => Event { ..event, size: 1800 })
+  expect flaws(report) == only([:sizes], :unrealistic(:too_easy))
+}
+
+test "the right operations in a random order are unrealistic" {
+  var rng = random.new(3), operations = shop.traffic(2, length).map(event => event.operation)
+  rng.shuffle(edit operations)
+  report = with_flaw((at, event) => Event { ..event, operation: operations[at] })
+  expect flaws(report) == only([:session_order], :unrealistic(:different))
+}
+
+// Makes a stretch of 100 events for each number, in which that many are writes.
+fn with_writes(counts: [Int]) -> List<Event> {
+  events = shop.traffic(1, counts.size * 100)
+  List.filled_by(events.size, at => Event {
+    ..events[at],
+    operation: if at % 100 < counts[at / 100] { "write" } else { "read" },
+  })
+}
+
+fn verdict_on_30_percent_writes(real_counts: [Int]) -> Verdict {
+  compare(with_writes(real_counts), with_writes([30, 30])).finding(:operation_mix).verdict
+}
+
+test "the same gap fails against steady traffic, and passes against traffic that varies" {
+  expect verdict_on_30_percent_writes([20, 20, 20, 20, 20, 20, 20, 20]) == :unrealistic(:different)
+  expect verdict_on_30_percent_writes([10, 30, 10, 30, 10, 30, 10, 30]) == :realistic
+}
+
+test "one incident in the real recording doesn't excuse a gap" {
+  expect verdict_on_30_percent_writes([10, 10, 10, 50, 10, 10, 10, 10]) == :unrealistic(:different)
+}
