@@ -4,6 +4,7 @@ import ./bursts { crowding, loads }
 import ./distribution { Distribution, Shift }
 import ./key_use { popularity, repetition }
 import ./mix { Mix, tally }
+import ./omissions { exceeded_peak, omitted_item }
 import ./percent { Percent }
 import ./recording { Recording }
 import ./report { Report }
@@ -65,7 +66,15 @@ fn compare_mixes<T: Key + Copy + Owned>(
     })
   }
 
-  evidence = Evidence { gap, variation, allowed: allowed_gap(variation, options), example }
+  omission = omitted_item(real, generated, options).map(item => describe(item))
+  evidence = Evidence {
+    gap,
+    variation,
+    allowed: allowed_gap(variation, options),
+    example,
+    omission,
+  }
+
   Finding { kind, verdict: verdict_of(evidence, :different, options), observations, evidence }
 }
 
@@ -103,6 +112,17 @@ fn Scale.describe(self, value: Int, options: Options) -> Text {
   }
 }
 
+fn Scale.omission(self, real: [Int], generated: [Int], options: Options) -> Text? {
+  match self {
+    // These are measured from key numbers, which have no peak.
+    :popularity | :repetition => none
+    :bursts => exceeded_peak(real, generated, options)
+      .map(peak => "loads above {peak.with_commas()} per {options.burst_interval}")
+    :sizes =>
+      exceeded_peak(real, generated, options).map(peak => "sizes above {peak.with_commas()}")
+  }
+}
+
 fn compare_scales(scale: Scale, real: [Int], generated: [Int], options: Options) -> Finding {
   observations = Observations { real: real.size, generated: generated.size }
   if not is_enough(observations, options) { return too_few(scale.kind, observations) }
@@ -124,7 +144,14 @@ fn compare_scales(scale: Scale, real: [Int], generated: [Int], options: Options)
   }
 
   gap = shift.gap()
-  evidence = Evidence { gap, variation, allowed, example: if gap == 0 { none } else { example } }
+  evidence = Evidence {
+    gap,
+    variation,
+    allowed,
+    example: if gap == 0 { none } else { example },
+    omission: scale.omission(real, generated, options),
+  }
+
   verdict = verdict_of(evidence, if is_easier { :too_easy } else { :too_hard }, options)
   Finding { kind: scale.kind, verdict, observations, evidence }
 }

@@ -35,6 +35,8 @@ pub data Evidence {
   allowed: Percent,
   // Where the gap shows, if there is one.
   example: Example?,
+  // Names something that real traffic does regularly and the generated traffic never does.
+  omission: Text? = none,
 }
 
 pub data Observations { real: Int, generated: Int }
@@ -60,10 +62,12 @@ pub fn is_enough(observations: Observations, options: Options) -> Bool {
 }
 
 pub fn verdict_of(evidence: Evidence, lean: Lean, options: Options) -> Verdict {
-  claim (result is :unrealistic(_)) == (evidence.gap > evidence.allowed)
+  claim (result is :unrealistic(_))
+    == (evidence.gap > evidence.allowed or evidence.omission is not none)
   claim if result is :realistic { evidence.gap <= options.max_passing_gap }
-  claim if evidence.gap == 0 { result is :realistic }
+  claim if evidence.gap == 0 and evidence.omission is none { result is :realistic }
 
+  if evidence.omission is not none { return :unrealistic(:too_easy) }
   if evidence.gap > evidence.allowed { return :unrealistic(lean) }
   if evidence.gap > options.max_passing_gap { :unknown(:real_varies_too_much) } else { :realistic }
 }

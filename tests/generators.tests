@@ -99,3 +99,22 @@ test "the same gap fails against steady traffic, and passes against traffic that
 test "one incident in the real recording doesn't excuse a gap" {
   expect verdict_on_30_percent_writes([10, 10, 10, 50, 10, 10, 10, 10]) == :unrealistic(:different)
 }
+
+test "never paying is too easy, though few requests are payments" {
+  report = with_flaw((_, event) => if event.operation == "pay" {
+    Event { ..event, operation: "view" }
+  } else {
+    event
+  })
+
+  evidence = report.finding(:operation_mix).evidence else panic("there are enough events")
+  expect evidence.gap < evidence.allowed and evidence.omission == "requests that are pay"
+  expect flaws(report) == only([:operation_mix, :session_order], :unrealistic(:too_easy))
+}
+
+test "leaving out the few largest sizes is too easy" {
+  report = with_flaw((_, event) => Event { ..event, size: min(event.size, 12_000) })
+  evidence = report.finding(:sizes).evidence else panic("there are enough events")
+  expect evidence.gap < evidence.allowed and evidence.omission == "sizes above 12,000"
+  expect flaws(report) == only([:sizes], :unrealistic(:too_easy))
+}
