@@ -1,7 +1,8 @@
-// Ranks the findings of a comparison.
+// Ranks the findings of a comparison, and writes them out for people.
 
+import unicode
 import ./percent { Hundredths }
-import ./verdict { Finding, Trait }
+import ./verdict { Finding, Trait, Verdict }
 
 // Has a finding for each trait: first the unrealistic ones, then the unknown ones, and then the
 // realistic ones. Within each group, the most severe comes first.
@@ -35,4 +36,55 @@ fn group(finding: Finding) -> Int {
 fn severity(finding: Finding) -> Hundredths {
   evidence = finding.evidence else return 0
   Hundredths.units(evidence.gap.units * 100 / evidence.allowed.units)
+}
+
+// A table of the findings, and then the reasons for each one that doesn't pass.
+Report is Shown {
+  fn text(self) -> Text {
+    heading: List<Text> = ["trait", "verdict", "gap", "allowed"]
+    summary = unicode.format_table([heading] + @findings.map(row), [:left, :left, :right, :right])
+
+    // This is a table too, since that keeps an operation's name from controlling the terminal.
+    details = unicode.format_table(
+      @findings.flat_map(finding => reasons(finding)
+        .map(reason => ["{finding.kind.title}:", reason])),
+      [],
+    )
+    "{summary}\n{details}".trim_end()
+  }
+}
+
+fn row(finding: Finding) -> List<Text> {
+  cells: List<Text> = [finding.kind.title, wording(finding.verdict)]
+  evidence = finding.evidence else return cells
+  cells + ["{evidence.gap}%", "{evidence.allowed}%"]
+}
+
+table wording(verdict: Verdict) -> Str {
+  :realistic               => "realistic"
+  :unrealistic(:too_easy)  => "too easy"
+  :unrealistic(:too_hard)  => "too hard"
+  :unrealistic(:different) => "different"
+  :unknown(_)              => "unknown"
+}
+
+fn reasons(finding: Finding) -> List<Text> {
+  counts = finding.observations
+  evidence = finding.evidence
+    else return ["too few observations ({counts.real} real, {counts.generated} generated)"]
+  if finding.verdict is :realistic { return [] }
+
+  var lines = List<Text>()
+  if finding.verdict is :unknown(_) {
+    lines.push(
+      "the real recording's own slices vary by {evidence.variation}%, so try a steadier part of it"
+    )
+  }
+
+  if evidence.gap > evidence.allowed and evidence.example is some(example) {
+    lines.push("{example.what} are {example.generated}% of generated, {example.real}% of real")
+  }
+
+  if evidence.omission is some(what) { lines.push("{what} are never generated") }
+  lines
 }

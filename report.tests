@@ -23,3 +23,27 @@ test "an unknown trait keeps a report from passing" {
   expect not Report.ranking([fine, found(:bursts, :unknown(:real_varies_too_much), 30, 70)])
     .passes()
 }
+
+test "the text says why a trait is unknown" {
+  few = Finding {
+    kind: :sizes,
+    verdict: :unknown(:too_few_observations),
+    observations: Observations { real: 5, generated: 0 },
+    evidence: none,
+  }
+
+  expect "{Report.ranking([few, found(:bursts, :unknown(:real_varies_too_much), 30, 70)])}" == """
+    trait   verdict     gap  allowed
+    bursts  unknown  30.00%   70.00%
+    sizes   unknown
+
+    bursts:  the real recording's own slices vary by 1.00%, so try a steadier part of it
+    sizes:   too few observations (5 real, 0 generated)
+    """
+}
+
+test "an operation's name can't add a line to the text" {
+  evidence = Evidence { gap: 1, variation: 1, allowed: 2, example: none, omission: "a\nb\u{1b}" }
+  finding = Finding { ..found(:operation_mix, :unrealistic(:too_easy), 1, 2), evidence }
+  expect "{Report.ranking([finding])}".ends_with("a\u{fffd}b\u{fffd} are never generated")
+}

@@ -15,7 +15,14 @@ pub data Options {
   max_passing_gap: Percent = 25,
 } where slices >= 2 and min_observations >= 1 and 0 < negligible_gap <= max_passing_gap
 
-pub type Trait = operation_mix | popularity | repetition | bursts | session_order | sizes
+pub table Trait | title: Str {
+  operation_mix | "operation mix"
+  popularity    | "popularity"
+  repetition    | "repetition"
+  bursts        | "bursts"
+  session_order | "session order"
+  sizes         | "sizes"
+}
 
 // Which way generated traffic is off. Operations have no order, so a mix can be just different.
 pub type Lean = too_easy | too_hard | different
