@@ -8,7 +8,7 @@ pub type Interval = Duration where it > 0s
 // Returns the number of requests in each interval that has any. The intervals start at the first
 // request, so it doesn't matter when a recording was made. The times have to be in order.
 pub fn loads(times: [Moment], interval: Interval) -> List<Int> {
-  claim result.sum() == times.size
+  claim result.sum() == times.size and result.size <= times.size
 
   var counts = List<Int>(), current = 0
   for at, time in times {

@@ -11,10 +11,25 @@ import ./report { Report }
 import ./sessions { pairs }
 import ./slices { measure_slices, slice_size, variation_among }
 import ./verdict {
-  Evidence, Example, Finding, Observations, Options, Trait, allowed_gap, is_enough, verdict_of,
+  Evidence, Example, Finding, Observations, Options, Trait, allowed_gap, is_enough, is_match,
+  is_sound, verdict_of,
 }
 
 pub fn compare_recordings(real: Recording, generated: Recording, options: Options) -> Report {
+  claim every finding in result.findings { is_sound(finding, options) }
+  claim if real == generated {
+    every finding in result.findings { is_match(finding) }
+  }
+
+  claim every kind: Trait {
+    any finding in result.findings { finding.kind == kind }
+  }
+
+  claim every finding in result.findings {
+    finding.observations.real <= real.times.size
+      and finding.observations.generated <= generated.times.size
+  }
+
   // Pairs are found before any slicing, so that none is lost at the edge of a slice.
   real_pairs = pairs(real.sessions, real.operations)
   generated_pairs = pairs(generated.sessions, generated.operations)
@@ -48,6 +63,10 @@ fn compare_mixes<T: Key + Copy + Owned>(
   options: Options,
   describe: fn(T) -> Text,
 ) -> Finding {
+  claim is_sound(result, options) and result.kind == kind
+  claim result.observations == Observations { real: real.size, generated: generated.size }
+  claim if identical(real, generated) { is_match(result) }
+
   observations = Observations { real: real.size, generated: generated.size }
   if not is_enough(observations, options) { return too_few(kind, observations) }
 
@@ -124,6 +143,10 @@ fn Scale.omission(self, real: [Int], generated: [Int], options: Options) -> Text
 }
 
 fn compare_scales(scale: Scale, real: [Int], generated: [Int], options: Options) -> Finding {
+  claim is_sound(result, options) and result.kind == scale.kind
+  claim result.observations == Observations { real: real.size, generated: generated.size }
+  claim if identical(real, generated) { is_match(result) }
+
   observations = Observations { real: real.size, generated: generated.size }
   if not is_enough(observations, options) { return too_few(scale.kind, observations) }
 

@@ -8,9 +8,17 @@ pub data Step { value: Int, running: Int }
 // The exact counts of some numbers. The steps rise by value, and an observation that's in the
 // total but in no step is infinite, as the distance to a key's previous use is on its first use.
 pub type Distribution { pub readonly steps: List<Step>, pub readonly total: Int }
+  claim @total >= 0
+  claim every i, step in @steps {
+    step.running >= 0 and every j in 0..i {
+      @steps[j].value < step.value and @steps[j].running <= step.running
+    }
+  }
 
 // Takes the number of observations of each value.
-internal fn Distribution.of(counts: Map<Int, Int>, infinite: Int = 0) -> Distribution {
+internal fn Distribution.of(counts: Map<Int, Int>, infinite: Size = 0) -> Distribution {
+  require counts.all((_, count) => count >= 0)
+
   var entries = counts.entry_list(), steps = List<Step>(), running = 0
   entries.sort_by_int(entry => entry.key)
   for entry in entries {
@@ -23,6 +31,10 @@ internal fn Distribution.of(counts: Map<Int, Int>, infinite: Int = 0) -> Distrib
 
 // Returns how many observations are no larger than the value.
 export fn Distribution.at_most(self, value: Int) -> Int {
+  claim every step in @steps {
+    if step.value <= value { step.running <= result }
+  }
+
   @in_first_steps(@steps.partition_point(step => step.value <= value))
 }
 
@@ -63,18 +75,27 @@ pub fn Shift.gap(self) -> Percent { max(@lower.share, @higher.share) }
 // Finds the largest differences between the two running shares, as a Kolmogorov-Smirnov test does.
 // It only visits self's steps, so call it on the smaller distribution.
 internal fn Distribution.shift_from(self, other: Distribution) -> Shift {
+  claim if identical(self, other) { result.gap() == 0 }
+
   var lower = Surplus { share: 0, value: 0 }, higher = lower
   for step in @steps {
-    share = lead(step.running, @total, other.at_most(with_slack(step.value)), other.total)
+    invariant if identical(self, other) { lower.share == 0 }
+
+    covered = other.at_most(with_slack(step.value))
+    prove if identical(self, other) { step.running <= covered }
+    share = lead(step.running, @total, covered, other.total)
     if share > lower.share { lower = Surplus { share, value: step.value } }
   }
 
   // The other's lead is largest just before one of self's steps, or after the last of them.
-  for at in 0..=@steps.size {
+  for at in 0..@steps.size + 1 {
+    invariant if identical(self, other) { higher.share == 0 }
+
     count = other.steps.partition_point(
       step => at == @steps.size or with_slack(step.value) < @steps[at].value
     )
     last = other.steps.get(count - 1) else continue
+    prove if identical(self, other) { count <= at and last.running <= @in_first_steps(at) }
     share = lead(last.running, other.total, @in_first_steps(at), @total)
     if share > higher.share { higher = Surplus { share, value: last.value } }
   }
@@ -84,10 +105,12 @@ internal fn Distribution.shift_from(self, other: Distribution) -> Shift {
 
 // Values within a tenth count as the same. Without that, payloads of 1,000 and of 1,001 bytes would
 // have nothing in common.
-pub fn with_slack(value: Int) -> Int { value + value / 10 }
+pub fn with_slack(value: Int) -> Int { value + value.abs() / 10 }
 
 // How much larger the first fraction is than the second, or 0 if it isn't.
 fn lead(part: Int, whole: Int, other_part: Int, other_whole: Int) -> Percent {
+  claim if whole == other_whole >= 0 and part <= other_part { result == 0 }
+
   surplus = i128(part) * other_whole - i128(other_part) * whole
   if surplus <= 0 { 0 } else { percent(surplus, i128(whole) * other_whole) }
 }

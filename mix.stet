@@ -31,6 +31,8 @@ pub fn Mix.share(self, item: T) -> Percent { percent(@count(item), @total) }
 // Returns the share of one mix that would have to change to make it the other, which is their
 // total variation distance. It only visits self's items, so call it on the smaller mix.
 pub fn Mix.gap(self, other: Mix<T>) -> Percent {
+  claim if identical(self, other) { result == 0 }
+
   var surplus: i128 = 0
   for item, _ in @counts { surplus += max(@lead(other, item), 0) }
   percent(surplus, i128(@total) * other.total)

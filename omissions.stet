@@ -11,6 +11,8 @@ const min_expected = 10
 
 // Returns the commonest of the regular items that were never generated.
 pub fn omitted_item<T: Key + Copy + Owned>(real: [T], generated: [T], options: Options) -> T? {
+  claim if result is some(item) { real.has(item) and not generated.has(item) }
+
   observations = Observations { real: real.size, generated: generated.size }
   made = Set.of(generated)
   missing = tally(real).filter((item, _) => not made.has(item))
@@ -25,6 +27,8 @@ pub fn omitted_item<T: Key + Copy + Owned>(real: [T], generated: [T], options: O
 
 // Returns the largest generated value, if real ones are regularly well above it.
 pub fn exceeded_peak(real: [Int], generated: [Int], options: Options) -> Int? {
+  claim if identical(real, generated) { result is none }
+
   observations = Observations { real: real.size, generated: generated.size }
   peak = try generated.max()
   limit = with_slack(peak)

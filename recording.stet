@@ -11,7 +11,7 @@ pub data Recording {
   operations: List<Text>,
   keys: List<Int>,
   sizes: List<Int>,
-}
+} where times.size == sessions.size == operations.size == keys.size == sizes.size
 
 pub fn Recording.of(events: [Event]) -> Recording {
   times = events.map(event => event.time)

@@ -9,8 +9,18 @@ import ./verdict { Finding, Trait, Verdict }
 pub data Report { findings: List<Finding> }
 
 internal fn Report.ranking(take findings: List<Finding>) -> Report {
+  claim is_permutation(result.findings, old findings)
+  claim every i, later in result.findings {
+    every earlier in result.findings[..i] { may_precede(earlier, later) }
+  }
+
   findings.sort_by(finding => (group(finding), -severity(finding)))
   Report { findings }
+}
+
+pub spec fn may_precede(earlier: Finding, later: Finding) -> Bool {
+  group(earlier) < group(later)
+    or (group(earlier) == group(later) and severity(earlier) >= severity(later))
 }
 
 // Whether every trait is realistic. An unknown trait doesn't pass.

@@ -6,6 +6,7 @@ pub data Pair { first: Text, next: Text }
 // Returns a pair for each event that isn't the first of its session, in the order of those events.
 pub fn pairs(sessions: [Int], operations: [Text]) -> List<Pair> {
   require sessions.size == operations.size
+  claim result.size <= sessions.size
   claim every pair: Pair {
     result.count(found => found == pair) == occurrences(sessions, operations, pair, sessions.size)
   }

@@ -78,3 +78,30 @@ pub fn verdict_of(evidence: Evidence, lean: Lean, options: Options) -> Verdict {
   if evidence.gap > evidence.allowed { return :unrealistic(lean) }
   if evidence.gap > options.max_passing_gap { :unknown(:real_varies_too_much) } else { :realistic }
 }
+
+// What every finding has to satisfy, however its trait is measured.
+pub spec fn is_sound(finding: Finding, options: Options) -> Bool {
+  has_too_few = finding.observations.generated < options.min_observations
+    or finding.observations.real < options.slices * options.min_observations
+  (finding.verdict is :unknown(:too_few_observations)) == has_too_few
+    and (finding.evidence is none) == has_too_few
+    and if finding.evidence is some(evidence) {
+      (finding.verdict is :unrealistic(_))
+          == (evidence.gap > evidence.allowed or evidence.omission is not none)
+        and (finding.verdict is :realistic)
+          == (evidence.gap <= min(evidence.allowed, options.max_passing_gap)
+            and evidence.omission is none)
+        and evidence.variation
+          <= evidence.allowed
+          <= max(evidence.variation * 2, options.negligible_gap)
+    }
+}
+
+// There's no gap at all, and the trait passes unless it has too few observations.
+pub spec fn is_match(finding: Finding) -> Bool {
+  if finding.evidence is some(evidence) {
+    evidence.gap == 0 and finding.verdict is :realistic
+  } else {
+    finding.verdict is :unknown(:too_few_observations)
+  }
+}

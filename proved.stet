@@ -1,0 +1,46 @@
+// Laws about the package's public functions. This file is only here for its proofs.
+
+import ./realism { Event, Interval, Options, compare, profile }
+import ./recording { is_renaming, renaming_keeps_the_recording }
+import ./verdict { is_match }
+
+pub proof fn renaming_changes_no_profile(events: [Event], renamed: [Event], interval: Interval) {
+  require is_renaming(events, renamed)
+  claim if profile(events, interval) returns before {
+    if profile(renamed, interval) returns after { identical(after, before) }
+  }
+
+  renaming_keeps_the_recording(events, renamed)
+}
+
+// Each side may be renamed in its own way.
+pub proof fn renaming_changes_no_report(
+  real: [Event],
+  generated: [Event],
+  renamed_real: [Event],
+  renamed_generated: [Event],
+  options: Options,
+) {
+  require is_renaming(real, renamed_real), is_renaming(generated, renamed_generated)
+  claim if compare(real, generated, options) returns before {
+    if compare(renamed_real, renamed_generated, options) returns after { after == before }
+  }
+
+  renaming_keeps_the_recording(real, renamed_real)
+  renaming_keeps_the_recording(generated, renamed_generated)
+}
+
+// The harm to rule out is a load test that's approved on almost no data.
+pub proof fn a_few_events_pass_nothing(real: [Event], generated: [Event], options: Options) {
+  require generated.size < options.min_observations
+    or real.size < options.slices * options.min_observations
+  claim if compare(real, generated, options) returns report {
+    not report.passes() and every finding in report.findings { finding.verdict is :unknown(_) }
+  }
+}
+
+pub proof fn a_recording_matches_itself(events: [Event], options: Options) {
+  claim if compare(events, events, options) returns report {
+    every finding in report.findings { is_match(finding) }
+  }
+}
