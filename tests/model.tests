@@ -1,0 +1,108 @@
+// Checks the public functions on small, crowded recordings, against plain readings of SPEC.md.
+
+import realism { Event, Options, Pair, compare, profile }
+
+// With so few values, times often tie, and keys and sessions often repeat.
+type Few = Int where 0 <= it < 4
+type Tick = Int where -6 <= it <= 6
+data Request { tick: Tick, session: Few, operation: Few, key: Few, size: Size }
+
+fn events_of(requests: [Request]) -> List<Event> {
+  requests.map(request => Event {
+    time: Moment.from_ms(request.tick * 400),
+    session: "{request.session}",
+    operation: "{request.operation}",
+    key: "{request.key}",
+    size: request.size,
+  })
+}
+
+fn in_order(requests: [Request]) -> List<Event> {
+  events_of(requests).sorted_by(event => event.time)
+}
+
+// These let a handful of events be judged.
+fn lenient() -> Options { Options { slices: 2, min_observations: 1 } }
+
+test "operations and pairs are those of each session, read alone" (requests: List<Request>) {
+  var operations = Map<Text, Int>(), pairs = Map<Pair, Int>()
+  for session in 0..4 {
+    own = in_order(requests).filter(event => event.session == "{session}")
+    for event in own { operations.increment(event.operation) }
+    for at in 1..own.size {
+      pairs.increment(Pair { first: own[at - 1].operation, next: own[at].operation })
+    }
+  }
+
+  found = profile(events_of(requests))
+  expect found.operations == operations and found.pairs == pairs
+}
+
+test "repetition counts the other keys since the last use" (requests: List<Request>) {
+  keys = in_order(requests).map(event => event.key)
+  var distances = List<Int>()
+  for at, key in keys {
+    before = keys[..at].find_last_where(other => other == key) else continue
+    distances.push(Set.of(keys[before + 1..at]).size)
+  }
+
+  found = profile(events_of(requests)).repetition
+  for limit in 0..4 {
+    expect found.at_most(limit) == distances.count(each => each <= limit)
+  }
+}
+
+test "popularity adds up the most requested keys" (requests: List<Request>) {
+  counts = List.filled_by(4, key => requests.count(request => request.key == key)).sorted()
+  found = profile(events_of(requests)).popularity
+  for top in 0..=4 { expect found.at_most(top) == counts.last_items(top).sum() }
+}
+
+test "bursts count the requests that share a second" (requests: List<Request>) {
+  start = requests.map(request => Int(request.tick)).min() else return
+  seconds = requests.map(request => (request.tick - start) * 400 / 1000)
+  found = profile(events_of(requests)).bursts
+  for limit in 0..=seconds.size {
+    expect found.at_most(limit)
+      == seconds.count(own => seconds.count(other => other == own) <= limit)
+  }
+}
+
+test "a recording passes against itself once each trait has observations" (
+  requests: List<Request>,
+) {
+  events = events_of(requests)
+  found = profile(events)
+  has_enough = found.pairs.values().sum() >= 2 and found.duration >= 1s
+  expect compare(events, events, lenient()).passes() == has_enough
+}
+
+test "new names and a new date change no report" (real: List<Request>, generated: List<Request>) {
+  // This reverses the order of the names, and makes each side's differ from the other's.
+  renamed = generated.map(request => Request {
+    ..request,
+    session: 3 - request.session,
+    key: 3 - request.key,
+  })
+
+  moved = events_of(renamed)
+    .map(event => Event { ..event, time: event.time + 900_000h + 123ms, key: "new {event.key}" })
+
+  expect compare(events_of(real), moved, lenient())
+    == compare(events_of(real), events_of(generated), lenient())
+}
+
+test "any events and options give a report" (
+  real: List<Event>,
+  generated: List<Event>,
+  options: Options,
+) {
+  expect compare(real, generated, options).findings.size == 6
+  expect "{compare(real, generated, lenient())}".lines().size >= 7
+}
+
+test "two empty recordings leave every trait unknown" {
+  report = compare([], [])
+  expect report.findings.all(finding => finding.verdict == :unknown(:too_few_observations))
+  expect not report.passes()
+}
