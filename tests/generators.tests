@@ -118,3 +118,11 @@ test "leaving out the few largest sizes is too easy" {
   expect evidence.gap < evidence.allowed and evidence.omission == "sizes above 12,000"
   expect flaws(report) == only([:sizes], :unrealistic(:too_easy))
 }
+
+test "chance alone doesn't make a faithful generator unrealistic" {
+  set_time_limit(120s)
+  for seed in 10..40 {
+    report = compare(shop.traffic(seed, length), shop.traffic(-seed, length))
+    expect not report.findings.any(finding => finding.verdict is :unrealistic(_))
+  }
+}

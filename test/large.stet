@@ -1,0 +1,41 @@
+// Compares large recordings, in the shapes that would expose work that grows faster than the input.
+
+import realism { Event, Report, compare }
+import ../demo/shop
+
+const length = 1_000_000
+
+fn timed(name: Str, real: [Event], generated: [Event]) -> Report {
+  start = Clock.monotonic()
+  report = compare(real, generated)
+  Console.print("{name}: {Clock.monotonic() - start}")
+  report
+}
+
+// No two events share an operation, a key or a size, and the latest comes first.
+fn all_different() -> List<Event> {
+  List.filled_by(length, at => Event {
+    time: Moment.from_ms(-at * 10),
+    session: "user {at % 1000}",
+    operation: "operation {at}",
+    key: "key {at}",
+    size: at,
+  })
+}
+
+fn main() {
+  real = shop.traffic(1, length)
+  if not timed("a faithful generator", real, shop.traffic(2, length)).passes() {
+    panic("it should pass")
+  }
+
+  odd = all_different()
+  if not timed("all different, against itself", odd, odd).passes() { panic("it should pass") }
+  if timed("a short test of a long recording", odd, real[..40]).passes() {
+    panic("it shouldn't pass")
+  }
+
+  if timed("a long test of a short recording", real[..300], odd).passes() {
+    panic("it shouldn't pass")
+  }
+}
