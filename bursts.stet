@@ -11,9 +11,7 @@ pub fn loads(times: [Moment], interval: Interval) -> List<Int> {
   claim result.sum() == times.size and result.size <= times.size
 
   var counts = List<Int>(), current = 0
-  for at, time in times {
-    invariant counts.sum() == at
-
+  for time in times {
     number = (time - times[0]) / interval
     if counts.is_empty() or number != current {
       counts.push(1)

@@ -82,15 +82,12 @@ internal fn Distribution.shift_from(self, other: Distribution) -> Shift {
     invariant if identical(self, other) { lower.share == 0 }
 
     covered = other.at_most(with_slack(step.value))
-    prove if identical(self, other) { step.running <= covered }
     share = lead(step.running, @total, covered, other.total)
     if share > lower.share { lower = Surplus { share, value: step.value } }
   }
 
   // The other's lead is largest just before one of self's steps, or after the last of them.
   for at in 0..@steps.size + 1 {
-    invariant if identical(self, other) { higher.share == 0 }
-
     count = other.steps.partition_point(
       step => at == @steps.size or with_slack(step.value) < @steps[at].value
     )

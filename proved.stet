@@ -26,6 +26,7 @@ pub proof fn renaming_changes_no_report(
     if compare(renamed_real, renamed_generated, options) returns after { after == before }
   }
 
+  // A comparison sees only the two Recordings, and neither of those changes.
   renaming_keeps_the_recording(real, renamed_real)
   renaming_keeps_the_recording(generated, renamed_generated)
 }

@@ -40,8 +40,6 @@ pub fn anonymize(names: [Text]) -> List<Int> {
 
   var firsts = Map<Text, Int>(), numbers = List<Int>()
   for at, name in names {
-    invariant numbers.size == at
-    invariant every done, first in numbers { is_first_use(names, done, first) }
     invariant every done in 0..at { firsts.has(names[done]) }
     invariant every known, first in firsts {
       0 <= first < at and names[first] == known and is_first_use(names, first, first)
