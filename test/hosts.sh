@@ -1,0 +1,34 @@
+#!/bin/sh
+# Builds the library for Python, and calls it from there.
+set -e
+folder=$(mktemp -d)
+trap 'rm -rf "$folder"' EXIT
+stet build --lib python -o "$folder"
+python3 -m zipfile -e "$folder"/*.whl "$folder/site"
+PYTHONPATH="$folder/site" python3 - <<'PYTHON'
+from datetime import datetime, timedelta, timezone
+from stet_realism import Event, InvalidArgument, Lean, Options, Trait, Verdict, compare, profile
+
+start = datetime(2027, 1, 1, tzinfo=timezone.utc)
+
+def traffic(keys):
+    return [
+        Event(start + timedelta(milliseconds=100 * i), f"user {i % 7}", "read", f"record {i % keys}", 512)
+        for i in range(5000)
+    ]
+
+assert profile(traffic(10)).repetition.percentile(50) == 9
+assert compare(traffic(400), traffic(400)).passes()
+
+report = compare(traffic(400), traffic(10))
+assert not report.passes()
+assert report.finding(Trait.popularity).verdict == Verdict.unrealistic(Lean.too_easy)
+assert "requests for the top 10 keys" in str(report)
+
+try:
+    compare([], [], Options(slices=1))
+except InvalidArgument:
+    pass
+else:
+    raise AssertionError("one slice has no variation, so it should be refused")
+PYTHON
