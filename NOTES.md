@@ -13,3 +13,17 @@
 5. The number of other keys between two uses of a key is exact.
 6. A gap is judged against the variation among slices of the real recording, but no amount of variation lets a huge gap pass.
 7. The most unrealistic trait is listed first.
+
+## Other rules
+- Events at the same time happened in the order given.
+- Any text is a name, so events whose session or key is empty share one session or key.
+- Burst intervals start at a recording's first event, and each counts in proportion to its requests.
+- Slices hold equal numbers of observations, and overlap a little where those don't divide evenly.
+- The variation is the largest gap of any slice, after leaving out the worst one in eight.
+- The allowed gap goes no more than halfway from the variation to 100%, unless `negligible_gap` is larger.
+- Popularity and repetition are compared over stretches as long as the shorter side. The other traits use each side whole.
+- Ranks, reuse distances, loads and sizes that are within a tenth of each other count as the same.
+- If generated traffic is off in both directions, the top of the scale decides. A steady rate is too easy, though it's above the real lulls.
+- Real traffic has something regularly if it's in more than half of the slices, and should come up ten times in a stretch as long as the shorter side.
+- Findings are listed as unrealistic, then unknown, then realistic, and within each by the gap as a multiple of what's allowed.
+- Percentages are rounded down to two places.

@@ -1,2 +1,92 @@
 # realism
-A Stet package that compares generated traffic with a real recording, and shows where a load test is too easy.
+A Stet package that compares generated traffic with a real recording, and shows where a load test is too easy. A generator can match the real request rate while it asks for the same ten records all day, and this is what catches it.
+
+## Using it
+Add it with `stet add PATH/TO/THIS/FOLDER local/realism`. This program compares two CSV files, once your package.stet has `may read real.csv, generated.csv`:
+
+```stet
+import csv
+import io
+import local/realism
+
+data Row { time: Moment, session: Text, operation: Text, key: Text, size: Size }
+Row is csv.Csv
+
+fn events(path: Path) -> List<realism.Event> {
+  csv.decode<Row>(io.read_text(path), ',').map(row => realism.Event {
+    time: row.time,
+    session: row.session,
+    operation: row.operation,
+    key: row.key,
+    size: row.size,
+  })
+}
+
+fn main() -> u8 {
+  report = realism.compare(events("real.csv"), events("generated.csv"))
+  Console.print("{report}")
+  if report.passes() { 0 } else { 1 }
+}
+```
+
+`stet run demo/main.stet` needs no files. It checks a naive generator against a made-up shop, and prints, in part:
+
+```
+trait          verdict      gap  allowed
+repetition     too easy  88.93%    2.00%
+popularity     too easy  70.88%    2.00%
+sizes          too easy  65.33%    2.00%
+session order  too easy  21.04%    3.54%
+operation mix  too easy  12.26%    2.20%
+bursts         too easy  59.00%   32.68%
+
+repetition:     hits in an LRU cache of 10 keys are 99.98% of generated, 11.04% of real
+popularity:     requests for the top 10 keys are 100.00% of generated, 28.07% of real
+```
+
+| Call | What it gives |
+|-|-|
+| `compare(real, generated, options)` | A `Report`, whose `findings` are ranked with the most unrealistic first. The options can be left out. |
+| `report.passes()` | Whether all six traits are realistic. An unknown one doesn't pass. |
+| `report.finding(:bursts)` | One trait's verdict, counts of observations and evidence. |
+| `profile(events)` | One recording's exact counts. For example, `.repetition.at_most(99)` is the hits of an LRU cache of 100 keys. |
+
+Events can be in any order. The two sides needn't share a length, dates, keys or sessions, but an operation needs the same name in both. `stet build --lib python -o dist/python` builds it for Python, which test/hosts.sh shows in use.
+
+It all happens in memory. Comparing a million events with another million takes under a second, or about three if no operation, key or size ever repeats.
+
+## How a trait is judged
+| Trait | What's compared | One observation is |
+|-|-|-|
+| operation mix | each operation's share | an event |
+| session order | each pair of operations that follow each other in a session | a pair |
+| popularity | the share of requests for the top n keys | an event |
+| repetition | how many different other keys pass between two uses of a key | an event |
+| bursts | how many requests share a request's second | a second with any requests |
+| sizes | the share of requests up to each size | an event |
+
+The **gap** is the share of traffic that differs, from 0 to 100%. The real recording is also cut into slices, and the **variation** is how far those stray from their average. Twice the variation is **allowed**. The verdict is:
+- **unrealistic** (too easy, too hard, or just different) if the gap is larger than that. A trait is also too easy if the generator never produces an operation, a pair, a load or a size that real traffic regularly has.
+- **unknown** if there are too few observations, or if the gap is large but the real recording varies as much. A whole day often does that to bursts, so compare with its busiest hour.
+- **realistic** otherwise.
+
+| Option | Default | Meaning |
+|-|-|-|
+| `slices` | 8 | How many slices to cut. There are more if the generated traffic is shorter than one. |
+| `min_observations` | 30 | What a trait needs in each slice, and in the generated traffic. So bursts need 240 busy seconds of real traffic. |
+| `burst_interval` | 1s | The "second" for bursts. Shorten it to see briefer spikes, but not below the step of either side's clock. |
+| `negligible_gap` | 2 | A gap that's always allowed, in percent. |
+| `max_passing_gap` | 25 | A larger gap never passes. |
+
+A short test is only compared with equally short stretches of the real keys, so its pass says nothing about a longer run. NOTES.md has the finer rules.
+
+## What's proved
+These hold for every call that returns. That no call panics is only tested.
+- Consistently renaming keys or sessions changes no profile and no report.
+- Against itself, a recording has no gap, and every trait that has enough observations passes.
+- Each pair of operations is counted exactly as often as it occurs within a session. Putting the events in time order first is only tested.
+- A report has every trait. One with too few observations is unknown, and a report passes only if all its traits are realistic. With too few events, nothing passes. That the counts of observations are exact is only tested.
+- A trait passes only if its gap is within `max_passing_gap`, and within twice the variation or `negligible_gap`. Measuring the gap and the variation is only tested.
+- The findings are sorted by verdict, and then by the gap as a multiple of what's allowed. Those two sort keys are only tested.
+
+Reuse distances, popularity, bursts and the gaps between distributions are tested against slow, plain models, including a real LRU cache. Which way a trait is off, and what a generator omits, are tested on generators with known flaws. The thresholds are rules of thumb and not significance levels: on the demo's shop, a faithful generator was flagged in none of 100 runs at the recording's own length, and for any one trait in up to 6 of 100 at an eighth of it.
