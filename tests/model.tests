@@ -1,6 +1,7 @@
 // Checks the public functions on small, crowded recordings, against plain readings of SPEC.md.
 
-import realism { Event, Options, Pair, compare, profile }
+import realism { Event, Options, Pair, Trait, compare, profile }
+import ./plain
 
 // With so few values, times often tie, and keys and sessions often repeat.
 type Few = Int where 0 <= it < 4
@@ -90,6 +91,14 @@ test "new names and a new date change no report" (real: List<Request>, generated
 
   expect compare(events_of(real), moved, lenient())
     == compare(events_of(real), events_of(generated), lenient())
+}
+
+test "a crowded comparison is the plain model's" (real: List<Request>, generated: List<Request>) {
+  report = compare(events_of(real), events_of(generated), lenient())
+  for kind in Trait.all {
+    expect report.finding(kind)
+      == plain.finding(kind, events_of(real), events_of(generated), lenient())
+  }
 }
 
 test "any events and options give a report" (

@@ -1,0 +1,60 @@
+// Checks every part of every finding against the plain model, on traffic of many shapes.
+
+import random
+import realism { Event, Hundredths, Options, Trait, Verdict, compare }
+import ./plain
+
+// Favors small numbers, as real traffic favors a few keys and operations.
+fn skewed(edit rng: random.Rng, limit: Int) -> Int { rng.below(1 + rng.below(limit)) }
+
+// Up to 200 events in no order. Each call picks its own rate, and its own range for each field.
+fn traffic(edit rng: random.Rng) -> List<Event> {
+  span_ms = 1 + rng.below(60_000)
+  sessions = 1 + skewed(edit rng, 60)
+  operations = 1 + rng.below(4)
+  keys = 1 + skewed(edit rng, 100)
+  sizes = 1 + skewed(edit rng, 40)
+  List.filled_by(rng.below(201), _ => Event {
+    time: Moment.from_ms(rng.below(span_ms) / 50 * 50),
+    session: "user {rng.below(sessions)}",
+    operation: "call {skewed(edit rng, operations)}",
+    key: "key {skewed(edit rng, keys)}",
+    size: skewed(edit rng, sizes) * 100,
+  })
+}
+
+fn some_options(edit rng: random.Rng) -> Options {
+  negligible = 1 + rng.below(1500)
+  Options {
+    slices: 2 + rng.below(16),
+    min_observations: 1 + skewed(edit rng, 4),
+    burst_interval: (1 + rng.below(2000)) * 1ms,
+    negligible_gap: Hundredths.units(negligible),
+    max_passing_gap: Hundredths.units(negligible + rng.below(2000)),
+  }
+}
+
+// Returns each trait's verdict, once the package and the model have agreed on it.
+fn agreed_verdicts(seed: Int) -> List<(Trait, Verdict)> {
+  var rng = random.new(seed)
+  real = traffic(edit rng)
+  generated = traffic(edit rng)
+  options = some_options(edit rng)
+  report = compare(real, generated, options)
+  for kind in Trait.all {
+    expect report.finding(kind) == plain.finding(kind, real, generated, options)
+  }
+
+  report.findings.map(finding => (finding.kind, finding.verdict))
+}
+
+test "every finding is the plain model's" (seed: Int) { expect agreed_verdicts(seed).size == 6 }
+
+test "the two agree on every verdict that each trait can have" {
+  set_time_limit(120s)
+  var seen = Set<(Trait, Verdict)>()
+  for seed in 0..400 { seen.extend(agreed_verdicts(seed)) }
+
+  // A trait can be realistic, unrealistic in two ways, or unknown for two reasons.
+  expect seen.size == 6 * 5
+}

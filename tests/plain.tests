@@ -1,0 +1,210 @@
+// A slow, plain reading of how README.md and NOTES.md judge each trait. It uses the package's types
+// and none of its functions, so that a slip there can't change both.
+
+import realism {
+  Event, Evidence, Example, Finding, Hundredths, Lean, Observations, Options, Percent, Trait,
+  Verdict,
+}
+
+// The reuse distance of a key's first use, which is above any size.
+const infinite = 1 << 58
+
+// What was measured, and which way the trait is off if its gap is too large.
+data Measured { evidence: Evidence, lean: Lean }
+
+pub fn finding(kind: Trait, real: [Event], generated: [Event], options: Options) -> Finding {
+  real_items = observe(kind, real, options)
+  generated_items = observe(kind, generated, options)
+  observations = Observations { real: real_items.size, generated: generated_items.size }
+  if real_items.size < options.slices * options.min_observations
+      or generated_items.size < options.min_observations {
+    return Finding { kind, verdict: :unknown(:too_few_observations), observations, evidence: none }
+  }
+
+  measured = if kind is :operation_mix | :session_order {
+    measure_mix(real_items, generated_items, options)
+  } else {
+    measure_scale(kind, real_items, generated_items, options)
+  }
+
+  Finding { kind, verdict: verdict(measured, options), observations, evidence: measured.evidence }
+}
+
+fn verdict(measured: Measured, options: Options) -> Verdict {
+  evidence = measured.evidence
+  if evidence.omission is not none { return :unrealistic(:too_easy) }
+  if evidence.gap <= min(evidence.allowed, options.max_passing_gap) { return :realistic }
+  if evidence.gap <= evidence.allowed { return :unknown(:real_varies_too_much) }
+  :unrealistic(measured.lean)
+}
+
+// Lists a trait's observations in time order. They're all text, so that one model can slice them.
+fn observe(kind: Trait, given: [Event], options: Options) -> List<Text> {
+  events = given.sorted_by(event => event.time)
+  match kind {
+    :operation_mix => events.map(event => "requests that are {event.operation}")
+    :popularity | :repetition => events.map(event => event.key)
+    :sizes => events.map(event => "{event.size}")
+    :session_order => {
+      var steps = List<Text>()
+      for at, event in events {
+        before = events[..at].last_where(other => other.session == event.session) else continue
+        steps.push("steps from {before.operation} to {event.operation}")
+      }
+
+      steps
+    }
+    :bursts => {
+      intervals = events.map(event => (event.time - events[0].time) / options.burst_interval)
+      Set.of(intervals).keys().map(busy => "{intervals.count(each => each == busy)}")
+    }
+  }
+}
+
+fn share(part: Int, whole: Int) -> Percent { Hundredths.units(max(part, 0) * 10_000 / whole) }
+
+fn times_in(items: [Text], item: Str) -> Int { items.count(each => each == item) }
+
+// The fewest evenly spaced stretches of this length that cover the items.
+fn stretches(items: [Text], length: Int) -> List<List<Text>> {
+  if items.size <= length { return [copy items] }
+  var count = 2
+  while count * length < items.size { count += 1 }
+  List.filled_by(count, at => copy items[at * (items.size - length) / (count - 1)..][..length])
+}
+
+fn slices_of(real: [Text], generated: [Text], options: Options) -> List<List<Text>> {
+  stretches(real, min(real.size.ceil_div(options.slices), generated.size))
+}
+
+// Returns the variation, and the gap that it allows.
+fn tolerance(slice_gaps: [Percent], options: Options) -> (Percent, Percent) {
+  variation = slice_gaps.sorted().reversed()[slice_gaps.size / 8]
+  halfway = Hundredths.units((variation.units + 10_000) / 2)
+  (variation, max(min(variation * 2, halfway), options.negligible_gap))
+}
+
+fn is_regular(real: [Text], generated: [Text], options: Options, is_it: fn(Str) -> Bool) -> Bool {
+  slices = slices_of(real, generated, options)
+  expected = real.count(item => is_it(item)) * min(real.size, generated.size) / real.size
+  expected >= 10 and slices.count(slice => slice.any(item => is_it(item))) > slices.size / 2
+}
+
+// The difference between an item's two shares, times both sizes.
+fn difference(a: [Text], b: [Text], item: Str) -> Int {
+  (times_in(a, item) * b.size - times_in(b, item) * a.size).abs()
+}
+
+fn mix_gap(a: [Text], b: [Text]) -> Percent {
+  share(Set.of(a + b).keys().sum(item => difference(a, b, item)), 2 * a.size * b.size)
+}
+
+fn measure_mix(real: [Text], generated: [Text], options: Options) -> Measured {
+  items = Set.of(real + generated).keys()
+  what = items.max_by(item => difference(real, generated, item)) else panic("there are enough")
+  example = Example {
+    what,
+    real: share(times_in(real, what), real.size),
+    generated: share(times_in(generated, what), generated.size),
+  }
+
+  slice_gaps = slices_of(real, generated, options).map(slice => mix_gap(slice, real))
+  (variation, allowed) = tolerance(slice_gaps, options)
+  gap = mix_gap(real, generated)
+  omission = items
+    .filter(item => not generated.has(item))
+    .filter(item => is_regular(real, generated, options, each => each == item))
+    .max_by(item => times_in(real, item))
+  evidence = Evidence {
+    gap,
+    variation,
+    allowed,
+    example: if gap > 0 { example } else { none },
+    omission,
+  }
+
+  Measured { evidence, lean: :different }
+}
+
+fn number(item: Str) -> Int { item.to_int() else panic("a load or a size is a number") }
+
+// Gives each request its rank, its reuse distance, its interval's load or its size.
+fn values(kind: Trait, items: [Text]) -> List<Int> {
+  match kind {
+    :popularity => {
+      ranked = Set.of(items).keys().sorted_by(key => -times_in(items, key))
+      items.map(key => 1 + (ranked.find(key) else panic("every key is ranked")))
+    }
+    :repetition => List.filled_by(items.size, at => {
+      before = items[..at].find_last_where(key => key == items[at]) else return infinite
+      Int(Set.of(items[before + 1..at]).size)
+    })
+    :bursts => items.flat_map(load => List.filled(number(load), number(load)))
+    else => items.map(size => number(size))
+  }
+}
+
+fn share_up_to(numbers: [Int], limit: Int) -> Percent {
+  share(numbers.count(each => each <= limit), numbers.size)
+}
+
+// How much more of a than of b is under some limit, and the lowest limit at which that's so.
+fn surplus(a: [Int], b: [Int]) -> (Percent, Int) {
+  var most: (Percent, Int) = (0, 0)
+  for limit in Set.of(a).keys().filter(each => each != infinite).sorted() {
+    in_a = a.count(each => each <= limit)
+    in_b = b.count(each => each * 10 <= limit * 11)
+    more = share(in_a * b.size - in_b * a.size, a.size * b.size)
+    if more > most.0 { most = (more, limit) }
+  }
+
+  most
+}
+
+fn scale_gap(a: [Int], b: [Int]) -> Percent { max(surplus(a, b).0, surplus(b, a).0) }
+
+fn measure_scale(kind: Trait, real: [Text], generated: [Text], options: Options) -> Measured {
+  slices = slices_of(real, generated, options).map(slice => values(kind, slice))
+  average = slices.flat_map(slice => slice)
+  slice_gaps = slices.map(slice => scale_gap(slice, average))
+
+  is_of_keys = kind is :popularity | :repetition
+  length = if is_of_keys { min(real.size, generated.size) } else { max(real.size, generated.size) }
+  real_values = stretches(real, length).flat_map(stretch => values(kind, stretch))
+  generated_values = stretches(generated, length).flat_map(stretch => values(kind, stretch))
+  (easier, easier_at) = surplus(generated_values, real_values)
+  (harder, harder_at) = surplus(real_values, generated_values)
+
+  (variation, allowed) = tolerance(slice_gaps, options)
+  is_off_both_ways = easier + easier > allowed and harder + harder > allowed
+  is_easier = if is_off_both_ways { easier_at > harder_at } else { easier > harder }
+  limit = if is_easier { easier_at } else { harder_at }
+  example = Example {
+    what: match kind {
+      :popularity => "requests for the top {limit.with_noun("key", "keys")}"
+      :repetition => "hits in an LRU cache of {(limit + 1).with_noun("key", "keys")}"
+      :bursts => "requests at a load of up to {limit.with_commas()} per {options.burst_interval}"
+      else => "requests with a size of up to {limit.with_commas()}"
+    },
+    real: share_up_to(real_values, limit),
+    generated: share_up_to(generated_values, limit),
+  }
+
+  gap = max(easier, harder)
+  evidence = Evidence {
+    gap,
+    variation,
+    allowed,
+    example: if gap > 0 { example } else { none },
+    omission: if is_of_keys { none } else { omitted_top(kind, real, generated, options) },
+  }
+
+  Measured { evidence, lean: if is_easier { :too_easy } else { :too_hard } }
+}
+
+fn omitted_top(kind: Trait, real: [Text], generated: [Text], options: Options) -> Text? {
+  peak = try generated.map(item => number(item)).max()
+  if not is_regular(real, generated, options, item => number(item) * 10 > peak * 11) { return none }
+  if kind is :sizes { return "sizes above {peak.with_commas()}" }
+  "loads above {peak.with_commas()} per {options.burst_interval}"
+}
