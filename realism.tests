@@ -73,3 +73,21 @@ test "sessions of one request leave the order unknown" {
   expect finding.verdict == :unknown(:too_few_observations) and not report.passes()
   expect finding.observations == Observations { real: 400, generated: 0 }
 }
+
+test "a shorter burst interval shows spikes that a second hides" {
+  steady = scripted(["view"], 3000)
+  clumped = steady.map(each => Event { ..each, time: each.time.round_down(1s) })
+  expect compare(clumped, steady).finding(:bursts).verdict == :realistic
+
+  finding = compare(clumped, steady, Options { burst_interval: 100ms }).finding(:bursts)
+  expect finding.verdict == :unrealistic(:too_easy)
+  expect finding.observations == Observations { real: 300, generated: 3000 }
+  expect finding.evidence?.omission == "loads above 1 per 100ms"
+}
+
+test "many events in a few seconds leave the bursts unknown" {
+  report = compare(scripted(["view", "pay"], 3000), scripted(["view", "pay"], 290))
+  finding = report.finding(:bursts)
+  expect finding.verdict == :unknown(:too_few_observations) and not report.passes()
+  expect finding.observations == Observations { real: 300, generated: 29 }
+}

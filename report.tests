@@ -1,5 +1,5 @@
 import ./percent { Percent }
-import ./verdict { Evidence, Observations, Verdict }
+import ./verdict { Evidence, Example, Observations, Verdict }
 
 fn found(kind: Trait, verdict: Verdict, gap: Percent, allowed: Percent) -> Finding {
   evidence = Evidence { gap, variation: 1, allowed, example: none }
@@ -46,4 +46,42 @@ test "an operation's name can't add a line to the text" {
   evidence = Evidence { gap: 1, variation: 1, allowed: 2, example: none, omission: "a\nb\u{1b}" }
   finding = Finding { ..found(:operation_mix, :unrealistic(:too_easy), 1, 2), evidence }
   expect "{Report.ranking([finding])}".ends_with("a\u{fffd}b\u{fffd} are never generated")
+}
+
+test "the text names each verdict, and explains only those that don't pass" {
+  example = Example { what: "reads", real: 40, generated: 70 }
+  evidence = Evidence { gap: 30, variation: 5, allowed: 10, example }
+  within = Evidence { ..evidence, allowed: 30 }
+  base = Finding { ..found(:sizes, :realistic, 1, 2), evidence }
+  report = Report {
+    findings: [
+      Finding { ..base, kind: :popularity, verdict: :unrealistic(:too_easy) },
+      Finding { ..base, kind: :repetition, verdict: :unrealistic(:too_hard) },
+      Finding { ..base, kind: :operation_mix, verdict: :unrealistic(:different) },
+      Finding {
+        ..base,
+        kind: :session_order,
+        verdict: :unrealistic(:too_easy),
+        evidence: Evidence { ..within, omission: "writes" },
+      },
+      Finding { ..base, kind: :bursts, verdict: :unknown(:real_varies_too_much), evidence: within },
+      found(:sizes, :realistic, 1, 2),
+    ],
+  }
+
+  expect "{report}" == """
+    trait          verdict       gap  allowed
+    popularity     too easy   30.00%   10.00%
+    repetition     too hard   30.00%   10.00%
+    operation mix  different  30.00%   10.00%
+    session order  too easy   30.00%   30.00%
+    bursts         unknown    30.00%   30.00%
+    sizes          realistic   1.00%    2.00%
+
+    popularity:     reads are 70.00% of generated, 40.00% of real
+    repetition:     reads are 70.00% of generated, 40.00% of real
+    operation mix:  reads are 70.00% of generated, 40.00% of real
+    session order:  writes are never generated
+    bursts:         the real recording's own slices vary by 5.00%, so try a steadier part of it
+    """
 }
