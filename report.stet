@@ -1,7 +1,6 @@
 // Ranks the findings of a comparison, and writes them out for people.
 
 import unicode
-import ./percent { Hundredths }
 import ./verdict { Finding, Trait, Verdict }
 
 // Has a finding for each trait: first the unrealistic ones, then the unknown ones, and then the
@@ -42,10 +41,11 @@ fn group(finding: Finding) -> Int {
   }
 }
 
-// The gap as a multiple of the one that's allowed.
-fn severity(finding: Finding) -> Hundredths {
+// The gap as a multiple of the one that's allowed, to eight places. Percentages have at most 10,000
+// units, so that's just enough to keep different multiples from tying.
+fn severity(finding: Finding) -> Int {
   evidence = finding.evidence else return 0
-  Hundredths.units(evidence.gap.units * 100 / evidence.allowed.units)
+  evidence.gap.units * 100_000_000 / evidence.allowed.units
 }
 
 // A table of the findings, and then the reasons for each one that doesn't pass.

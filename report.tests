@@ -85,3 +85,10 @@ test "the text names each verdict, and explains only those that don't pass" {
     bursts:         the real recording's own slices vary by 5.00%, so try a steadier part of it
     """
 }
+
+test "the worse of two traits is first, however slight the difference" {
+  // These are 1.00010002 and 1.00010001 times what's allowed, and no two multiples are closer.
+  worse = found(:sizes, :unrealistic(:too_easy), 99.99, 99.98)
+  better = found(:bursts, :unrealistic(:too_easy), 100, 99.99)
+  expect Report.ranking([better, worse]).findings == [worse, better]
+}

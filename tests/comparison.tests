@@ -45,6 +45,7 @@ fn agreed_verdicts(seed: Int) -> List<(Trait, Verdict)> {
     expect report.finding(kind) == plain.finding(kind, real, generated, options)
   }
 
+  expect report.findings.map(plain.rank).is_sorted()
   report.findings.map(finding => (finding.kind, finding.verdict))
 }
 

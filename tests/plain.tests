@@ -38,6 +38,12 @@ fn verdict(measured: Measured, options: Options) -> Verdict {
   :unrealistic(measured.lean)
 }
 
+// Findings are listed with the lowest of these first.
+pub fn rank(found: Finding) -> (Bool, Bool, F64) {
+  multiple = found.evidence.map(each => F64(each.gap.units) / F64(each.allowed.units)) else 0.0
+  (found.verdict is :realistic, found.verdict is :unknown(_), -multiple)
+}
+
 // Lists a trait's observations in time order. They're all text, so that one model can slice them.
 fn observe(kind: Trait, given: [Event], options: Options) -> List<Text> {
   events = given.sorted_by(event => event.time)
