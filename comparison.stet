@@ -7,7 +7,7 @@ import ./mix { Mix, tally }
 import ./omissions { exceeded_peak, omitted_item }
 import ./percent { Percent }
 import ./recording { Recording }
-import ./report { Report }
+import ./report { Report, is_ranked }
 import ./sessions { pairs }
 import ./slices { measure_slices, slice_size, variation_among }
 import ./verdict {
@@ -17,10 +17,12 @@ import ./verdict {
 
 pub fn compare_recordings(real: Recording, generated: Recording, options: Options) -> Report {
   claim every finding in result.findings { is_sound(finding, options) }
+  claim is_ranked(result.findings)
   claim if real == generated {
     every finding in result.findings { is_match(finding) }
   }
 
+  claim result.findings.size == 6
   claim every kind: Trait {
     any finding in result.findings { finding.kind == kind }
   }

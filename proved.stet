@@ -1,8 +1,9 @@
 // Laws about the package's public functions. This file is only here for its proofs.
 
-import ./realism { Event, Interval, Options, compare, profile }
+import ./realism { Event, Interval, Options, Trait, compare, profile }
 import ./recording { is_renaming, renaming_keeps_the_recording }
-import ./verdict { is_match }
+import ./report { is_ranked }
+import ./verdict { is_match, is_sound }
 
 pub proof fn renaming_changes_no_profile(events: [Event], renamed: [Event], interval: Interval) {
   require is_renaming(events, renamed)
@@ -43,5 +44,26 @@ pub proof fn a_few_events_pass_nothing(real: [Event], generated: [Event], option
 pub proof fn a_recording_matches_itself(events: [Event], options: Options) {
   claim if compare(events, events, options) returns report {
     every finding in report.findings { is_match(finding) }
+  }
+}
+
+pub proof fn the_worst_trait_is_first(real: [Event], generated: [Event], options: Options) {
+  claim if compare(real, generated, options) returns report { is_ranked(report.findings) }
+
+  // The harm is a reader who stops at the first line, and takes a failing report for a pass.
+  claim if compare(real, generated, options) returns report {
+    report.passes() == (report.findings[0].verdict is :realistic)
+  }
+}
+
+pub proof fn each_trait_is_judged_once(real: [Event], generated: [Event], options: Options) {
+  claim if compare(real, generated, options) returns report {
+    report.findings.size == 6 and every kind: Trait {
+      any finding in report.findings { finding.kind == kind }
+    }
+  }
+
+  claim if compare(real, generated, options) returns report {
+    every finding in report.findings { is_sound(finding, options) }
   }
 }

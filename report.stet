@@ -1,7 +1,9 @@
 // Ranks the findings of a comparison, and writes them out for people.
 
+part proofs/report
+
 import unicode
-import ./verdict { Finding, Trait, Verdict }
+import ./verdict { Evidence, Finding, Trait, Verdict }
 
 // Has a finding for each trait: first the unrealistic ones, then the unknown ones, and then the
 // realistic ones. Within each group, the most severe comes first.
@@ -9,17 +11,39 @@ pub data Report { findings: List<Finding> }
 
 internal fn Report.ranking(take findings: List<Finding>) -> Report {
   claim is_permutation(result.findings, old findings)
-  claim every i, later in result.findings {
-    every earlier in result.findings[..i] { may_precede(earlier, later) }
-  }
+  claim is_ranked(result.findings)
 
   findings.sort_by(finding => (group(finding), -severity(finding)))
+  prove every later in 0..findings.size {
+    every earlier in 0..later { may_precede(findings[earlier], findings[later]) }
+  } by {
+    severity_is_exact(findings[earlier], findings[later])
+  }
+
   Report { findings }
 }
 
-pub spec fn may_precede(earlier: Finding, later: Finding) -> Bool {
-  group(earlier) < group(later)
-    or (group(earlier) == group(later) and severity(earlier) >= severity(later))
+pub spec fn is_ranked(findings: [Finding]) -> Bool {
+  every later in 0..findings.size {
+    every earlier in 0..later { may_precede(findings[earlier], findings[later]) }
+  }
+}
+
+// This mustn't use `group` or `severity`, since it's what checks them.
+spec fn may_precede(earlier: Finding, later: Finding) -> Bool {
+  is_as_bad = is_as_far_over(earlier.evidence, later.evidence)
+  match earlier.verdict {
+    :unrealistic(_) => later.verdict is not :unrealistic(_) or is_as_bad
+    :unknown(_) => later.verdict is :realistic or (later.verdict is :unknown(_) and is_as_bad)
+    :realistic => later.verdict is :realistic and is_as_bad
+  }
+}
+
+// Compares gap / allowed as exact fractions. No evidence counts as no gap.
+spec fn is_as_far_over(first: Evidence?, second: Evidence?) -> Bool {
+  b = second else return true
+  a = first else return b.gap == 0
+  a.gap.units * b.allowed.units >= b.gap.units * a.allowed.units
 }
 
 // Whether every trait is realistic. An unknown trait doesn't pass.

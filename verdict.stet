@@ -44,7 +44,7 @@ pub data Evidence {
   example: Example?,
   // Names something that real traffic does regularly and the generated traffic never does.
   omission: Text? = none,
-}
+} where allowed > 0
 
 pub data Observations { real: Int, generated: Int }
 

@@ -1,0 +1,26 @@
+// Shows that rounding a severity never makes two different ones tie.
+
+part of report
+
+proof fn severity_is_exact(first: Finding, second: Finding) {
+  claim if severity(first) >= severity(second) { is_as_far_over(first.evidence, second.evidence) }
+
+  if first.evidence is some(a) and second.evidence is some(b) {
+    eight_places_are_enough(a.gap.units, a.allowed.units, b.gap.units, b.allowed.units)
+  }
+}
+
+// Two such fractions differ by at least 1 / (b * d), if they differ at all.
+proof fn eight_places_are_enough(a: Int, b: Int, c: Int, d: Int) {
+  require a >= 0, c >= 0, 0 < b <= 10_000, 0 < d <= 10_000
+  claim if a * 100_000_000 / b >= c * 100_000_000 / d { a * d >= c * b }
+
+  rounded = c * 100_000_000 / d
+  if a * 100_000_000 / b >= rounded {
+    prove a * 100_000_000 >= rounded * b
+    prove a * d * 100_000_000 >= rounded * b * d
+    prove c * 100_000_000 < rounded * d + d
+    prove c * b * 100_000_000 < rounded * b * d + b * d
+    prove b * d <= 100_000_000
+  }
+}
