@@ -1,8 +1,14 @@
 // Laws about the package's public functions. This file is only here for its proofs.
 
-import ./realism { Event, Interval, Options, Trait, compare, profile }
-import ./recording { is_renaming, renaming_keeps_the_recording }
+part proofs/laws
+
+import ./meaning { completes_pair, is_next_in_session, times_of_pair }
+import ./realism { Event, Interval, Options, Pair, Trait, compare, profile }
+import ./recording {
+  Recording, is_recording_of, is_renaming, is_time_order, order_of, renaming_keeps_the_recording,
+}
 import ./report { is_ranked }
+import ./sessions { completes, is_latest, occurrences }
 import ./verdict { is_match, is_sound }
 
 pub proof fn renaming_changes_no_profile(events: [Event], renamed: [Event], interval: Interval) {
@@ -30,6 +36,27 @@ pub proof fn renaming_changes_no_report(
   // A comparison sees only the two Recordings, and neither of those changes.
   renaming_keeps_the_recording(real, renamed_real)
   renaming_keeps_the_recording(generated, renamed_generated)
+}
+
+pub proof fn pairs_are_exact(events: [Event], interval: Interval, pair: Pair) {
+  claim if profile(events, interval) returns found {
+    (found.pairs.get(pair) else 0) == times_of_pair(events, pair)
+  }
+
+  pairs_by_rows(Recording.of(events), events, order_of(events), pair)
+}
+
+// The harm is a step that no user took, made from the requests of two of them.
+pub proof fn no_pair_crosses_sessions(events: [Event], interval: Interval, pair: Pair) {
+  require every a in events {
+    every b in events {
+      if a.operation == pair.first and b.operation == pair.next { a.session != b.session }
+    }
+  }
+
+  claim if profile(events, interval) returns found { (found.pairs.get(pair) else 0) == 0 }
+
+  pairs_are_exact(events, interval, pair)
 }
 
 // The harm to rule out is a load test that's approved on almost no data.

@@ -1,6 +1,8 @@
 // Puts events in time order, and replaces the names of keys and sessions with numbers. Everything
 // else in the package works from a Recording, so no result can depend on those names.
 
+import ./meaning { is_earlier }
+
 // One request, real or generated.
 pub data Event { time: Moment, session: Text, operation: Text, key: Text, size: Size }
 
@@ -14,10 +16,11 @@ pub data Recording {
 } where times.size == sessions.size == operations.size == keys.size == sizes.size
 
 pub fn Recording.of(events: [Event]) -> Recording {
-  times = events.map(event => event.time)
-  order = time_order(times)
+  claim is_recording_of(result, events, order_of(events))
+
+  order = order_of(events)
   Recording {
-    times: order.map(at => times[at]),
+    times: order.map(at => events[at].time),
     sessions: anonymize(order.map(at => events[at].session)),
     operations: order.map(at => events[at].operation),
     keys: anonymize(order.map(at => events[at].key)),
@@ -25,10 +28,47 @@ pub fn Recording.of(events: [Event]) -> Recording {
   }
 }
 
+pub fn order_of(events: [Event]) -> List<Int> { time_order(events.map(event => event.time)) }
+
+// Whether `order` has each event's position once, from the earliest to the latest.
+pub spec fn is_time_order(events: [Event], order: [Int]) -> Bool {
+  order.size == events.size
+    and is_permutation(order, range_list(0, events.size))
+    and every i in 0..order.size {
+      0 <= order[i] < events.size
+        and every j in 0..order.size { is_earlier(events, order[i], order[j]) == (i < j) }
+    }
+}
+
+// Row i is the event at `order[i]`, and two rows share a number exactly when they shared a name.
+pub spec fn is_recording_of(recording: Recording, events: [Event], order: [Int]) -> Bool {
+  is_time_order(events, order)
+    and recording.times.size == events.size
+    and every i in 0..order.size {
+      event = events[order[i]]
+      recording.times[i] == event.time
+        and recording.operations[i] == event.operation
+        and recording.sizes[i] == event.size
+        and every j in 0..order.size {
+          (recording.sessions[i] == recording.sessions[j])
+              == (event.session == events[order[j]].session)
+            and (recording.keys[i] == recording.keys[j]) == (event.key == events[order[j]].key)
+        }
+    }
+}
+
 // Returns the positions from earliest to latest. Ties stay in the order given, since breaking them
 // by a key or a session would let a renaming change the results.
 fn time_order(times: [Moment]) -> List<Int> {
+  claim is_permutation(result, range_list(0, times.size))
+  claim every j, later in result {
+    every i in 0..j {
+      times[result[i]] < times[later] or (times[result[i]] == times[later] and result[i] < later)
+    }
+  }
+
   var order = List.filled_by(times.size, at => Int(at))
+  prove identical(order, range_list(0, times.size))
   order.sort_by_int(at => times[at].micros())
   order
 }

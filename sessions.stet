@@ -29,17 +29,19 @@ pub fn pairs(sessions: [Int], operations: [Text]) -> List<Pair> {
 
 // How many of the events before `end` complete this pair.
 pub spec fn occurrences(sessions: [Int], operations: [Text], pair: Pair, end: Int) -> Int {
-  if not 0 < end <= min(sessions.size, operations.size) { return 0 }
-  at = end - 1
-  completes = operations[at] == pair.next and any before in 0..at {
-    is_latest(sessions, sessions[at], before, at) and operations[before] == pair.first
-  }
+  range_list(0, end).count(at => completes(sessions, operations, pair, at))
+}
 
-  occurrences(sessions, operations, pair, at) + Int(completes)
+pub spec fn completes(sessions: [Int], operations: [Text], pair: Pair, at: Int) -> Bool {
+  0 <= at < min(sessions.size, operations.size)
+    and operations[at] == pair.next
+    and any before in 0..at {
+      is_latest(sessions, sessions[at], before, at) and operations[before] == pair.first
+    }
 }
 
 // Whether the event at `last` is the session's last one before `end`.
-spec fn is_latest(sessions: [Int], session: Int, last: Int, end: Int) -> Bool {
+pub spec fn is_latest(sessions: [Int], session: Int, last: Int, end: Int) -> Bool {
   0 <= last < end <= sessions.size
     and sessions[last] == session
     and every later in last + 1..end { sessions[later] != session }

@@ -1,0 +1,37 @@
+// Says what the package's counts mean, in terms of the events as they were given. Only claims use
+// this, and it shares no code with what it describes. Events are named by their positions.
+
+import ./recording { Event }
+import ./sessions { Pair }
+
+// Events at the same time happened in the order given.
+pub spec fn is_earlier(events: [Event], a: Int, b: Int) -> Bool {
+  0 <= a < events.size
+    and 0 <= b < events.size
+    and (events[a].time < events[b].time or (events[a].time == events[b].time and a < b))
+}
+
+// Whether b is the very next event of a's session.
+pub spec fn is_next_in_session(events: [Event], a: Int, b: Int) -> Bool {
+  is_earlier(events, a, b)
+    and events[a].session == events[b].session
+    and every other in 0..events.size {
+      if is_between(events, a, other, b) { events[other].session != events[b].session }
+    }
+}
+
+pub spec fn is_between(events: [Event], a: Int, middle: Int, b: Int) -> Bool {
+  is_earlier(events, a, middle) and is_earlier(events, middle, b)
+}
+
+pub spec fn completes_pair(events: [Event], at: Int, pair: Pair) -> Bool {
+  any before in 0..events.size {
+    is_next_in_session(events, before, at)
+      and events[before].operation == pair.first
+      and events[at].operation == pair.next
+  }
+}
+
+pub spec fn times_of_pair(events: [Event], pair: Pair) -> Int {
+  range_list(0, events.size).count(at => completes_pair(events, at, pair))
+}

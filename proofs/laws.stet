@@ -1,0 +1,63 @@
+// Carries what's proved of a Recording's rows back to the events that it was made from.
+
+part of proved
+
+// A count is the same over the rows as over the events, if each row agrees with its event.
+proof fn count_by_rows(order: [Int], of_row: fn(Int) -> Bool, of_event: fn(Int) -> Bool) {
+  require is_permutation(order, range_list(0, order.size))
+  require every row in 0..order.size { of_row(row) == of_event(order[row]) }
+  claim range_list(0, order.size).count(of_row) == range_list(0, order.size).count(of_event)
+
+  prove every end in 0..=order.size {
+    range_list(0, end).count(of_row) == order[..end].count(of_event)
+  }
+
+  prove order.count(of_event) == range_list(0, order.size).count(of_event)
+}
+
+proof fn every_event_has_a_row(events: [Event], order: [Int]) {
+  require is_time_order(events, order)
+  claim every at in 0..events.size { order.has(at) } by {
+    prove range_list(0, events.size)[at] == at
+  }
+}
+
+proof fn pairs_by_rows(recording: Recording, events: [Event], order: [Int], pair: Pair) {
+  require is_recording_of(recording, events, order)
+  claim occurrences(recording.sessions, recording.operations, pair, events.size)
+    == times_of_pair(events, pair)
+
+  prove every row in 0..order.size {
+    completes(recording.sessions, recording.operations, pair, row)
+      == completes_pair(events, order[row], pair)
+  } by {
+    prove every before in 0..order.size {
+      is_latest(recording.sessions, recording.sessions[row], before, row)
+        == is_next_in_session(events, order[before], order[row])
+    } by {
+      next_in_session_by_rows(recording, events, order, before, row)
+    }
+
+    every_event_has_a_row(events, order)
+  }
+
+  count_by_rows(
+    order,
+    row => completes(recording.sessions, recording.operations, pair, row),
+    at => completes_pair(events, at, pair),
+  )
+}
+
+proof fn next_in_session_by_rows(
+  recording: Recording,
+  events: [Event],
+  order: [Int],
+  before: Int,
+  row: Int,
+) {
+  require is_recording_of(recording, events, order), 0 <= before < order.size, 0 <= row < order.size
+  claim is_latest(recording.sessions, recording.sessions[row], before, row)
+    == is_next_in_session(events, order[before], order[row])
+
+  every_event_has_a_row(events, order)
+}
