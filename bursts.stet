@@ -9,9 +9,14 @@ pub type Interval = Duration where it > 0s
 // request, so it doesn't matter when a recording was made. The times have to be in order.
 pub fn loads(times: [Moment], interval: Interval) -> List<Int> {
   claim result.sum() == times.size and result.size <= times.size
+  claim result.size == busy_count(times, interval, times.size)
 
   var counts = List<Int>(), current = 0
-  for time in times {
+  for at, time in times {
+    invariant counts.size == busy_count(times, interval, at)
+    invariant counts.is_empty() == (at == 0)
+    invariant if at > 0 { current == (times[at - 1] - times[0]) / interval }
+
     number = (time - times[0]) / interval
     if counts.is_empty() or number != current {
       counts.push(1)
@@ -23,6 +28,16 @@ pub fn loads(times: [Moment], interval: Interval) -> List<Int> {
   }
 
   counts
+}
+
+// How many of the times before `end` are in another interval than the time before them.
+pub spec fn busy_count(times: [Moment], interval: Interval, end: Int) -> Int {
+  range_list(0, end).count(at => changes_interval(times, interval, at))
+}
+
+pub spec fn changes_interval(times: [Moment], interval: Interval, at: Int) -> Bool {
+  if not 0 < at < times.size { return at == 0 }
+  (times[at] - times[0]) / interval != (times[at - 1] - times[0]) / interval
 }
 
 // Observes each request by the load of its interval. A short spike holds few of the intervals but

@@ -1,6 +1,6 @@
 // Measures the gap in each trait, and the real recording's variation in it.
 
-import ./bursts { crowding, loads }
+import ./bursts { busy_count, crowding, loads }
 import ./distribution { Distribution, Shift }
 import ./key_use { popularity, repetition }
 import ./mix { Mix, tally }
@@ -8,7 +8,7 @@ import ./omissions { exceeded_peak, omitted_item }
 import ./percent { Percent }
 import ./recording { Recording }
 import ./report { Report, is_ranked }
-import ./sessions { pairs }
+import ./sessions { pair_count, pairs }
 import ./slices { measure_slices, slice_size, variation_among }
 import ./verdict {
   Evidence, Example, Finding, Observations, Options, Trait, allowed_gap, is_enough, is_match,
@@ -28,8 +28,8 @@ pub fn compare_recordings(real: Recording, generated: Recording, options: Option
   }
 
   claim every finding in result.findings {
-    finding.observations.real <= real.times.size
-      and finding.observations.generated <= generated.times.size
+    finding.observations.real == observed(finding.kind, real, options)
+      and finding.observations.generated == observed(finding.kind, generated, options)
   }
 
   // Pairs are found before any slicing, so that none is lost at the edge of a slice.
@@ -56,6 +56,15 @@ pub fn compare_recordings(real: Recording, generated: Recording, options: Option
     compare_scales(:bursts, loads(real.times, interval), loads(generated.times, interval), options),
     compare_scales(:sizes, real.sizes, generated.sizes, options),
   ])
+}
+
+spec fn observed(kind: Trait, recording: Recording, options: Options) -> Int {
+  events = recording.times.size
+  match kind {
+    :session_order => pair_count(recording.sessions, events)
+    :bursts => busy_count(recording.times, options.burst_interval, events)
+    :operation_mix | :popularity | :repetition | :sizes => events
+  }
 }
 
 fn compare_mixes<T: Key + Copy + Owned>(

@@ -1,8 +1,10 @@
 // Says what the package's counts mean, in terms of the events as they were given. Only claims use
 // this, and it shares no code with what it describes. Events are named by their positions.
 
+import ./bursts { Interval }
 import ./recording { Event }
 import ./sessions { Pair }
+import ./verdict { Trait }
 
 // Events at the same time happened in the order given.
 pub spec fn is_earlier(events: [Event], a: Int, b: Int) -> Bool {
@@ -34,4 +36,34 @@ pub spec fn completes_pair(events: [Event], at: Int, pair: Pair) -> Bool {
 
 pub spec fn times_of_pair(events: [Event], pair: Pair) -> Int {
   range_list(0, events.size).count(at => completes_pair(events, at, pair))
+}
+
+// How many observations the events give of a trait.
+pub spec fn observations_of(kind: Trait, events: [Event], interval: Interval) -> Int {
+  positions = range_list(0, events.size)
+  match kind {
+    :session_order => positions.count(at => continues_session(events, at))
+    :bursts => positions.count(at => opens_interval(events, at, interval))
+    :operation_mix | :popularity | :repetition | :sizes => events.size
+  }
+}
+
+pub spec fn continues_session(events: [Event], at: Int) -> Bool {
+  any before in 0..events.size {
+    is_earlier(events, before, at) and events[before].session == events[at].session
+  }
+}
+
+// Each interval that has any events has exactly one of these.
+pub spec fn opens_interval(events: [Event], at: Int, interval: Interval) -> Bool {
+  start = earliest_time(events)
+  every before in 0..events.size {
+    if is_earlier(events, before, at) {
+      (events[before].time - start) / interval != (events[at].time - start) / interval
+    }
+  }
+}
+
+pub spec fn earliest_time(events: [Event]) -> Moment {
+  events.map(event => event.time).min() else Moment.epoch()
 }

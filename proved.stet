@@ -2,13 +2,17 @@
 
 part proofs/laws
 
-import ./meaning { completes_pair, is_next_in_session, times_of_pair }
+import ./bursts { busy_count, changes_interval }
+import ./meaning {
+  completes_pair, continues_session, earliest_time, is_next_in_session, observations_of,
+  opens_interval, times_of_pair,
+}
 import ./realism { Event, Interval, Options, Pair, Trait, compare, profile }
 import ./recording {
   Recording, is_recording_of, is_renaming, is_time_order, order_of, renaming_keeps_the_recording,
 }
 import ./report { is_ranked }
-import ./sessions { completes, is_latest, occurrences }
+import ./sessions { completes, has_earlier, is_latest, occurrences, pair_count }
 import ./verdict { is_match, is_sound }
 
 pub proof fn renaming_changes_no_profile(events: [Event], renamed: [Event], interval: Interval) {
@@ -57,6 +61,44 @@ pub proof fn no_pair_crosses_sessions(events: [Event], interval: Interval, pair:
   claim if profile(events, interval) returns found { (found.pairs.get(pair) else 0) == 0 }
 
   pairs_are_exact(events, interval, pair)
+}
+
+pub proof fn observations_are_exact(real: [Event], generated: [Event], options: Options) {
+  claim if compare(real, generated, options) returns report {
+    every finding in report.findings {
+      finding.observations.real == observations_of(finding.kind, real, options.burst_interval)
+        and finding.observations.generated
+          == observations_of(finding.kind, generated, options.burst_interval)
+    }
+  }
+
+  steps_by_rows(Recording.of(real), real, order_of(real))
+  steps_by_rows(Recording.of(generated), generated, order_of(generated))
+  busy_intervals_by_rows(Recording.of(real), real, order_of(real), options.burst_interval)
+  busy_intervals_by_rows(
+    Recording.of(generated),
+    generated,
+    order_of(generated),
+    options.burst_interval,
+  )
+}
+
+pub proof fn too_few_observations_cannot_pass(
+  real: [Event],
+  generated: [Event],
+  options: Options,
+  kind: Trait,
+) {
+  require observations_of(kind, generated, options.burst_interval) < options.min_observations
+    or observations_of(kind, real, options.burst_interval)
+      < options.slices * options.min_observations
+  claim if compare(real, generated, options) returns report {
+    not report.passes() and every finding in report.findings {
+      if finding.kind == kind { finding.verdict is :unknown(:too_few_observations) }
+    }
+  }
+
+  observations_are_exact(real, generated, options)
 }
 
 // The harm to rule out is a load test that's approved on almost no data.

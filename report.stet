@@ -54,6 +54,8 @@ export fn Report.passes(self) -> Bool {
 }
 
 export fn Report.finding(self, kind: Trait) -> Finding {
+  claim result.kind == kind and @findings.has(result)
+
   @findings.first_where(finding => finding.kind == kind) else panic("a report has every trait")
 }
 

@@ -6,7 +6,7 @@ pub data Pair { first: Text, next: Text }
 // Returns a pair for each event that isn't the first of its session, in the order of those events.
 pub fn pairs(sessions: [Int], operations: [Text]) -> List<Pair> {
   require sessions.size == operations.size
-  claim result.size <= sessions.size
+  claim result.size == pair_count(sessions, sessions.size) and result.size <= sessions.size
   claim every pair: Pair {
     result.count(found => found == pair) == occurrences(sessions, operations, pair, sessions.size)
   }
@@ -15,6 +15,7 @@ pub fn pairs(sessions: [Int], operations: [Text]) -> List<Pair> {
   for at, session in sessions {
     invariant every done in 0..at { latest.has(sessions[done]) }
     invariant every known, last in latest { is_latest(sessions, known, last, at) }
+    invariant found.size == pair_count(sessions, at)
     invariant every pair: Pair {
       found.count(each => each == pair) == occurrences(sessions, operations, pair, at)
     }
@@ -25,6 +26,15 @@ pub fn pairs(sessions: [Int], operations: [Text]) -> List<Pair> {
   }
 
   found
+}
+
+// How many of the events before `end` aren't the first of their session.
+pub spec fn pair_count(sessions: [Int], end: Int) -> Int {
+  range_list(0, end).count(at => has_earlier(sessions, at))
+}
+
+pub spec fn has_earlier(sessions: [Int], at: Int) -> Bool {
+  at < sessions.size and any before in 0..at { sessions[before] == sessions[at] }
 }
 
 // How many of the events before `end` complete this pair.

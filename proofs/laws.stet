@@ -61,3 +61,54 @@ proof fn next_in_session_by_rows(
 
   every_event_has_a_row(events, order)
 }
+
+proof fn steps_by_rows(recording: Recording, events: [Event], order: [Int]) {
+  require is_recording_of(recording, events, order)
+  claim pair_count(recording.sessions, events.size)
+    == range_list(0, events.size).count(at => continues_session(events, at))
+
+  every_event_has_a_row(events, order)
+  count_by_rows(
+    order,
+    row => has_earlier(recording.sessions, row),
+    at => continues_session(events, at),
+  )
+}
+
+proof fn busy_intervals_by_rows(
+  recording: Recording,
+  events: [Event],
+  order: [Int],
+  interval: Interval,
+) {
+  require is_recording_of(recording, events, order)
+  claim busy_count(recording.times, interval, events.size)
+    == range_list(0, events.size).count(at => opens_interval(events, at, interval))
+
+  times = recording.times
+  every_event_has_a_row(events, order)
+  prove every row in 0..order.size {
+    changes_interval(times, interval, row) == opens_interval(events, order[row], interval)
+  } by {
+    prove times[0] == earliest_time(events)
+    prove every before in 0..row {
+      (times[before] - times[0]) / interval
+        <= (times[row - 1] - times[0]) / interval
+        <= (times[row] - times[0]) / interval
+    } by {
+      intervals_rise(times[before] - times[0], times[row - 1] - times[0], interval)
+      intervals_rise(times[row - 1] - times[0], times[row] - times[0], interval)
+    }
+  }
+
+  count_by_rows(
+    order,
+    row => changes_interval(times, interval, row),
+    at => opens_interval(events, at, interval),
+  )
+}
+
+proof fn intervals_rise(sooner: Duration, later: Duration, interval: Interval) {
+  require 0s <= sooner <= later
+  claim sooner / interval <= later / interval
+}
