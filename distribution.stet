@@ -18,10 +18,18 @@ pub type Distribution { pub readonly steps: List<Step>, pub readonly total: Int 
 // Takes the number of observations of each value.
 internal fn Distribution.of(counts: Map<Int, Int>, infinite: Size = 0) -> Distribution {
   require counts.all((_, count) => count >= 0)
+  claim every limit: Int {
+    running_at(result.steps, limit) == sum_up_to(counts.entry_list(), limit)
+  }
+
+  claim result.total == counts.values().sum() + infinite
 
   var entries = counts.entry_list(), steps = List<Step>(), running = 0
   entries.sort_by_int(entry => entry.key)
-  for entry in entries {
+  for at, entry in entries {
+    invariant running == entries[..at].sum(each => each.value)
+    invariant every limit: Int { running_at(steps, limit) == sum_up_to(entries[..at], limit) }
+
     running += entry.value
     steps.push(Step { value: entry.key, running })
   }
@@ -29,8 +37,20 @@ internal fn Distribution.of(counts: Map<Int, Int>, infinite: Size = 0) -> Distri
   Distribution { steps, total: running + infinite }
 }
 
+// The running count of the last step that's within the limit.
+pub spec fn running_at(steps: [Step], limit: Int) -> Int {
+  last = steps.last() else return 0
+  if last.value <= limit { last.running } else { running_at(steps[..steps.size - 1], limit) }
+}
+
+// Adds up the counts of the values that are within the limit.
+pub spec fn sum_up_to(counts: [MapEntry<Int, Int>], limit: Int) -> Int {
+  counts.sum(entry => if entry.key <= limit { entry.value } else { 0 })
+}
+
 // Returns how many observations are no larger than the value.
 export fn Distribution.at_most(self, value: Int) -> Int {
+  claim result == running_at(@steps, value)
   claim every step in @steps {
     if step.value <= value { step.running <= result }
   }
