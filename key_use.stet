@@ -1,7 +1,10 @@
 // Measures how requests are spread over keys, and how soon a key is asked for again.
 
-import ./distribution { Distribution }
+part proofs/key_use
+
+import ./distribution { Distribution, running_at, sum_up_to }
 import ./mix { tally }
+import ./sessions { is_latest }
 
 // Observes each request's key by its rank, where 1 is the most requested. Keys that tie have equal
 // counts, so it doesn't matter which of them ranks first.
@@ -15,36 +18,112 @@ pub fn popularity(keys: [Int]) -> Distribution {
 // Observes each request's reuse distance: the number of different other keys that were asked for
 // since its own key last was. An LRU cache of n keys serves the requests whose distance is under n.
 pub fn repetition(keys: [Int]) -> Distribution {
+  claim every limit: Int {
+    running_at(result.steps, limit) == reuses_within(keys, limit, keys.size)
+  }
+
+  claim result.total == keys.size
+
   var latest = Map<Int, Int>(), repeated = Marks.new(keys.size), distances = Map<Int, Int>()
   for at, key in keys {
+    invariant every done in 0..at { latest.has(keys[done]) }
+    invariant every known, last in latest { is_latest(keys, known, last, at) }
+    invariant repeated.sums.size == keys.size
+    invariant repeated.marked.size == at - latest.size
+    invariant every each in repeated.marked { each < at }
+    invariant every from in 0..=at {
+      repeated.marked.size - marks_before(repeated.marked, from)
+        == at - from - different_keys(keys, from, at)
+    }
+
+    invariant every _, count in distances { 0 <= count <= at }
+    invariant distances.values().sum() == at - latest.size
+    invariant every limit: Int {
+      sum_up_to(distances.entry_list(), limit) == reuses_within(keys, limit, at)
+    }
+
+    prove every from in 0..=at {
+      is_new_since(keys, from, at) == ((latest.get(key) else -1) < from)
+    }
+
     before = latest.put(key, at) else continue
 
     // Each key in between has exactly one use there that hasn't been repeated yet. Every request
     // so far either brought a new key or marked one position, which gives the number of marks.
     marks = at - latest.size
-    distances.increment(at - before - 1 - (marks - repeated.count_before(before)))
+    distance = at - before - 1 - (marks - repeated.count_before(before))
+    prove distance == different_keys(keys, before + 1, at) by { drop_only_use(keys, before, at) }
+    prove every limit: Int { is_reuse_within(keys, limit, at) == (distance <= limit) }
+    distances.increment(distance)
     repeated.mark(before)
   }
 
   Distribution.of(distances, infinite: latest.size)
 }
 
-// A set of positions, kept as a Fenwick tree so that counting them takes logarithmic time.
-type Marks { sums: List<Int> }
+// How many of the requests before `end` have a reuse distance that's within the limit.
+pub spec fn reuses_within(keys: [Int], limit: Int, end: Int) -> Int {
+  range_list(0, end).count(at => is_reuse_within(keys, limit, at))
+}
 
-fn Marks.new(size: Size) -> Marks { Marks { sums: List.filled(size, 0) } }
-
-fn Marks.mark(edit self, position: Int) {
-  var at = position
-  while at < @sums.size {
-    @sums[at] += 1
-    at |= at + 1
+pub spec fn is_reuse_within(keys: [Int], limit: Int, at: Int) -> Bool {
+  at < keys.size and any before in 0..at {
+    is_latest(keys, keys[at], before, at) and different_keys(keys, before + 1, at) <= limit
   }
 }
 
-fn Marks.count_before(self, position: Int) -> Int {
-  var end = position, count = 0
+pub spec fn different_keys(keys: [Int], from: Int, end: Int) -> Int {
+  range_list(0, end).count(at => is_new_since(keys, from, at))
+}
+
+// Whether this is its key's first use at or after `from`.
+pub spec fn is_new_since(keys: [Int], from: Int, at: Int) -> Bool {
+  0 <= from <= at < keys.size and every earlier in from..at { keys[earlier] != keys[at] }
+}
+
+// A set of positions, kept as a Fenwick tree so that counting them takes logarithmic time.
+type Marks { sums: List<Int>, marked: ProofOnly<List<Int>> = proof_only([]) }
+  claim every each in @marked { each >= 0 }
+  claim every index, sum in @sums { sum == @marked.count(each => covers(index, each)) }
+
+spec fn marks_before(marked: [Int], end: Int) -> Int { marked.count(each => each < end) }
+
+fn Marks.new(size: Size) -> Marks { Marks { sums: List.filled(size, 0) } }
+
+fn Marks.mark(edit self, position: Size) {
+  claim @marked == old @marked + [position] and @sums.size == old @sums.size
+
+  var at = Int(position)
+  proof covers_itself(position)
+  while at < @sums.size {
+    invariant covers(at, position) and @sums.size == old @sums.size
+    invariant every index, sum in @sums {
+      sum == (old @sums)[index] + Int(index < at and covers(index, position))
+    }
+
+    proof next_cover(at, position)
+    prove every index in 0..@sums.size {
+      if at < index < (at | (at + 1)) { not covers(index, position) }
+    } by {
+      no_cover_between(at, position, index)
+    }
+
+    @sums[at] += 1
+    at |= at + 1
+  }
+
+  @marked = proof_only(@marked + [position])
+}
+
+fn Marks.count_before(self, position: Size) -> Int {
+  claim result == marks_before(@marked, position)
+
+  var end = Int(position), count = 0
   while end > 0 {
+    invariant 0 <= end <= position
+    invariant count + marks_before(@marked, end) == marks_before(@marked, position)
+
+    proof split_at_cover(@marked, end)
     count += @sums[end - 1]
     end &= end - 1
   }
