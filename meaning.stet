@@ -38,6 +38,35 @@ pub spec fn times_of_pair(events: [Event], pair: Pair) -> Int {
   range_list(0, events.size).count(at => completes_pair(events, at, pair))
 }
 
+// How many events repeat a key, with at most `limit` different other keys since its last use.
+pub spec fn repeats_within(events: [Event], limit: Int) -> Int {
+  range_list(0, events.size).count(at => is_repeat_within(events, at, limit))
+}
+
+pub spec fn is_repeat_within(events: [Event], at: Int, limit: Int) -> Bool {
+  any before in 0..events.size {
+    is_next_use(events, before, at) and keys_between(events, before, at) <= limit
+  }
+}
+
+// Whether b is the very next use of a's key.
+pub spec fn is_next_use(events: [Event], a: Int, b: Int) -> Bool {
+  is_earlier(events, a, b) and events[a].key == events[b].key and every other in 0..events.size {
+    if is_between(events, a, other, b) { events[other].key != events[b].key }
+  }
+}
+
+// Counts each key that's used between a and b once, at its first use there.
+pub spec fn keys_between(events: [Event], a: Int, b: Int) -> Int {
+  range_list(0, events.size).count(at => brings_key_between(events, a, at, b))
+}
+
+pub spec fn brings_key_between(events: [Event], a: Int, at: Int, b: Int) -> Bool {
+  is_between(events, a, at, b) and every other in 0..events.size {
+    if is_between(events, a, other, at) { events[other].key != events[at].key }
+  }
+}
+
 // How many observations the events give of a trait.
 pub spec fn observations_of(kind: Trait, events: [Event], interval: Interval) -> Int {
   positions = range_list(0, events.size)

@@ -1,8 +1,8 @@
 // Describes one recording, without judging it.
 
 import ./bursts { Interval, crowding, loads }
-import ./distribution { Distribution }
-import ./key_use { popularity, repetition }
+import ./distribution { Distribution, running_at }
+import ./key_use { popularity, repetition, reuses_within }
 import ./mix { tally }
 import ./recording { Recording }
 import ./sessions { Pair, occurrences, pairs }
@@ -30,6 +30,12 @@ pub fn profile_of(recording: Recording, burst_interval: Interval) -> Profile {
   claim every pair: Pair {
     (result.pairs.get(pair) else 0)
       == occurrences(recording.sessions, recording.operations, pair, recording.sessions.size)
+  }
+
+  claim result.repetition.total == recording.keys.size
+  claim every limit: Int {
+    running_at(result.repetition.steps, limit)
+      == reuses_within(recording.keys, limit, recording.keys.size)
   }
 
   times = recording.times

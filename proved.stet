@@ -3,9 +3,11 @@
 part proofs/laws
 
 import ./bursts { busy_count, changes_interval }
+import ./key_use { different_keys, is_new_since, is_reuse_within, reuses_within }
 import ./meaning {
-  completes_pair, continues_session, earliest_time, is_next_in_session, observations_of,
-  opens_interval, times_of_pair,
+  brings_key_between, completes_pair, continues_session, earliest_time, is_next_in_session,
+  is_next_use, is_repeat_within, keys_between, observations_of, opens_interval, repeats_within,
+  times_of_pair,
 }
 import ./realism { Event, Interval, Options, Pair, Trait, compare, profile }
 import ./recording {
@@ -61,6 +63,23 @@ pub proof fn no_pair_crosses_sessions(events: [Event], interval: Interval, pair:
   claim if profile(events, interval) returns found { (found.pairs.get(pair) else 0) == 0 }
 
   pairs_are_exact(events, interval, pair)
+}
+
+pub proof fn reuse_distances_are_exact(events: [Event], interval: Interval, limit: Int) {
+  claim if profile(events, interval) returns found {
+    found.repetition.at_most(limit) == repeats_within(events, limit)
+      and found.repetition.total == events.size
+  }
+
+  reuses_by_rows(Recording.of(events), events, order_of(events), limit)
+}
+
+// The harm is a cache hit that's promised to traffic which can't have any.
+pub proof fn new_keys_are_never_hits(events: [Event], interval: Interval, limit: Int) {
+  require events.all_distinct(event => event.key)
+  claim if profile(events, interval) returns found { found.repetition.at_most(limit) == 0 }
+
+  reuse_distances_are_exact(events, interval, limit)
 }
 
 pub proof fn observations_are_exact(real: [Event], generated: [Event], options: Options) {

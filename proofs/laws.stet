@@ -112,3 +112,73 @@ proof fn intervals_rise(sooner: Duration, later: Duration, interval: Interval) {
   require 0s <= sooner <= later
   claim sooner / interval <= later / interval
 }
+
+proof fn reuses_by_rows(recording: Recording, events: [Event], order: [Int], limit: Int) {
+  require is_recording_of(recording, events, order)
+  claim reuses_within(recording.keys, limit, events.size) == repeats_within(events, limit)
+
+  keys = recording.keys
+  prove every row in 0..order.size {
+    is_reuse_within(keys, limit, row) == is_repeat_within(events, order[row], limit)
+  } by {
+    prove every before in 0..order.size {
+      is_latest(keys, keys[row], before, row) == is_next_use(events, order[before], order[row])
+    } by {
+      next_use_by_rows(recording, events, order, before, row)
+    }
+
+    prove every before in 0..order.size {
+      different_keys(keys, before + 1, row) == keys_between(events, order[before], order[row])
+    } by {
+      keys_between_by_rows(recording, events, order, before, row)
+    }
+
+    every_event_has_a_row(events, order)
+  }
+
+  count_by_rows(
+    order,
+    row => is_reuse_within(keys, limit, row),
+    at => is_repeat_within(events, at, limit),
+  )
+}
+
+proof fn next_use_by_rows(
+  recording: Recording,
+  events: [Event],
+  order: [Int],
+  before: Int,
+  row: Int,
+) {
+  require is_recording_of(recording, events, order), 0 <= before < order.size, 0 <= row < order.size
+  claim is_latest(recording.keys, recording.keys[row], before, row)
+    == is_next_use(events, order[before], order[row])
+
+  every_event_has_a_row(events, order)
+}
+
+proof fn keys_between_by_rows(
+  recording: Recording,
+  events: [Event],
+  order: [Int],
+  before: Int,
+  end: Int,
+) {
+  require is_recording_of(recording, events, order), 0 <= before < order.size, 0 <= end < order.size
+  claim different_keys(recording.keys, before + 1, end)
+    == keys_between(events, order[before], order[end])
+
+  keys = recording.keys
+  (first, last) = (order[before], order[end])
+  every_event_has_a_row(events, order)
+  prove every rows in 0..=order.size {
+    different_keys(keys, before + 1, min(rows, end))
+      == range_list(0, rows).count(row => row < end and is_new_since(keys, before + 1, row))
+  }
+
+  count_by_rows(
+    order,
+    row => row < end and is_new_since(keys, before + 1, row),
+    at => brings_key_between(events, first, at, last),
+  )
+}
