@@ -31,6 +31,8 @@ pub fn repetition(keys: [Int]) -> Distribution {
     invariant repeated.sums.size == keys.size
     invariant repeated.marked.size == at - latest.size
     invariant every each in repeated.marked { each < at }
+
+    // In any stretch that ends here, each request is either marked or the last use of its key.
     invariant every from in 0..=at {
       repeated.marked.size - marks_before(repeated.marked, from)
         == at - from - different_keys(keys, from, at)
@@ -81,10 +83,14 @@ pub spec fn is_new_since(keys: [Int], from: Int, at: Int) -> Bool {
   0 <= from <= at < keys.size and every earlier in from..at { keys[earlier] != keys[at] }
 }
 
-// A set of positions, kept as a Fenwick tree so that counting them takes logarithmic time.
+// A set of positions, kept as a Fenwick tree so that counting them takes logarithmic time. Only the
+// proofs see `marked`.
 type Marks { sums: List<Int>, marked: ProofOnly<List<Int>> = proof_only([]) }
   claim every each in @marked { each >= 0 }
   claim every index, sum in @sums { sum == @marked.count(each => covers(index, each)) }
+
+// Whether the sum at this index includes the marks at this position.
+spec fn covers(index: Int, position: Int) -> Bool { (index & (index + 1)) <= position <= index }
 
 spec fn marks_before(marked: [Int], end: Int) -> Int { marked.count(each => each < end) }
 
@@ -94,19 +100,14 @@ fn Marks.mark(edit self, position: Size) {
   claim @marked == old @marked + [position] and @sums.size == old @sums.size
 
   var at = Int(position)
-  proof covers_itself(position)
   while at < @sums.size {
-    invariant covers(at, position) and @sums.size == old @sums.size
+    // The loop visits each sum that covers the position, from the lowest up.
+    invariant covers(at, position)
     invariant every index, sum in @sums {
       sum == (old @sums)[index] + Int(index < at and covers(index, position))
     }
 
     proof next_cover(at, position)
-    prove every index in 0..@sums.size {
-      if at < index < (at | (at + 1)) { not covers(index, position) }
-    } by {
-      no_cover_between(at, position, index)
-    }
 
     @sums[at] += 1
     at |= at + 1
@@ -120,10 +121,8 @@ fn Marks.count_before(self, position: Size) -> Int {
 
   var end = Int(position), count = 0
   while end > 0 {
-    invariant 0 <= end <= position
     invariant count + marks_before(@marked, end) == marks_before(@marked, position)
 
-    proof split_at_cover(@marked, end)
     count += @sums[end - 1]
     end &= end - 1
   }

@@ -28,6 +28,7 @@ pub fn Recording.of(events: [Event]) -> Recording {
   }
 }
 
+// Returns the position of the event that each row of its Recording holds.
 pub fn order_of(events: [Event]) -> List<Int> { time_order(events.map(event => event.time)) }
 
 // Whether `order` has each event's position once, from the earliest to the latest.

@@ -17,9 +17,7 @@ proof fn count_by_rows(order: [Int], of_row: fn(Int) -> Bool, of_event: fn(Int) 
 
 proof fn every_event_has_a_row(events: [Event], order: [Int]) {
   require is_time_order(events, order)
-  claim every at in 0..events.size { order.has(at) } by {
-    prove range_list(0, events.size)[at] == at
-  }
+  claim every at in 0..events.size { order.has(at) }
 }
 
 proof fn pairs_by_rows(recording: Recording, events: [Event], order: [Int], pair: Pair) {
@@ -37,8 +35,6 @@ proof fn pairs_by_rows(recording: Recording, events: [Event], order: [Int], pair
     } by {
       next_in_session_by_rows(recording, events, order, before, row)
     }
-
-    every_event_has_a_row(events, order)
   }
 
   count_by_rows(
@@ -58,8 +54,6 @@ proof fn next_in_session_by_rows(
   require is_recording_of(recording, events, order), 0 <= before < order.size, 0 <= row < order.size
   claim is_latest(recording.sessions, recording.sessions[row], before, row)
     == is_next_in_session(events, order[before], order[row])
-
-  every_event_has_a_row(events, order)
 }
 
 proof fn steps_by_rows(recording: Recording, events: [Event], order: [Int]) {
@@ -67,7 +61,6 @@ proof fn steps_by_rows(recording: Recording, events: [Event], order: [Int]) {
   claim pair_count(recording.sessions, events.size)
     == range_list(0, events.size).count(at => continues_session(events, at))
 
-  every_event_has_a_row(events, order)
   count_by_rows(
     order,
     row => has_earlier(recording.sessions, row),
@@ -153,8 +146,6 @@ proof fn next_use_by_rows(
   require is_recording_of(recording, events, order), 0 <= before < order.size, 0 <= row < order.size
   claim is_latest(recording.keys, recording.keys[row], before, row)
     == is_next_use(events, order[before], order[row])
-
-  every_event_has_a_row(events, order)
 }
 
 proof fn keys_between_by_rows(

@@ -17,10 +17,7 @@ proof fn eight_places_are_enough(a: Int, b: Int, c: Int, d: Int) {
 
   rounded = c * 100_000_000 / d
   if a * 100_000_000 / b >= rounded {
-    prove a * 100_000_000 >= rounded * b
     prove a * d * 100_000_000 >= rounded * b * d
     prove c * 100_000_000 < rounded * d + d
-    prove c * b * 100_000_000 < rounded * b * d + b * d
-    prove b * d <= 100_000_000
   }
 }
