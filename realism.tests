@@ -91,3 +91,13 @@ test "many events in a few seconds leave the bursts unknown" {
   expect finding.verdict == :unknown(:too_few_observations) and not report.passes()
   expect finding.observations == Observations { real: 300, generated: 29 }
 }
+
+test "the default options are those in README.md" {
+  expect Options {} == Options {
+    slices: 8,
+    min_observations: 30,
+    burst_interval: 1s,
+    negligible_gap: 2,
+    max_passing_gap: 25,
+  }
+}

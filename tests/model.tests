@@ -25,6 +25,25 @@ fn in_order(requests: [Request]) -> List<Event> {
 // These let a handful of events be judged.
 fn lenient() -> Options { Options { slices: 2, min_observations: 1 } }
 
+test "a profile counts the events, sessions and keys" (requests: List<Request>) {
+  found = profile(events_of(requests))
+  expect found.events == requests.size
+  expect found.sessions == Set.of(requests.map(request => request.session)).size
+  expect found.keys == Set.of(requests.map(request => request.key)).size
+}
+
+test "sizes and their percentiles are those of a sorted list" (requests: List<Request>) {
+  sizes = requests.map(request => Int(request.size)).sorted()
+  found = profile(events_of(requests)).sizes
+  for limit in sizes {
+    expect found.at_most(limit) == sizes.count(size => size <= limit)
+  }
+
+  for percent in 1..=100 {
+    expect found.percentile(percent) == sizes.get((sizes.size * percent).ceil_div(100) - 1)
+  }
+}
+
 test "operations and pairs are those of each session, read alone" (requests: List<Request>) {
   var operations = Map<Text, Int>(), pairs = Map<Pair, Int>()
   for session in 0..4 {
