@@ -25,5 +25,5 @@
 - Ranks, reuse distances, loads and sizes that are within a tenth of each other count as the same.
 - If generated traffic is off in both directions, the top of the scale decides. A steady rate is too easy, though it's above the real lulls.
 - Real traffic has something regularly if it's in more than half of the slices, and should come up ten times in a stretch as long as the shorter side.
-- Findings are listed as unrealistic, then unknown, then realistic, and within each by the gap as a multiple of what's allowed.
+- Findings are listed as unrealistic, then unknown, then realistic, and within each by the gap as an exact multiple of what's allowed. A trait with too few observations counts as having no gap, and an omission doesn't add to a gap.
 - Percentages are rounded down to two places.

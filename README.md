@@ -81,12 +81,22 @@ The **gap** is the share of traffic that differs, from 0 to 100%. The real recor
 A short test is only compared with equally short stretches of the real keys, so its pass says nothing about a longer run. NOTES.md has the finer rules.
 
 ## What's proved
-These hold for every call that returns. That no call panics is only tested.
-- Consistently renaming keys or sessions changes no profile and no report.
-- Against itself, a recording has no gap, and every trait that has enough observations passes.
-- Each pair of operations is counted exactly as often as it occurs within a session. Putting the events in time order first is only tested.
-- A report has every trait. One with too few observations is unknown, and a report passes only if all its traits are realistic. With too few events, nothing passes. That the counts of observations are exact is only tested.
-- A trait passes only if its gap is within `max_passing_gap`, and within twice the variation or `negligible_gap`. Measuring the gap and the variation is only tested.
-- The findings are sorted by verdict, and then by the gap as a multiple of what's allowed. Those two sort keys are only tested.
+These hold for every call of `profile` or `compare` that returns, whatever order its events are in. proved.stet states them, and meaning.stet defines what they count, on the events as they were given.
 
-Reuse distances, popularity, bursts and the gaps between distributions are tested against slow, plain models, including a real LRU cache. Which way a trait is off, and what a generator omits, are tested on generators with known flaws. The thresholds are rules of thumb and not significance levels: on the demo's shop, a faithful generator was flagged in none of 100 runs at the recording's own length, and for any one trait in up to 6 of 100 at an eighth of it.
+| Proved | Where the proof stops |
+|-|-|
+| Consistently renaming keys or sessions changes no profile and no report. | That moving the dates changes no report is only tested. |
+| Against itself, a recording has no gap, and every trait that has enough observations passes. | |
+| A profile counts each pair of operations exactly as often as one directly follows the other in a session, and so never across sessions. | A report is proved to have the right number of pairs. That it compares those very pairs is only tested. |
+| A profile's `repetition.at_most(n)` is exactly the number of requests that repeat a key after at most n different other keys. | `percentile`, and how a report uses the distances, are only tested. |
+| Each trait's observations are counted exactly: its events, its pairs or its busy intervals. A trait with too few is unknown, and its report doesn't pass. | |
+| A report has each trait once, and passes exactly when all six are realistic. | |
+| A trait passes only if its gap is within `max_passing_gap`, and within twice the variation or `negligible_gap`. | Measuring the gap and the variation, and the exact gap that's allowed, are only tested. |
+| Findings are listed as unrealistic, unknown and then realistic, and within each by the exact gap as a multiple of what's allowed. So a report passes exactly when its first finding does. | The report's text is only tested. |
+
+## What's only tested
+- Every part of every finding is compared with a slow, plain model, on random traffic and options: the gap, the variation, what's allowed, the example, the omission, the verdict and which way it's off. The model is tests/plain.tests. Its recordings have up to 200 events, and longer ones are tried with generators that have known flaws.
+- The rest of a profile is compared with plain counts: its events, sessions, keys, operations, popularity, bursts and sizes. Its duration is tested on examples.
+- That no call panics is tested on generated events and options, and on a million events a side. Indexes and arithmetic are checked at run time, and so are the limits on options.
+
+The thresholds are rules of thumb and not significance levels: on the demo's shop, a faithful generator was flagged in none of 100 runs at the recording's own length, and for any one trait in up to 6 of 100 at an eighth of it.
