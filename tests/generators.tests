@@ -46,6 +46,12 @@ test "looping over one slice of the real keys is too easy" {
   expect flaws(report) == only([:popularity, :repetition], :unrealistic(:too_easy))
 }
 
+test "asking twice for each of the same 500 records is too easy" {
+  // It gets more hits than the shop in small caches and in large ones, and fewer just under 500.
+  report = with_flaw((at, event) => Event { ..event, key: "product {at / 2 % 500}" })
+  expect flaws(report) == only([:popularity, :repetition], :unrealistic(:too_easy))
+}
+
 test "the right popularity doesn't hide repeats that come too soon" {
   keys = shop.traffic(2, length).map(event => event.key).sorted()
   report = with_flaw((at, event) => Event { ..event, key: keys[at] })
