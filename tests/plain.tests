@@ -154,13 +154,22 @@ fn share_up_to(numbers: [Int], limit: Int) -> Percent {
   share(numbers.count(each => each <= limit), numbers.size)
 }
 
-// How much more of a than of b is under some limit, and the lowest limit at which that's so.
+fn limits_in(numbers: [Int]) -> List<Int> {
+  Set.of(numbers).keys().filter(each => each != infinite).sorted()
+}
+
+// How much more of a than of b is under this limit.
+fn surplus_at(a: [Int], b: [Int], limit: Int) -> Percent {
+  in_a = a.count(each => each <= limit)
+  in_b = b.count(each => each * 10 <= limit * 11)
+  share(in_a * b.size - in_b * a.size, a.size * b.size)
+}
+
+// The largest surplus, and the lowest limit that has it.
 fn surplus(a: [Int], b: [Int]) -> (Percent, Int) {
   var most: (Percent, Int) = (0, 0)
-  for limit in Set.of(a).keys().filter(each => each != infinite).sorted() {
-    in_a = a.count(each => each <= limit)
-    in_b = b.count(each => each * 10 <= limit * 11)
-    more = share(in_a * b.size - in_b * a.size, a.size * b.size)
+  for limit in limits_in(a) {
+    more = surplus_at(a, b, limit)
     if more > most.0 { most = (more, limit) }
   }
 
@@ -168,6 +177,17 @@ fn surplus(a: [Int], b: [Int]) -> (Percent, Int) {
 }
 
 fn scale_gap(a: [Int], b: [Int]) -> Percent { max(surplus(a, b).0, surplus(b, a).0) }
+
+// Goes down from the top of the scale until one side stands out, and says if it's the generated one
+// that has more under that limit.
+fn is_easier_at_top(real: [Int], generated: [Int], allowed: Percent) -> Bool? {
+  for limit in limits_in(real + generated).reversed() {
+    if generated.has(limit) and surplus_at(generated, real, limit) * 2 > allowed { return true }
+    if real.has(limit) and surplus_at(real, generated, limit) * 2 > allowed { return false }
+  }
+
+  none
+}
 
 fn measure_scale(kind: Trait, real: [Text], generated: [Text], options: Options) -> Measured {
   slices = slices_of(real, generated, options).map(slice => values(kind, slice))
@@ -182,8 +202,7 @@ fn measure_scale(kind: Trait, real: [Text], generated: [Text], options: Options)
   (harder, harder_at) = surplus(real_values, generated_values)
 
   (variation, allowed) = tolerance(slice_gaps, options)
-  is_off_both_ways = easier + easier > allowed and harder + harder > allowed
-  is_easier = if is_off_both_ways { easier_at > harder_at } else { easier > harder }
+  is_easier = is_easier_at_top(real_values, generated_values, allowed) else (easier > harder)
   limit = if is_easier { easier_at } else { harder_at }
   example = Example {
     what: match kind {
