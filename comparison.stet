@@ -1,7 +1,7 @@
 // Measures the gap in each trait, and the real recording's variation in it.
 
 import ./bursts { busy_count, crowding, loads }
-import ./distribution { Distribution, Shift }
+import ./distribution { Distribution, Shift, largest }
 import ./key_use { popularity, repetition }
 import ./mix { Mix, tally }
 import ./omissions { exceeded_peak, omitted_item }
@@ -170,7 +170,7 @@ fn compare_scales(scale: Scale, real: [Int], generated: [Int], options: Options)
   generated_values = scale.measure_beside(generated, real.size)
   shift = generated_values.shift_from(real_values)
   is_easier = leans_lower(shift, allowed)
-  value = if is_easier { shift.lower.value } else { shift.higher.value }
+  value = largest(if is_easier { shift.lower } else { shift.higher }).value
   example = Example {
     what: scale.describe(value, options),
     real: real_values.share_at_most(value),
@@ -191,13 +191,14 @@ fn compare_scales(scale: Scale, real: [Int], generated: [Int], options: Options)
 }
 
 // Traffic can be off in both directions, as a steady rate is above the real lulls and below the
-// real peaks. The top of the scale then decides, since that's what strains a server. The smaller
-// shift counts from half of what's allowed, because it only has to stand out from the variation.
+// real peaks. The top of the scale then decides, since that's what strains a server. A surplus
+// counts from half of what's allowed, because it only has to stand out from the variation.
 fn leans_lower(shift: Shift, allowed: Percent) -> Bool {
-  if min(shift.lower.share, shift.higher.share) * 2 > allowed {
-    shift.lower.value > shift.higher.value
+  if shift.lower.last_where(surplus => surplus.share * 2 > allowed) is some(lower)
+      and shift.higher.last_where(surplus => surplus.share * 2 > allowed) is some(higher) {
+    lower.value > higher.value
   } else {
-    shift.lower.share > shift.higher.share
+    largest(shift.lower).share > largest(shift.higher).share
   }
 }
 

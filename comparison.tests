@@ -3,8 +3,8 @@ import ./distribution { Surplus }
 // Each side of the shift is a share and the value where it shows. A gap of 20% is allowed.
 fn is_too_easy(lower: (Percent, Int), higher: (Percent, Int)) -> Bool {
   shift = Shift {
-    lower: Surplus { share: lower.0, value: lower.1 },
-    higher: Surplus { share: higher.0, value: higher.1 },
+    lower: [Surplus { share: lower.0, value: lower.1 }],
+    higher: [Surplus { share: higher.0, value: higher.1 }],
   }
 
   leans_lower(shift, 20)

@@ -87,23 +87,30 @@ internal fn Distribution.pool(parts: [Distribution]) -> Distribution {
 // One side has `share` more of its observations at or under `value` than the other has.
 pub data Surplus { share: Percent, value: Int }
 
-// How far a distribution strays from another, in each direction.
-pub data Shift { lower: Surplus, higher: Surplus }
+// Returns the first of the largest surpluses, or a surplus of 0 if there are none.
+pub fn largest(surpluses: [Surplus]) -> Surplus {
+  claim if surpluses.is_empty() { result.share == 0 }
 
-pub fn Shift.gap(self) -> Percent { max(@lower.share, @higher.share) }
+  surpluses.max_by(surplus => surplus.share) else Surplus { share: 0, value: 0 }
+}
 
-// Finds the largest differences between the two running shares, as a Kolmogorov-Smirnov test does.
+// Where a distribution strays from another, in each direction. Both lists rise by value.
+pub data Shift { lower: List<Surplus>, higher: List<Surplus> }
+
+pub fn Shift.gap(self) -> Percent { max(largest(@lower).share, largest(@higher).share) }
+
+// Finds the differences between the two running shares, as a Kolmogorov-Smirnov test does.
 // It only visits self's steps, so call it on the smaller distribution.
 internal fn Distribution.shift_from(self, other: Distribution) -> Shift {
   claim if identical(self, other) { result.gap() == 0 }
 
-  var lower = Surplus { share: 0, value: 0 }, higher = lower
+  var lower = List<Surplus>(), higher = List<Surplus>()
   for step in @steps {
-    invariant if identical(self, other) { lower.share == 0 }
+    invariant if identical(self, other) { lower.is_empty() }
 
     covered = other.at_most(with_slack(step.value))
     share = lead(step.running, @total, covered, other.total)
-    if share > lower.share { lower = Surplus { share, value: step.value } }
+    if share > 0 { lower.push(Surplus { share, value: step.value }) }
   }
 
   // The other's lead is largest just before one of self's steps, or after the last of them.
@@ -114,7 +121,7 @@ internal fn Distribution.shift_from(self, other: Distribution) -> Shift {
     last = other.steps.get(count - 1) else continue
     prove if identical(self, other) { count <= at and last.running <= @in_first_steps(at) }
     share = lead(last.running, other.total, @in_first_steps(at), @total)
-    if share > higher.share { higher = Surplus { share, value: last.value } }
+    if share > 0 { higher.push(Surplus { share, value: last.value }) }
   }
 
   Shift { lower, higher }

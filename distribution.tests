@@ -22,8 +22,10 @@ test "pooling adds up the counts" {
 }
 
 test "a shift has a size in each direction" {
-  expect of([50]).shift_from(of([10, 900, 900, 900]))
-    == Shift { lower: Surplus { share: 75, value: 50 }, higher: Surplus { share: 25, value: 10 } }
+  expect of([50]).shift_from(of([10, 900, 900, 900])) == Shift {
+    lower: [Surplus { share: 75, value: 50 }],
+    higher: [Surplus { share: 25, value: 10 }],
+  }
 }
 
 test "values within a tenth count as the same" {
@@ -35,7 +37,7 @@ test "values within a tenth count as the same" {
 
 test "infinite observations are higher than any others" {
   never_repeats = Distribution.of(Map(), infinite: 4)
-  expect never_repeats.shift_from(of([7])).higher == Surplus { share: 100, value: 7 }
+  expect never_repeats.shift_from(of([7])).higher == [Surplus { share: 100, value: 7 }]
   expect never_repeats.shift_from(never_repeats).gap() == 0
 }
 
@@ -59,6 +61,6 @@ fn of_bytes(values: [u8]) -> Distribution {
 test "a shift is the largest surplus at any threshold" (a: List<u8>, b: List<u8>) {
   if a.is_empty() or b.is_empty() { return }
   shift = of_bytes(a).shift_from(of_bytes(b))
-  expect shift.lower.share.units == plain_surplus(a, b)
-  expect shift.higher.share.units == plain_surplus(b, a)
+  expect largest(shift.lower).share.units == plain_surplus(a, b)
+  expect largest(shift.higher).share.units == plain_surplus(b, a)
 }
