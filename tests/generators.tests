@@ -35,6 +35,15 @@ test "asking for the same ten records is too easy" {
   expect report.finding(:repetition).evidence?.example?.what == "hits in an LRU cache of 10 keys"
 }
 
+test "a few fresh records don't hide that the rest are the same ten" {
+  report = with_flaw((at, event) => Event {
+    ..event,
+    key: if at % 40 < 30 { "product {at % 10}" } else { "fresh {at}" },
+  })
+
+  expect "{report}".contains("requests for the top 10 keys are 75.00% of generated")
+}
+
 test "never asking for a record twice is too hard" {
   report = with_flaw((at, event) => Event { ..event, key: "product {at}" })
   expect flaws(report) == only([:popularity, :repetition], :unrealistic(:too_hard))
