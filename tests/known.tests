@@ -37,3 +37,26 @@ test "sizes that cross several times get the plain model's finding" (
   expect compared(real, generated).finding(:sizes)
     == plain.finding(:sizes, traffic(real), traffic(generated), Options {})
 }
+
+// The most by which the first side leads in its share of requests up to some size, in percent.
+fn widest_lead(a: Cycle, b: Cycle) -> F64 {
+  leads =
+    List.filled_by(6, limit => a.count(each => each <= limit) - b.count(each => each <= limit))
+  F64(leads.max() else panic("there are six")) * 12.5
+}
+
+// Reads each "… are 70.00% of generated, 40.00% of real" in the report as 70 - 40.
+fn leads_shown(report: Report) -> List<F64> {
+  "{report}".lines().filter(line => line.ends_with("% of real")).map(line => {
+    shares = line.words().filter_map(word => word.strip_suffix("%")?.to_float())
+    shares[0] - shares[1]
+  })
+}
+
+test "a report shows where a test is easiest and where it's hardest, and nothing else" (
+  real: Cycle,
+  generated: Cycle,
+) {
+  expected = [-widest_lead(real, generated), widest_lead(generated, real)]
+  expect leads_shown(compared(real, generated)).sorted() == expected.filter(lead => lead != 0.0)
+}
