@@ -23,7 +23,7 @@
 - The allowed gap goes no more than halfway from the variation to 100%, unless `negligible_gap` is larger.
 - Popularity and repetition are compared over stretches as long as the shorter side. The other traits use each side whole.
 - Ranks, reuse distances, loads and sizes that are within a tenth of each other count as the same.
-- If generated traffic is off in both directions, the top of the scale decides. A steady rate is too easy, though it's above the real lulls.
+- If generated traffic is off in both directions, the top of the scale decides. A steady rate is too easy, though it's above the real lulls. The report also gives the widest difference in the other direction (`opposite`), if that's more than is allowed.
 - Real traffic has something regularly if it's in more than half of the slices, and should come up ten times in a stretch as long as the shorter side.
 - Findings are listed as unrealistic, then unknown, then realistic, and within each by the gap as an exact multiple of what's allowed. A trait with too few observations counts as having no gap, and an omission doesn't add to a gap.
 - Percentages are rounded down to two places.

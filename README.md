@@ -41,6 +41,7 @@ operation mix  too easy  12.26%    2.20%
 bursts         too easy  59.00%   32.68%
 
 repetition:     hits in an LRU cache of 10 keys are 99.98% of generated, 11.04% of real
+repetition:     but hits in an LRU cache of 9 keys are 0.00% of generated, 10.24% of real
 popularity:     requests for the top 10 keys are 100.00% of generated, 28.07% of real
 ```
 

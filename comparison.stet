@@ -142,6 +142,20 @@ fn Scale.describe(self, value: Int, options: Options) -> Text {
   }
 }
 
+fn Scale.example(
+  self,
+  value: Int,
+  real: Distribution,
+  generated: Distribution,
+  options: Options,
+) -> Example {
+  Example {
+    what: @describe(value, options),
+    real: real.share_at_most(value),
+    generated: generated.share_at_most(value),
+  }
+}
+
 fn Scale.omission(self, real: [Int], generated: [Int], options: Options) -> Text? {
   match self {
     // These are measured from key numbers, which have no peak.
@@ -170,12 +184,10 @@ fn compare_scales(scale: Scale, real: [Int], generated: [Int], options: Options)
   generated_values = scale.measure_beside(generated, real.size)
   shift = generated_values.shift_from(real_values)
   is_easier = leans_lower(shift, allowed)
-  value = largest(if is_easier { shift.lower } else { shift.higher }).value
-  example = Example {
-    what: scale.describe(value, options),
-    real: real_values.share_at_most(value),
-    generated: generated_values.share_at_most(value),
-  }
+  along = largest(if is_easier { shift.lower } else { shift.higher })
+  against = largest(if is_easier { shift.higher } else { shift.lower })
+  example = scale.example(along.value, real_values, generated_values, options)
+  opposite = scale.example(against.value, real_values, generated_values, options)
 
   gap = shift.gap()
   evidence = Evidence {
@@ -184,6 +196,7 @@ fn compare_scales(scale: Scale, real: [Int], generated: [Int], options: Options)
     allowed,
     example: if gap == 0 { none } else { example },
     omission: scale.omission(real, generated, options),
+    opposite: if against.share > allowed { opposite } else { none },
   }
 
   verdict = verdict_of(evidence, if is_easier { :too_easy } else { :too_hard }, options)

@@ -3,7 +3,7 @@
 part proofs/report
 
 import unicode
-import ./verdict { Evidence, Finding, Trait, Verdict }
+import ./verdict { Evidence, Example, Finding, Trait, Verdict }
 
 // Has a finding for each trait: first the unrealistic ones, then the unknown ones, and then the
 // realistic ones. Within each group, the most severe comes first.
@@ -118,9 +118,14 @@ fn reasons(finding: Finding) -> List<Text> {
   }
 
   if evidence.gap > evidence.allowed and evidence.example is some(example) {
-    lines.push("{example.what} are {example.generated}% of generated, {example.real}% of real")
+    lines.push(shares(example))
   }
 
+  if evidence.opposite is some(example) { lines.push("but {shares(example)}") }
   if evidence.omission is some(what) { lines.push("{what} are never generated") }
   lines
+}
+
+fn shares(example: Example) -> Text {
+  "{example.what} are {example.generated}% of generated, {example.real}% of real"
 }

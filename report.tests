@@ -1,5 +1,5 @@
 import ./percent { Percent }
-import ./verdict { Example, Observations, Verdict }
+import ./verdict { Observations, Verdict }
 
 fn found(kind: Trait, verdict: Verdict, gap: Percent, allowed: Percent) -> Finding {
   evidence = Evidence { gap, variation: 1, allowed, example: none }

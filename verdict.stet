@@ -40,10 +40,12 @@ pub data Evidence {
   variation: Percent,
   // The largest gap that this variation explains.
   allowed: Percent,
-  // Where the gap shows, if there is one.
+  // Where the two sides differ most in the direction that the trait leans, if there's a gap.
   example: Example?,
   // Names something that real traffic does regularly and the generated traffic never does.
   omission: Text? = none,
+  // Where they differ most in the other direction, if that's more than is allowed too.
+  opposite: Example? = none,
 } where allowed > 0
 
 pub data Observations { real: Int, generated: Int }

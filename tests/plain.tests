@@ -203,16 +203,12 @@ fn measure_scale(kind: Trait, real: [Text], generated: [Text], options: Options)
 
   (variation, allowed) = tolerance(slice_gaps, options)
   is_easier = is_easier_at_top(real_values, generated_values, allowed) else (easier > harder)
-  limit = if is_easier { easier_at } else { harder_at }
-  example = Example {
-    what: match kind {
-      :popularity => "requests for the top {limit.with_noun("key", "keys")}"
-      :repetition => "hits in an LRU cache of {(limit + 1).with_noun("key", "keys")}"
-      :bursts => "requests at a load of up to {limit.with_commas()} per {options.burst_interval}"
-      else => "requests with a size of up to {limit.with_commas()}"
-    },
-    real: share_up_to(real_values, limit),
-    generated: share_up_to(generated_values, limit),
+  easy_example = example_at(kind, easier_at, real_values, generated_values, options)
+  hard_example = example_at(kind, harder_at, real_values, generated_values, options)
+  (example, opposite, opposite_gap) = if is_easier {
+    (easy_example, hard_example, harder)
+  } else {
+    (hard_example, easy_example, easier)
   }
 
   gap = max(easier, harder)
@@ -222,9 +218,23 @@ fn measure_scale(kind: Trait, real: [Text], generated: [Text], options: Options)
     allowed,
     example: if gap > 0 { example } else { none },
     omission: if is_of_keys { none } else { omitted_top(kind, real, generated, options) },
+    opposite: if opposite_gap > allowed { opposite } else { none },
   }
 
   Measured { evidence, lean: if is_easier { :too_easy } else { :too_hard } }
+}
+
+fn example_at(kind: Trait, limit: Int, real: [Int], generated: [Int], options: Options) -> Example {
+  Example {
+    what: match kind {
+      :popularity => "requests for the top {limit.with_noun("key", "keys")}"
+      :repetition => "hits in an LRU cache of {(limit + 1).with_noun("key", "keys")}"
+      :bursts => "requests at a load of up to {limit.with_commas()} per {options.burst_interval}"
+      else => "requests with a size of up to {limit.with_commas()}"
+    },
+    real: share_up_to(real, limit),
+    generated: share_up_to(generated, limit),
+  }
 }
 
 fn omitted_top(kind: Trait, real: [Text], generated: [Text], options: Options) -> Text? {
