@@ -141,3 +141,15 @@ test "chance alone doesn't make a faithful generator unrealistic" {
     expect not report.findings.any(finding => finding.verdict is :unrealistic(_))
   }
 }
+
+// The shop's traffic, with each request's operation drawn evenly from this many.
+fn with_operations(count: Int, events: Size, seed: Int) -> List<Event> {
+  var rng = random.new(seed)
+  shop.traffic(seed, events).map(event => Event { ..event, operation: "call {rng.below(count)}" })
+}
+
+test "a faithful generator of a hundred operations passes" {
+  expect compare(with_operations(100, 80_000, 1), with_operations(100, 80_000, 2))
+      .finding(:session_order).verdict
+    == :realistic
+}
