@@ -24,6 +24,6 @@
 - Popularity and repetition are compared over stretches as long as the shorter side. The other traits use each side whole.
 - Ranks, reuse distances, loads and sizes that are within a tenth of each other count as the same.
 - If generated traffic is off in both directions, the top of the scale decides. A steady rate is too easy, though it's above the real lulls. The report also gives the widest difference in the other direction (`opposite`), if that's more than is allowed.
-- Real traffic has something regularly if it's in more than half of the slices, and should come up ten times in a stretch as long as the shorter side.
+- Real traffic has something regularly if it's in more than half of the slices, and should come up ten times in a stretch as long as the shorter side. With more than eight kinds of operation, or of pair, it's one more time for each doubling, so 21 times for 10,000 kinds.
 - Findings are listed as unrealistic, then unknown, then realistic, and within each by the gap as an exact multiple of what's allowed. A trait with too few observations counts as having no gap, and an omission doesn't add to a gap.
 - Percentages are rounded down to two places.

@@ -6,8 +6,12 @@ import ./mix { tally }
 import ./slices { measure_slices, slice_size }
 import ./verdict { Observations, Options }
 
-// Something that should have come up this often is missing by chance about once in 22,000 times.
-const min_expected = 10
+// How often something should have come up, before its absence counts. Each of the kinds is another
+// chance of a false alarm, and each further use halves that chance, so for independent requests
+// the risk stays under 1%.
+fn min_expected(kinds: Int) -> Int { max(10, 7 + (kinds - 1).bit_width()) }
+
+expect [1, 8, 9, 16, 17, 10_000].map(min_expected) == [10, 10, 11, 11, 12, 21]
 
 // Returns the commonest of the regular items that were never generated.
 pub fn omitted_item<T: Key + Copy + Owned>(real: [T], generated: [T], options: Options) -> T? {
@@ -15,13 +19,16 @@ pub fn omitted_item<T: Key + Copy + Owned>(real: [T], generated: [T], options: O
 
   observations = Observations { real: real.size, generated: generated.size }
   made = Set.of(generated)
-  missing = tally(real).filter((item, _) => not made.has(item))
+  counts = tally(real)
+  missing = counts.filter((item, _) => not made.has(item))
   if missing.is_empty() { return none }
 
   slices = measure_slices(real, slice_size(observations, options), slice => Set.of(slice).keys())
   slices_with = tally(slices.flat_map(items => items))
   missing.keys()
-    .filter(item => is_regular(missing[item], slices_with[item], slices.size, observations))
+    .filter(
+      item => is_regular(missing[item], slices_with[item], slices.size, observations, counts.size)
+    )
     .max_by(item => missing[item])
 }
 
@@ -38,7 +45,7 @@ pub fn exceeded_peak(real: [Int], generated: [Int], options: Options) -> Int? {
     slice => slice.any(value => value > limit),
   )
   count = real.count(value => value > limit)
-  if is_regular(count, slices.count(has_one => has_one), slices.size, observations) {
+  if is_regular(count, slices.count(has_one => has_one), slices.size, observations, kinds: 1) {
     peak
   } else {
     none
@@ -46,7 +53,14 @@ pub fn exceeded_peak(real: [Int], generated: [Int], options: Options) -> Int? {
 }
 
 // It has to be in most slices, so that a load test needn't repeat a single incident.
-fn is_regular(count: Int, slices_with: Int, slices: Int, observations: Observations) -> Bool {
+fn is_regular(
+  count: Int,
+  slices_with: Int,
+  slices: Int,
+  observations: Observations,
+  kinds: Int,
+) -> Bool {
   compared = min(observations.real, observations.generated)
-  i128(count) * compared >= i128(observations.real) * min_expected and slices_with * 2 > slices
+  i128(count) * compared >= i128(observations.real) * min_expected(kinds)
+    and slices_with * 2 > slices
 }

@@ -90,10 +90,17 @@ fn tolerance(slice_gaps: [Percent], options: Options) -> (Percent, Percent) {
   (variation, max(min(variation * 2, halfway), options.negligible_gap))
 }
 
-fn is_regular(real: [Text], generated: [Text], options: Options, is_it: fn(Str) -> Bool) -> Bool {
+fn is_regular(
+  real: [Text],
+  generated: [Text],
+  options: Options,
+  uses_needed: Int,
+  is_it: fn(Str) -> Bool,
+) -> Bool {
   slices = slices_of(real, generated, options)
   expected = real.count(item => is_it(item)) * min(real.size, generated.size) / real.size
-  expected >= 10 and slices.count(slice => slice.any(item => is_it(item))) > slices.size / 2
+  expected >= uses_needed
+    and slices.count(slice => slice.any(item => is_it(item))) > slices.size / 2
 }
 
 // The difference between an item's two shares, times both sizes.
@@ -117,9 +124,15 @@ fn measure_mix(real: [Text], generated: [Text], options: Options) -> Measured {
   slice_gaps = slices_of(real, generated, options).map(slice => mix_gap(slice, real))
   (variation, allowed) = tolerance(slice_gaps, options)
   gap = mix_gap(real, generated)
+  var uses_needed = 10, most_kinds = 8
+  while Set.of(real).size > most_kinds {
+    uses_needed += 1
+    most_kinds *= 2
+  }
+
   omission = items
     .filter(item => not generated.has(item))
-    .filter(item => is_regular(real, generated, options, each => each == item))
+    .filter(item => is_regular(real, generated, options, uses_needed, each => each == item))
     .max_by(item => times_in(real, item))
   evidence = Evidence {
     gap,
@@ -239,7 +252,10 @@ fn example_at(kind: Trait, limit: Int, real: [Int], generated: [Int], options: O
 
 fn omitted_top(kind: Trait, real: [Text], generated: [Text], options: Options) -> Text? {
   peak = try generated.map(item => number(item)).max()
-  if not is_regular(real, generated, options, item => number(item) * 10 > peak * 11) { return none }
+  if not is_regular(real, generated, options, 10, item => number(item) * 10 > peak * 11) {
+    return none
+  }
+
   if kind is :sizes { return "sizes above {peak.with_commas()}" }
   "loads above {peak.with_commas()} per {options.burst_interval}"
 }
