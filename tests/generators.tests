@@ -1,7 +1,7 @@
 // Tries load generators, good and bad, against a made-up shop's traffic.
 
 import random
-import realism { Event, Report, Trait, Verdict, compare }
+import realism { Event, Options, Report, Trait, Verdict, compare }
 import ../demo/shop
 
 const length = 24_000
@@ -113,6 +113,20 @@ test "the same gap fails against steady traffic, and passes against traffic that
 
 test "one incident in the real recording doesn't excuse a gap" {
   expect verdict_on_30_percent_writes([10, 10, 10, 50, 10, 10, 10, 10]) == :unrealistic(:different)
+}
+
+// Makes this many requests in each second.
+fn with_loads(loads: [Int]) -> List<Event> {
+  seconds = List.filled_by(loads.size, at => List.filled(loads[at], at)).flat_map(each => each)
+  events = shop.traffic(1, seconds.size)
+  List.filled_by(seconds.size, at => Event { ..events[at], time: Moment.from_seconds(seconds[at]) })
+}
+
+test "one spike doesn't excuse a gap, whether or not the slices divide the recording evenly" {
+  real = with_loads([40] + List.filled(each(39..50), 20))
+  generated = with_loads([20, 20, 20, 20, 20, 20, 20, 10, 10, 10])
+  expect compare(real, generated, Options { min_observations: 5 }).finding(:bursts).verdict
+    == :unrealistic(:too_easy)
 }
 
 test "never paying is too easy, though few requests are payments" {
