@@ -9,7 +9,7 @@ import ./percent { Percent }
 import ./recording { Recording }
 import ./report { Report, is_ranked }
 import ./sessions { pair_count, pairs }
-import ./slices { measure_slices, slice_size, variation_among }
+import ./slices { measure_real_slices, measure_slices, variation_among }
 import ./verdict {
   Evidence, Example, Finding, Observations, Options, Trait, allowed_gap, is_enough, is_match,
   is_sound, verdict_of,
@@ -84,8 +84,9 @@ fn compare_mixes<T: Key + Copy + Owned>(
   real_mix = Mix.of(real)
   generated_mix = Mix.of(generated)
   gap = generated_mix.gap(real_mix)
-  size = slice_size(observations, options)
-  variation = variation_among(measure_slices(real, size, slice => Mix.of(slice).gap(real_mix)))
+  slice_gaps =
+    measure_real_slices(real, observations, options, slice => Mix.of(slice).gap(real_mix))
+  variation = variation_among(slice_gaps)
   example = if gap == 0 {
     none
   } else {
@@ -175,7 +176,7 @@ fn compare_scales(scale: Scale, real: [Int], generated: [Int], options: Options)
   observations = Observations { real: real.size, generated: generated.size }
   if not is_enough(observations, options) { return too_few(scale.kind, observations) }
 
-  slices = measure_slices(real, slice_size(observations, options), slice => scale.measure(slice))
+  slices = measure_real_slices(real, observations, options, slice => scale.measure(slice))
   average = Distribution.pool(slices)
   variation = variation_among(slices.map(slice => slice.shift_from(average).gap()))
   allowed = allowed_gap(variation, options)

@@ -3,7 +3,7 @@
 
 import ./distribution { with_slack }
 import ./mix { tally }
-import ./slices { measure_slices, slice_size }
+import ./slices { measure_real_slices }
 import ./verdict { Observations, Options }
 
 // How often something should have come up, before its absence counts. Each of the kinds is another
@@ -23,7 +23,7 @@ pub fn omitted_item<T: Key + Copy + Owned>(real: [T], generated: [T], options: O
   missing = counts.filter((item, _) => not made.has(item))
   if missing.is_empty() { return none }
 
-  slices = measure_slices(real, slice_size(observations, options), slice => Set.of(slice).keys())
+  slices = measure_real_slices(real, observations, options, slice => Set.of(slice).keys())
   slices_with = tally(slices.flat_map(items => items))
   missing.keys()
     .filter(
@@ -39,11 +39,8 @@ pub fn exceeded_peak(real: [Int], generated: [Int], options: Options) -> Int? {
   observations = Observations { real: real.size, generated: generated.size }
   peak = try generated.max()
   limit = with_slack(peak)
-  slices = measure_slices(
-    real,
-    slice_size(observations, options),
-    slice => slice.any(value => value > limit),
-  )
+  slices =
+    measure_real_slices(real, observations, options, slice => slice.any(value => value > limit))
   count = real.count(value => value > limit)
   if is_regular(count, slices.count(has_one => has_one), slices.size, observations, kinds: 1) {
     peak

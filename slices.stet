@@ -1,10 +1,23 @@
 // Cuts observations into slices, to see how much real traffic differs from itself.
 
 import ./percent { Percent }
-import ./verdict { Observations, Options }
+import ./verdict { Observations, Options, is_enough }
+
+// Measures each slice of the real observations.
+pub fn measure_real_slices<T, R: Owned>(
+  real: [T],
+  observations: Observations,
+  options: Options,
+  measure: fn([T]) -> R,
+) -> List<R> {
+  require observations.real == real.size, is_enough(observations, options)
+  claim result.size >= options.slices
+
+  measure_slices(real, slice_size(observations, options), measure)
+}
 
 // A slice is no longer than the generated traffic, so it's at least as noisy.
-pub fn slice_size(observations: Observations, options: Options) -> Int {
+fn slice_size(observations: Observations, options: Options) -> Int {
   min(observations.real.ceil_div(options.slices), observations.generated)
 }
 
@@ -12,6 +25,7 @@ pub fn slice_size(observations: Observations, options: Options) -> Int {
 // where the size doesn't divide evenly, since slices of different sizes can't be compared.
 pub fn measure_slices<T, R: Owned>(items: [T], size: Int, measure: fn([T]) -> R) -> List<R> {
   require 1 <= size <= items.size
+  claim result.size == items.size.ceil_div(size)
 
   count = items.size.ceil_div(size)
   List.filled_by(count, index => {

@@ -71,16 +71,16 @@ fn share(part: Int, whole: Int) -> Percent { Hundredths.units(max(part, 0) * 10_
 
 fn times_in(items: [Text], item: Str) -> Int { items.count(each => each == item) }
 
-// The fewest evenly spaced stretches of this length that cover the items.
-fn stretches(items: [Text], length: Int) -> List<List<Text>> {
+// The fewest evenly spaced stretches of this length that cover the items, from `at_least` up.
+fn stretches(items: [Text], length: Int, at_least: Int = 2) -> List<List<Text>> {
   if items.size <= length { return [copy items] }
-  var count = 2
+  var count = at_least
   while count * length < items.size { count += 1 }
   List.filled_by(count, at => copy items[at * (items.size - length) / (count - 1)..][..length])
 }
 
 fn slices_of(real: [Text], generated: [Text], options: Options) -> List<List<Text>> {
-  stretches(real, min(real.size.ceil_div(options.slices), generated.size))
+  stretches(real, min(real.size.ceil_div(options.slices), generated.size), at_least: options.slices)
 }
 
 // Returns the variation, and the gap that it allows.
