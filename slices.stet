@@ -13,7 +13,7 @@ pub fn measure_real_slices<T, R: Owned>(
   require observations.real == real.size, is_enough(observations, options)
   claim result.size >= options.slices
 
-  measure_slices(real, slice_size(observations, options), measure)
+  measure_slices(real, slice_size(observations, options), measure, at_least: options.slices)
 }
 
 // A slice is no longer than the generated traffic, so it's at least as noisy.
@@ -21,13 +21,19 @@ fn slice_size(observations: Observations, options: Options) -> Int {
   min(observations.real.ceil_div(options.slices), observations.generated)
 }
 
-// Measures the fewest evenly spaced slices of this size that cover all the items. They overlap
-// where the size doesn't divide evenly, since slices of different sizes can't be compared.
-pub fn measure_slices<T, R: Owned>(items: [T], size: Int, measure: fn([T]) -> R) -> List<R> {
+// Measures the fewest evenly spaced slices of this size that cover all the items, or `at_least`
+// slices if that's more. They overlap where the size doesn't divide evenly, since slices of
+// different sizes can't be compared.
+pub fn measure_slices<T, R: Owned>(
+  items: [T],
+  size: Int,
+  measure: fn([T]) -> R,
+  at_least: Int = 1,
+) -> List<R> {
   require 1 <= size <= items.size
-  claim result.size == items.size.ceil_div(size)
+  claim result.size >= at_least
 
-  count = items.size.ceil_div(size)
+  count = max(items.size.ceil_div(size), at_least)
   List.filled_by(count, index => {
     start = index * (items.size - size) / max(count - 1, 1)
     measure(items[start..start + size])
