@@ -3,7 +3,12 @@
 ## Open questions
 - **Does a tiny recording match itself?** SPEC.md says both that a recording always matches itself and that a trait with too few observations can't pass. Here the second wins: against itself a recording has no gap and no unrealistic trait, but a trait with too few observations is still unknown.
 - **Are sizes judged?** SPEC.md takes them as input and doesn't list them among the traits. They're a sixth trait here, since tiny payloads make a test too easy.
-- **Is the request rate judged?** Only through bursts, which compare requests per second as they are. A test that's run at twice the real rate on purpose is reported as too hard there.
+- **Should a test at the wrong request rate fail?** SPEC.md doesn't list the rate as a trait. Bursts compare the loads of busy intervals, so twice the real load is too hard, but idle intervals aren't seen. A generator that runs at the real rate for one second in each minute passes all six traits. The alternative is a seventh trait for the rate, which would also count the pauses in a real recording.
+- **Should a long test that replays the same keys fail?** It's compared in stretches as long as the real recording. So 5,000 keys that never repeat in the recording can be looped over all day, and that passes. Likewise a very short test passes repetition without a single repeat. The alternative is to call popularity and repetition unknown when the two lengths are far apart.
+- **Which way do keys lean when they're off in both directions?** The top of the scale decides, as for loads and sizes. So a generator that sends 75% of its requests to ten records, and the rest to fresh ones, is too hard, though the report shows the ten records too. The alternative is for the larger difference to decide popularity and repetition.
+- **Should bursts be counted in a sliding interval?** Fixed ones can cut every spike of periodic traffic in two. With a 200 ms spike every ten seconds, a recording is too easy against itself by 100% once its first half spike is dropped. A sliding interval would mend that, and change every burst figure.
+- **Should a rare but costly kind of request count for more?** Gaps are shares of all traffic. One token payment passes where 0.8% of real requests are payments, and five keys pass where real traffic has those five and 0.5% of cache misses. A total omission is caught, but ranks by its small gap. The alternative is to judge each kind by its ratio to the real share.
+- **How much may an incident excuse?** The worst slice in eight is left out, but an incident that straddles two slices still sets the variation. In one trial that let 30% of writes pass for a usual 10%. Leaving out two in eight would stop it, and raise more false alarms.
 
 ## Rules that must always hold
 1. Consistently renaming keys or sessions changes no result.
@@ -18,7 +23,7 @@
 - Events at the same time happened in the order given.
 - Any text is a name, so events whose session or key is empty share one session or key.
 - Burst intervals start at a recording's first event, and each counts in proportion to its requests.
-- Slices hold equal numbers of observations, and overlap a little where those don't divide evenly.
+- Slices hold equal numbers of observations, and overlap where those don't divide evenly.
 - The variation is the largest gap of any slice, after leaving out the worst one in eight.
 - The allowed gap goes no more than halfway from the variation to 100%, unless `negligible_gap` is larger.
 - Popularity and repetition are compared over stretches as long as the shorter side. The other traits use each side whole.

@@ -68,7 +68,7 @@ It all happens in memory. Comparing a million events with another million takes 
 
 The **gap** is the share of traffic that differs, from 0 to 100%. The real recording is also cut into slices, and the **variation** is how far those stray from their average. Twice the variation is **allowed**. The verdict is:
 - **unrealistic** (too easy, too hard, or just different) if the gap is larger than that. A trait is also too easy if the generator never produces an operation, a pair, a load or a size that real traffic regularly has.
-- **unknown** if there are too few observations, or if the gap is large but the real recording varies as much. A whole day often does that to bursts, so compare with its busiest hour.
+- **unknown** if there are too few observations, or if the gap is large but the real recording varies as much. A whole day often does that to bursts, so compare with its busiest hour. Steady traffic can do it too, if either side is short or there are many operations, and then it takes more events.
 - **realistic** otherwise.
 
 | Option | Default | Meaning |
@@ -79,10 +79,16 @@ The **gap** is the share of traffic that differs, from 0 to 100%. The real recor
 | `negligible_gap` | 2 | A gap that's always allowed, in percent. |
 | `max_passing_gap` | 25 | A larger gap never passes. |
 
-A short test is only compared with equally short stretches of the real keys, so its pass says nothing about a longer run. NOTES.md has the finer rules.
+NOTES.md has the finer rules.
+
+## What a pass doesn't show
+- **The request rate.** Idle intervals aren't counted, so a generator that pauses can pass at a fraction of the real rate. Compare the two profiles' `events` and `duration` yourself.
+- **Reuse of keys over a longer run than the shorter side.** A short test says nothing about a long one, and a long test can pass by replaying the same keys.
+- **How long a burst lasts.** Thirty busy seconds in a row count the same as thirty apart, so compare again with a longer `burst_interval`. Do that too for brief spikes on a timer, which an interval's edge can cut in two and so cause a false alarm.
+- **Rare requests.** A difference in up to 2% of the traffic passes, however costly those requests are, unless they're left out altogether.
 
 ## What's proved
-These hold for every call of `profile` or `compare` that returns, whatever order its events are in. proved.stet states them, and meaning.stet defines what they count, on the events as they were given.
+These hold for every call of `profile` or `compare` that returns, whatever order its events are in. proved.stet states them, and meaning.stet defines what they count, on the events as they were given. slices.stet also proves that it cuts at least as many slices as the options ask for.
 
 | Proved | Where the proof stops |
 |-|-|
@@ -92,11 +98,12 @@ These hold for every call of `profile` or `compare` that returns, whatever order
 | A profile's `repetition.at_most(n)` is exactly the number of requests that repeat a key after at most n different other keys. | `percentile`, and how a report uses the distances, are only tested. |
 | Each trait's observations are counted exactly: its events, its pairs or its busy intervals. A trait with too few is unknown, and its report doesn't pass. | |
 | A report has each trait once, and passes exactly when all six are realistic. | |
-| A trait passes only if its gap is within `max_passing_gap`, and within twice the variation or `negligible_gap`. | Measuring the gap and the variation, and the exact gap that's allowed, are only tested. |
-| Findings are listed as unrealistic, unknown and then realistic, and within each by the exact gap as a multiple of what's allowed. So a report passes exactly when its first finding does. | The report's text is only tested. |
+| A trait passes only if its gap is within `max_passing_gap`, and within twice the variation or `negligible_gap`. | Measuring the gap and the variation, and the exact gap that's allowed, are only tested. So is the finding of omissions. No proof says that a bad generator gets a large gap. |
+| Findings are listed as unrealistic, unknown and then realistic, and within each by the exact gap as a multiple of what's allowed. So a report passes exactly when its first finding does. | Whether a trait is too easy or too hard, and the report's text, are only tested. |
 
 ## What's only tested
-- Every part of every finding is compared with a slow, plain model, on random traffic and options: the gap, the variation, what's allowed, the example, the omission, the verdict and which way it's off. The model is tests/plain.tests. Its recordings have up to 200 events, and longer ones are tried with generators that have known flaws.
+- Every part of every finding is compared with a slow, plain model, on random traffic and options: the gap, the variation, what's allowed, the examples, the omission, the verdict and which way it's off. The model is tests/plain.tests. Its recordings have up to 200 events, and longer ones are tried with generators that have known flaws.
+- Which way a trait is off, and that the report shows both directions, are tested on sizes that are built from a known answer. That chance alone omits nothing is tested with up to 30,000 kinds of item.
 - The rest of a profile is compared with plain counts: its events, sessions, keys, operations, popularity, bursts and sizes. Its duration is tested on examples.
 - That no call panics is tested on generated events and options, and on a million events a side. Indexes and arithmetic are checked at run time, and so are the limits on options.
 
