@@ -1,0 +1,20 @@
+// Builds traffic that differs only in when its requests are sent.
+
+import realism { Event }
+
+// This many requests in each of these seconds, all with one session, operation, key and size.
+pub fn in_seconds(seconds: [Int], load: Size) -> List<Event> {
+  seconds.flat_map(second => List.filled(load, Event {
+    time: Moment.from_seconds(second),
+    session: "user",
+    operation: "read",
+    key: "record",
+    size: 100,
+  }))
+}
+
+// This many seconds, from second 0 on, each `step` after the last.
+pub fn seconds(count: Size, step: Int = 1) -> List<Int> { List.filled_by(count, at => at * step) }
+
+// Ten requests a second, for four minutes.
+pub fn steady() -> List<Event> { in_seconds(seconds(240), 10) }
