@@ -96,3 +96,12 @@ pub spec fn opens_interval(events: [Event], at: Int, interval: Interval) -> Bool
 pub spec fn earliest_time(events: [Event]) -> Moment {
   events.map(event => event.time).min() else Moment.epoch()
 }
+
+pub spec fn latest_time(events: [Event]) -> Moment {
+  events.map(event => event.time).max() else Moment.epoch()
+}
+
+// The intervals from the first event's to the last's, with both of those and the idle ones.
+pub spec fn intervals_spanned(events: [Event], interval: Interval) -> Int {
+  (latest_time(events) - earliest_time(events)) / interval + 1
+}

@@ -5,9 +5,9 @@ part proofs/laws
 import ./bursts { busy_count, changes_interval }
 import ./key_use { different_keys, is_new_since, is_reuse_within, reuses_within }
 import ./meaning {
-  brings_key_between, completes_pair, continues_session, earliest_time, is_next_in_session,
-  is_next_use, is_repeat_within, keys_between, observations_of, opens_interval, repeats_within,
-  times_of_pair,
+  brings_key_between, completes_pair, continues_session, earliest_time, intervals_spanned,
+  is_next_in_session, is_next_use, is_repeat_within, keys_between, observations_of, opens_interval,
+  repeats_within, times_of_pair,
 }
 import ./realism { Event, Interval, Options, Pair, Trait, compare, profile }
 import ./recording {
@@ -127,6 +127,15 @@ pub proof fn a_few_events_pass_nothing(real: [Event], generated: [Event], option
   claim if compare(real, generated, options) returns report {
     not report.passes() and every finding in report.findings { finding.verdict is :unknown(_) }
   }
+}
+
+// The harm is a load test that's approved though it sends far too little. This one has at most 70%
+// of the real requests per interval, and its idle time can be anywhere.
+pub proof fn a_slow_test_cannot_pass(real: [Event], generated: [Event], options: Options) {
+  require options.max_passing_gap < 30
+  require generated.size * intervals_spanned(real, options.burst_interval) * 10
+    <= real.size * intervals_spanned(generated, options.burst_interval) * 7
+  claim if compare(real, generated, options) returns report { not report.passes() }
 }
 
 pub proof fn a_recording_matches_itself(events: [Event], options: Options) {
