@@ -5,30 +5,35 @@ import ./distribution { Distribution }
 // The length of time over which requests are counted together.
 pub type Interval = Duration where it > 0s
 
-// Returns the number of requests in each interval that has any. The intervals start at the first
-// request, so it doesn't matter when a recording was made. The times have to be in order.
-pub fn loads(times: [Moment], interval: Interval) -> List<Int> {
-  claim result.sum() == times.size and result.size <= times.size
+// An interval that has requests. Its number counts every interval before it, idle ones too.
+pub data BusyInterval { number: Int, load: Int }
+
+// The intervals start at the first request, so it doesn't matter when a recording was made. The
+// times have to be in order.
+pub fn busy_intervals(times: [Moment], interval: Interval) -> List<BusyInterval> {
+  claim result.sum(each => each.load) == times.size and result.size <= times.size
   claim result.size == busy_count(times, interval, times.size)
 
-  var counts = List<Int>(), current = 0
+  var busy = List<BusyInterval>()
   for at, time in times {
-    invariant counts.size == busy_count(times, interval, at)
-    invariant counts.is_empty() == (at == 0)
-    invariant if at > 0 { current == (times[at - 1] - times[0]) / interval }
-
-    number = (time - times[0]) / interval
-    if counts.is_empty() or number != current {
-      counts.push(1)
-    } else {
-      counts[counts.size - 1] += 1
+    invariant busy.size == busy_count(times, interval, at)
+    invariant busy.is_empty() == (at == 0)
+    invariant if at > 0 {
+      busy[busy.size - 1].number == (times[at - 1] - times[0]) / interval
     }
 
-    current = number
+    number = (time - times[0]) / interval
+    if busy.is_empty() or number != busy[busy.size - 1].number {
+      busy.push(BusyInterval { number, load: 1 })
+    } else {
+      busy[busy.size - 1].load += 1
+    }
   }
 
-  counts
+  busy
 }
+
+pub fn loads(busy: [BusyInterval]) -> List<Int> { busy.map(each => each.load) }
 
 // How many of the times before `end` are in another interval than the time before them.
 pub spec fn busy_count(times: [Moment], interval: Interval, end: Int) -> Int {

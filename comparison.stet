@@ -1,11 +1,12 @@
 // Measures the gap in each trait, and the real recording's variation in it.
 
-import ./bursts { busy_count, crowding, loads }
+import ./bursts { BusyInterval, busy_count, busy_intervals, crowding, loads }
 import ./distribution { Distribution, Shift, largest }
 import ./key_use { popularity, repetition }
 import ./mix { Mix, tally }
 import ./omissions { exceeded_peak, omitted_item }
 import ./percent { Percent }
+import ./rate { Rate, rate_gap, shortfall }
 import ./recording { Recording }
 import ./report { Report, is_ranked }
 import ./sessions { pair_count, pairs }
@@ -22,7 +23,7 @@ pub fn compare_recordings(real: Recording, generated: Recording, options: Option
     every finding in result.findings { is_match(finding) }
   }
 
-  claim result.findings.size == 6
+  claim result.findings.size == 7
   claim every kind: Trait {
     any finding in result.findings { finding.kind == kind }
   }
@@ -35,7 +36,8 @@ pub fn compare_recordings(real: Recording, generated: Recording, options: Option
   // Pairs are found before any slicing, so that none is lost at the edge of a slice.
   real_pairs = pairs(real.sessions, real.operations)
   generated_pairs = pairs(generated.sessions, generated.operations)
-  interval = options.burst_interval
+  real_busy = busy_intervals(real.times, options.burst_interval)
+  generated_busy = busy_intervals(generated.times, options.burst_interval)
   Report.ranking([
     compare_mixes(
       :operation_mix,
@@ -53,8 +55,9 @@ pub fn compare_recordings(real: Recording, generated: Recording, options: Option
     ),
     compare_scales(:popularity, real.keys, generated.keys, options),
     compare_scales(:repetition, real.keys, generated.keys, options),
-    compare_scales(:bursts, loads(real.times, interval), loads(generated.times, interval), options),
+    compare_scales(:bursts, loads(real_busy), loads(generated_busy), options),
     compare_scales(:sizes, real.sizes, generated.sizes, options),
+    compare_rates(real_busy, generated_busy, options),
   ])
 }
 
@@ -62,7 +65,7 @@ spec fn observed(kind: Trait, recording: Recording, options: Options) -> Int {
   events = recording.times.size
   match kind {
     :session_order => pair_count(recording.sessions, events)
-    :bursts => busy_count(recording.times, options.burst_interval, events)
+    :bursts | :rate => busy_count(recording.times, options.burst_interval, events)
     :operation_mix | :popularity | :repetition | :sizes => events
   }
 }
@@ -214,6 +217,31 @@ fn leans_lower(shift: Shift, allowed: Percent) -> Bool {
   } else {
     largest(shift.lower).share > largest(shift.higher).share
   }
+}
+
+fn compare_rates(real: [BusyInterval], generated: [BusyInterval], options: Options) -> Finding {
+  claim is_sound(result, options) and result.kind == :rate
+  claim result.observations == Observations { real: real.size, generated: generated.size }
+  claim if identical(real, generated) { is_match(result) }
+
+  observations = Observations { real: real.size, generated: generated.size }
+  if not is_enough(observations, options) { return too_few(:rate, observations) }
+
+  real_rate = Rate.of(real)
+  generated_rate = Rate.of(generated)
+  slice_gaps =
+    measure_real_slices(real, observations, options, slice => shortfall(Rate.of(slice), real_rate))
+  variation = variation_among(slice_gaps)
+  evidence = Evidence {
+    gap: rate_gap(generated_rate, real_rate),
+    variation,
+    allowed: allowed_gap(variation, options),
+    example: none,
+  }
+
+  is_easier = generated_rate.is_below(real_rate)
+  verdict = verdict_of(evidence, if is_easier { :too_easy } else { :too_hard }, options)
+  Finding { kind: :rate, verdict, observations, evidence }
 }
 
 fn too_few(kind: Trait, observations: Observations) -> Finding {

@@ -72,7 +72,7 @@ pub spec fn observations_of(kind: Trait, events: [Event], interval: Interval) ->
   positions = range_list(0, events.size)
   match kind {
     :session_order => positions.count(at => continues_session(events, at))
-    :bursts => positions.count(at => opens_interval(events, at, interval))
+    :bursts | :rate => positions.count(at => opens_interval(events, at, interval))
     :operation_mix | :popularity | :repetition | :sizes => events.size
   }
 }

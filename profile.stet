@@ -1,6 +1,6 @@
 // Describes one recording, without judging it.
 
-import ./bursts { Interval, crowding, loads }
+import ./bursts { Interval, busy_intervals, crowding, loads }
 import ./distribution { Distribution, running_at }
 import ./key_use { popularity, repetition, reuses_within }
 import ./mix { tally }
@@ -48,7 +48,7 @@ pub fn profile_of(recording: Recording, burst_interval: Interval) -> Profile {
     pairs: tally(pairs(recording.sessions, recording.operations)),
     popularity: popularity(recording.keys),
     repetition: repetition(recording.keys),
-    bursts: crowding(loads(times, burst_interval)),
+    bursts: crowding(loads(busy_intervals(times, burst_interval))),
     sizes: Distribution.of(tally(recording.sizes)),
   }
 }

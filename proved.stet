@@ -155,7 +155,7 @@ pub proof fn the_worst_trait_is_first(real: [Event], generated: [Event], options
 
 pub proof fn each_trait_is_judged_once(real: [Event], generated: [Event], options: Options) {
   claim if compare(real, generated, options) returns report {
-    report.findings.size == 6 and every kind: Trait {
+    report.findings.size == 7 and every kind: Trait {
       any finding in report.findings { finding.kind == kind }
     }
   }

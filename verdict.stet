@@ -22,6 +22,7 @@ pub table Trait | title: Str {
   bursts        | "bursts"
   session_order | "session order"
   sizes         | "sizes"
+  rate          | "rate"
 }
 
 // Which way generated traffic is off. Operations have no order, so a mix can be just different.
@@ -40,7 +41,8 @@ pub data Evidence {
   variation: Percent,
   // The largest gap that this variation explains.
   allowed: Percent,
-  // Where the two sides differ most in the direction that the trait leans, if there's a gap.
+  // Where the two sides differ most in the direction that the trait leans, if there's a gap. A rate
+  // has none, since it's no share of the traffic.
   example: Example?,
   // Names something that real traffic does regularly and the generated traffic never does.
   omission: Text? = none,

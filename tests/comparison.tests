@@ -49,7 +49,7 @@ fn agreed_verdicts(seed: Int) -> List<(Trait, Verdict)> {
   report.findings.map(finding => (finding.kind, finding.verdict))
 }
 
-test "every finding is the plain model's" (seed: Int) { expect agreed_verdicts(seed).size == 6 }
+test "every finding is the plain model's" (seed: Int) { expect agreed_verdicts(seed).size == 7 }
 
 test "the two agree on every verdict that each trait can have" {
   set_time_limit(120s)
@@ -57,5 +57,5 @@ test "the two agree on every verdict that each trait can have" {
   for seed in 0..400 { seen.extend(agreed_verdicts(seed)) }
 
   // A trait can be realistic, unrealistic in two ways, or unknown for two reasons.
-  expect seen.size == 6 * 5
+  expect seen.size == 7 * 5
 }

@@ -74,7 +74,7 @@ test "the right average rate with no bursts is too easy" {
 
 test "ten times the rate is too hard" {
   report = with_flaw((_, event) => Event { ..event, time: Moment.from_ms(event.time.ms() / 10) })
-  expect flaws(report) == only([:bursts], :unrealistic(:too_hard))
+  expect flaws(report) == only([:bursts, :rate], :unrealistic(:too_hard))
 }
 
 test "a clock that only has seconds changes nothing" {

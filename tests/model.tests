@@ -125,8 +125,8 @@ test "any events and options give a report" (
   generated: List<Event>,
   options: Options,
 ) {
-  expect compare(real, generated, options).findings.size == 6
-  expect "{compare(real, generated, lenient())}".lines().size >= 7
+  expect compare(real, generated, options).findings.size == 7
+  expect "{compare(real, generated, lenient())}".lines().size >= 8
 }
 
 test "two empty recordings leave every trait unknown" {

@@ -21,10 +21,10 @@ pub fn finding(kind: Trait, real: [Event], generated: [Event], options: Options)
     return Finding { kind, verdict: :unknown(:too_few_observations), observations, evidence: none }
   }
 
-  measured = if kind is :operation_mix | :session_order {
-    measure_mix(real_items, generated_items, options)
-  } else {
-    measure_scale(kind, real_items, generated_items, options)
+  measured = match kind {
+    :operation_mix | :session_order => measure_mix(real_items, generated_items, options)
+    :rate => measure_rate(real_items, generated_items, real, generated, options)
+    else => measure_scale(kind, real_items, generated_items, options)
   }
 
   Finding { kind, verdict: verdict(measured, options), observations, evidence: measured.evidence }
@@ -61,10 +61,17 @@ fn observe(kind: Trait, given: [Event], options: Options) -> List<Text> {
       steps
     }
     :bursts => {
-      intervals = events.map(event => (event.time - events[0].time) / options.burst_interval)
+      intervals = intervals_of(events, options)
       Set.of(intervals).keys().map(busy => "{intervals.count(each => each == busy)}")
     }
+    :rate => Set.of(intervals_of(events, options)).keys().map(busy => "{busy}")
   }
+}
+
+// Gives each event the number of its interval.
+fn intervals_of(events: [Event], options: Options) -> List<Int> {
+  start = events.map(event => event.time).min() else return []
+  events.map(event => (event.time - start) / options.burst_interval)
 }
 
 fn share(part: Int, whole: Int) -> Percent { Hundredths.units(max(part, 0) * 10_000 / whole) }
@@ -145,7 +152,7 @@ fn measure_mix(real: [Text], generated: [Text], options: Options) -> Measured {
   Measured { evidence, lean: :different }
 }
 
-fn number(item: Str) -> Int { item.to_int() else panic("a load or a size is a number") }
+fn number(item: Str) -> Int { item.to_int() else panic("it was made from a number") }
 
 // Gives each request its rank, its reuse distance, its interval's load or its size.
 fn values(kind: Trait, items: [Text]) -> List<Int> {
@@ -258,4 +265,45 @@ fn omitted_top(kind: Trait, real: [Text], generated: [Text], options: Options) -
 
   if kind is :sizes { return "sizes above {peak.with_commas()}" }
   "loads above {peak.with_commas()} per {options.burst_interval}"
+}
+
+// The requests from the first of these busy intervals to the last, and how many intervals that is.
+fn rate_over(busy: [Text], events: [Event], options: Options) -> (Int, Int) {
+  (first, last) = (number(busy[0]), number(busy[busy.size - 1]))
+  (intervals_of(events, options).count(each => first <= each <= last), last - first + 1)
+}
+
+// Whether a is at most this many tenths of b.
+fn is_within_tenths(a: (Int, Int), tenths: Int, b: (Int, Int)) -> Bool {
+  a.0 * b.1 * 10 <= b.0 * a.1 * tenths
+}
+
+// How far the lower rate falls short of the higher, as a share of the higher.
+fn apart(a: (Int, Int), b: (Int, Int)) -> Percent {
+  if is_within_tenths(a, 10, b) { share(b.0 * a.1 - a.0 * b.1, b.0 * a.1) } else { apart(b, a) }
+}
+
+fn measure_rate(
+  real_busy: [Text],
+  generated_busy: [Text],
+  real: [Event],
+  generated: [Event],
+  options: Options,
+) -> Measured {
+  real_rate = rate_over(real_busy, real, options)
+  generated_rate = rate_over(generated_busy, generated, options)
+  slice_gaps = slices_of(real_busy, generated_busy, options)
+    .map(slice => apart(rate_over(slice, real, options), real_rate))
+  (variation, allowed) = tolerance(slice_gaps, options)
+
+  is_lower = is_within_tenths(generated_rate, 10, real_rate)
+  (lower, higher) = if is_lower { (generated_rate, real_rate) } else { (real_rate, generated_rate) }
+  evidence = Evidence {
+    gap: if is_within_tenths(higher, 11, lower) { 0 } else { apart(lower, higher) },
+    variation,
+    allowed,
+    example: none,
+  }
+
+  Measured { evidence, lean: if is_lower { :too_easy } else { :too_hard } }
 }

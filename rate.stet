@@ -1,0 +1,38 @@
+// Measures how fast requests arrive on average, counting the time in which none do.
+
+import ./bursts { BusyInterval }
+import ./percent { Percent, percent }
+
+// So many requests in so many burst intervals, idle ones included.
+pub data Rate { requests: Int, intervals: Int } where requests >= 1 and intervals >= 1
+
+// Counts from the first of these intervals to the last, both included.
+internal fn Rate.of(busy: [BusyInterval]) -> Rate {
+  require not busy.is_empty()
+
+  Rate {
+    requests: busy.sum(each => each.load),
+    intervals: busy[busy.size - 1].number - busy[0].number + 1,
+  }
+}
+
+internal fn Rate.is_below(self, other: Rate) -> Bool { @scaled_for(other) < other.scaled_for(self) }
+
+// How far the lower rate falls short of the higher, as a share of the higher.
+pub fn shortfall(a: Rate, b: Rate) -> Percent {
+  (lower, higher) = in_order(a, b)
+  percent(higher - lower, higher)
+}
+
+// The shortfall, or 0 if the higher rate is at most a tenth above the lower.
+pub fn rate_gap(a: Rate, b: Rate) -> Percent {
+  (lower, higher) = in_order(a, b)
+  if higher * 10 <= lower * 11 { 0 } else { shortfall(a, b) }
+}
+
+fn in_order(a: Rate, b: Rate) -> (i128, i128) {
+  (min(a.scaled_for(b), b.scaled_for(a)), max(a.scaled_for(b), b.scaled_for(a)))
+}
+
+// The rate times both sides' intervals, so that the two compare exactly.
+fn Rate.scaled_for(self, other: Rate) -> i128 { i128(@requests) * other.intervals }
