@@ -6,7 +6,7 @@ import ./key_use { popularity, repetition }
 import ./mix { Mix, tally }
 import ./omissions { exceeded_peak, omitted_item }
 import ./percent { Percent }
-import ./rate { Rate, rate_gap, shortfall }
+import ./rate { Rate, Rates, rate_gap, shortfall }
 import ./recording { Recording }
 import ./report { Report, is_ranked }
 import ./sessions { pair_count, pairs }
@@ -237,6 +237,7 @@ fn compare_rates(real: [BusyInterval], generated: [BusyInterval], options: Optio
     variation,
     allowed: allowed_gap(variation, options),
     example: none,
+    rates: Rates { real: real_rate, generated: generated_rate, interval: options.burst_interval },
   }
 
   is_easier = generated_rate.is_below(real_rate)

@@ -14,3 +14,14 @@ test "a rate that's a tenth higher has a shortfall and no gap" {
   expect rate_gap(rate(1100, 3), rate(1000, 3)) == 0 and rate_gap(rate(1000, 3), rate(1100, 3)) == 0
   expect rate_gap(rate(1101, 3), rate(1000, 3)) == 9.17
 }
+
+test "a rate is written to three digits, or as a whole number" {
+  expect "{rate(2400, 240)}" == "10" and "{rate(2, 3)}" == "0.667" and "{rate(627, 10)}" == "62.7"
+  expect "{rate(1_234_567, 10)}" == "123,457"
+  expect "{rate(300, 94_608_000)}" == "0.00000317"
+}
+
+test "any rate reads back to within half a percent" (any_rate: Rate) {
+  shown = "{any_rate}".replace(",", "").to_float() else panic("a rate is shown as a number")
+  expect (shown * F64(any_rate.intervals) / F64(any_rate.requests) - 1.0).abs() <= 0.005
+}

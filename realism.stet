@@ -7,6 +7,7 @@ import ./comparison
 import ./distribution
 import ./percent
 import ./profile as profiles
+import ./rate
 import ./recording { Recording }
 import ./report
 import ./sessions
@@ -31,6 +32,8 @@ pub type Doubt = verdict.Doubt
 pub type Observations = verdict.Observations
 pub type Evidence = verdict.Evidence
 pub type Example = verdict.Example
+pub type Rates = rate.Rates
+pub type Rate = rate.Rate
 pub type Percent = percent.Percent
 
 // Describes one recording. The events can be in any order, and those at the same time are taken

@@ -121,6 +121,12 @@ fn reasons(finding: Finding) -> List<Text> {
     lines.push(shares(example))
   }
 
+  if evidence.gap > evidence.allowed and evidence.rates is some(rates) {
+    lines.push(
+      "requests per {rates.interval} are {rates.generated} in generated, {rates.real} in real"
+    )
+  }
+
   if evidence.opposite is some(example) { lines.push("but {shares(example)}") }
   if evidence.omission is some(what) { lines.push("{what} are never generated") }
   lines

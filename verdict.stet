@@ -2,6 +2,7 @@
 
 import ./bursts { Interval }
 import ./percent { Hundredths, Percent }
+import ./rate { Rates }
 
 pub data Options {
   // The number of slices that the real recording is cut into, to see how much it varies.
@@ -41,13 +42,14 @@ pub data Evidence {
   variation: Percent,
   // The largest gap that this variation explains.
   allowed: Percent,
-  // Where the two sides differ most in the direction that the trait leans, if there's a gap. A rate
-  // has none, since it's no share of the traffic.
+  // Where the two sides differ most in the direction that the trait leans, if there's a gap.
   example: Example?,
   // Names something that real traffic does regularly and the generated traffic never does.
   omission: Text? = none,
   // Where they differ most in the other direction, if that's more than is allowed too.
   opposite: Example? = none,
+  // What the rate has in place of an example. The other traits have none.
+  rates: Rates? = none,
 } where allowed > 0
 
 pub data Observations { real: Int, generated: Int }

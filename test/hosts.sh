@@ -25,6 +25,11 @@ assert not report.passes()
 assert report.finding(Trait.popularity).verdict == Verdict.unrealistic(Lean.too_easy)
 assert "requests for the top 10 keys" in str(report)
 
+report = compare(traffic(400), traffic(400)[::2])
+assert report.finding(Trait.rate).verdict == Verdict.unrealistic(Lean.too_easy)
+assert report.finding(Trait.rate).evidence.rates.generated.requests == 2500
+assert "requests per 1s are 5 in generated, 10 in real" in str(report)
+
 try:
     compare([], [], Options(slices=1))
 except InvalidArgument:

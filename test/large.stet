@@ -23,11 +23,19 @@ fn all_different() -> List<Event> {
   })
 }
 
+// Each event has an interval to itself, and the next comes after this much idle time.
+fn spaced(events: [Event], pause: Duration) -> List<Event> {
+  List.filled_by(events.size, at => Event { ..events[at], time: Moment.epoch() + pause * at })
+}
+
 fn main() {
   real = shop.traffic(1, length)
   if not timed("a faithful generator", real, shop.traffic(2, length)).passes() {
     panic("it should pass")
   }
+
+  idle = timed("centuries of idle time", spaced(real, 1h), spaced(real, 24h))
+  if idle.finding(:rate).verdict != :unrealistic(:too_easy) { panic("it should be too easy") }
 
   odd = all_different()
   if not timed("all different, against itself", odd, odd).passes() { panic("it should pass") }

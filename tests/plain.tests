@@ -2,8 +2,8 @@
 // and none of its functions, so that a slip there can't change both.
 
 import realism {
-  Event, Evidence, Example, Finding, Hundredths, Lean, Observations, Options, Percent, Trait,
-  Verdict,
+  Event, Evidence, Example, Finding, Hundredths, Lean, Observations, Options, Percent, Rate, Rates,
+  Trait, Verdict,
 }
 
 // The reuse distance of a key's first use, which is above any size.
@@ -267,20 +267,25 @@ fn omitted_top(kind: Trait, real: [Text], generated: [Text], options: Options) -
   "loads above {peak.with_commas()} per {options.burst_interval}"
 }
 
-// The requests from the first of these busy intervals to the last, and how many intervals that is.
-fn rate_over(busy: [Text], events: [Event], options: Options) -> (Int, Int) {
+// The rate from the first of these busy intervals to the last.
+fn rate_over(busy: [Text], events: [Event], options: Options) -> Rate {
   (first, last) = (number(busy[0]), number(busy[busy.size - 1]))
-  (intervals_of(events, options).count(each => first <= each <= last), last - first + 1)
+  requests = intervals_of(events, options).count(each => first <= each <= last)
+  Rate { requests, intervals: last - first + 1 }
 }
 
 // Whether a is at most this many tenths of b.
-fn is_within_tenths(a: (Int, Int), tenths: Int, b: (Int, Int)) -> Bool {
-  a.0 * b.1 * 10 <= b.0 * a.1 * tenths
+fn is_within_tenths(a: Rate, tenths: Int, b: Rate) -> Bool {
+  a.requests * b.intervals * 10 <= b.requests * a.intervals * tenths
 }
 
 // How far the lower rate falls short of the higher, as a share of the higher.
-fn apart(a: (Int, Int), b: (Int, Int)) -> Percent {
-  if is_within_tenths(a, 10, b) { share(b.0 * a.1 - a.0 * b.1, b.0 * a.1) } else { apart(b, a) }
+fn apart(a: Rate, b: Rate) -> Percent {
+  if is_within_tenths(a, 10, b) {
+    share(b.requests * a.intervals - a.requests * b.intervals, b.requests * a.intervals)
+  } else {
+    apart(b, a)
+  }
 }
 
 fn measure_rate(
@@ -303,6 +308,7 @@ fn measure_rate(
     variation,
     allowed,
     example: none,
+    rates: Rates { real: real_rate, generated: generated_rate, interval: options.burst_interval },
   }
 
   Measured { evidence, lean: if is_lower { :too_easy } else { :too_hard } }

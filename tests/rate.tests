@@ -47,6 +47,7 @@ test "a long pause in the real recording leaves the rate unknown" {
   report = compare(real, in_seconds(seconds(60), 10))
   expect report.finding(:rate).verdict == :unknown(:real_varies_too_much)
   expect figures(report) == (80, 80, 90) and is_otherwise_realistic(report)
+  expect "{report}".ends_with("slices vary by 80.00%, so try a steadier part of it")
 }
 
 fn sparse(step: Int) -> List<Event> { in_seconds(seconds(240, step), 1) }
@@ -56,6 +57,17 @@ test "sparse traffic can have the right bursts and the wrong rate" {
   expect report.finding(:rate).verdict == :unrealistic(:too_easy)
   expect figures(report) == (89.99, 2.63, 5.26)
   expect report.finding(:bursts).verdict == :realistic
+}
+
+fn rate_reasons(report: Report) -> List<Text> {
+  "{report}".lines().filter_map(line => line.strip_prefix("rate:").map(rest => "{rest.trim()}"))
+}
+
+test "the text gives both rates, however low they are" {
+  expect rate_reasons(compare(sparse(10), sparse(100)))
+    == ["requests per 1s are 0.01 in generated, 0.1 in real"]
+  expect rate_reasons(compare(sparse(10), sparse(1), Options { burst_interval: 1ms }))
+    == ["requests per 1ms are 0.001 in generated, 0.0001 in real"]
 }
 
 test "a pause from one end of the clock to the other is counted, in microseconds" {
