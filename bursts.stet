@@ -13,11 +13,13 @@ pub data BusyInterval { number: Int, load: Int }
 pub fn busy_intervals(times: [Moment], interval: Interval) -> List<BusyInterval> {
   claim result.sum(each => each.load) == times.size and result.size <= times.size
   claim result.size == busy_count(times, interval, times.size)
+  claim span(result) == time_span(times, interval)
 
   var busy = List<BusyInterval>()
   for at, time in times {
     invariant busy.size == busy_count(times, interval, at)
     invariant busy.is_empty() == (at == 0)
+    invariant if at > 0 { busy[0].number == 0 }
     invariant if at > 0 {
       busy[busy.size - 1].number == (times[at - 1] - times[0]) / interval
     }
@@ -34,6 +36,15 @@ pub fn busy_intervals(times: [Moment], interval: Interval) -> List<BusyInterval>
 }
 
 pub fn loads(busy: [BusyInterval]) -> List<Int> { busy.map(each => each.load) }
+
+// How many intervals there are from the first of these to the last, with both.
+pub spec fn span(busy: [BusyInterval]) -> Int {
+  if busy.is_empty() { 0 } else { busy[busy.size - 1].number - busy[0].number + 1 }
+}
+
+pub spec fn time_span(times: [Moment], interval: Interval) -> Int {
+  if times.is_empty() { 0 } else { (times[times.size - 1] - times[0]) / interval + 1 }
+}
 
 // How many of the times before `end` are in another interval than the time before them.
 pub spec fn busy_count(times: [Moment], interval: Interval, end: Int) -> Int {

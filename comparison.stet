@@ -1,6 +1,6 @@
 // Measures the gap in each trait, and the real recording's variation in it.
 
-import ./bursts { BusyInterval, busy_count, busy_intervals, crowding, loads }
+import ./bursts { BusyInterval, busy_count, busy_intervals, crowding, loads, span, time_span }
 import ./distribution { Distribution, Shift, largest }
 import ./key_use { popularity, repetition }
 import ./mix { Mix, tally }
@@ -12,8 +12,8 @@ import ./report { Report, is_ranked }
 import ./sessions { pair_count, pairs }
 import ./slices { measure_real_slices, measure_slices, variation_among }
 import ./verdict {
-  Evidence, Example, Finding, Observations, Options, Trait, allowed_gap, is_enough, is_match,
-  is_sound, verdict_of,
+  Evidence, Example, Finding, Observations, Options, Trait, allowed_gap, has_rates, is_enough,
+  is_match, is_sound, verdict_of,
 }
 
 pub fn compare_recordings(real: Recording, generated: Recording, options: Options) -> Report {
@@ -31,6 +31,18 @@ pub fn compare_recordings(real: Recording, generated: Recording, options: Option
   claim every finding in result.findings {
     finding.observations.real == observed(finding.kind, real, options)
       and finding.observations.generated == observed(finding.kind, generated, options)
+  }
+
+  claim every finding in result.findings {
+    if finding.kind == :rate {
+      has_rates(
+        finding,
+        real.times.size,
+        time_span(real.times, options.burst_interval),
+        generated.times.size,
+        time_span(generated.times, options.burst_interval),
+      )
+    }
   }
 
   // Pairs are found before any slicing, so that none is lost at the edge of a slice.
@@ -223,6 +235,13 @@ fn compare_rates(real: [BusyInterval], generated: [BusyInterval], options: Optio
   claim is_sound(result, options) and result.kind == :rate
   claim result.observations == Observations { real: real.size, generated: generated.size }
   claim if identical(real, generated) { is_match(result) }
+  claim has_rates(
+    result,
+    real.sum(each => each.load),
+    span(real),
+    generated.sum(each => each.load),
+    span(generated),
+  )
 
   observations = Observations { real: real.size, generated: generated.size }
   if not is_enough(observations, options) { return too_few(:rate, observations) }

@@ -2,12 +2,12 @@
 
 part proofs/laws
 
-import ./bursts { busy_count, changes_interval }
+import ./bursts { busy_count, changes_interval, time_span }
 import ./key_use { different_keys, is_new_since, is_reuse_within, reuses_within }
 import ./meaning {
   brings_key_between, completes_pair, continues_session, earliest_time, intervals_spanned,
-  is_next_in_session, is_next_use, is_repeat_within, keys_between, observations_of, opens_interval,
-  repeats_within, times_of_pair,
+  is_next_in_session, is_next_use, is_repeat_within, keys_between, latest_time, observations_of,
+  opens_interval, repeats_within, times_of_pair,
 }
 import ./realism { Event, Interval, Options, Pair, Trait, compare, profile }
 import ./recording {
@@ -15,7 +15,7 @@ import ./recording {
 }
 import ./report { is_ranked }
 import ./sessions { completes, has_earlier, is_latest, occurrences, pair_count }
-import ./verdict { is_match, is_sound }
+import ./verdict { has_rates, is_match, is_sound }
 
 pub proof fn renaming_changes_no_profile(events: [Event], renamed: [Event], interval: Interval) {
   require is_renaming(events, renamed)
@@ -129,6 +129,25 @@ pub proof fn a_few_events_pass_nothing(real: [Event], generated: [Event], option
   }
 }
 
+pub proof fn rates_are_exact(real: [Event], generated: [Event], options: Options) {
+  claim if compare(real, generated, options) returns report {
+    every finding in report.findings {
+      if finding.kind == :rate {
+        has_rates(
+          finding,
+          real.size,
+          intervals_spanned(real, options.burst_interval),
+          generated.size,
+          intervals_spanned(generated, options.burst_interval),
+        )
+      }
+    }
+  }
+
+  span_by_rows(Recording.of(real), real, order_of(real), options.burst_interval)
+  span_by_rows(Recording.of(generated), generated, order_of(generated), options.burst_interval)
+}
+
 // The harm is a load test that's approved though it sends far too little. This one has at most 70%
 // of the real requests per interval, and its idle time can be anywhere.
 pub proof fn a_slow_test_cannot_pass(real: [Event], generated: [Event], options: Options) {
@@ -136,6 +155,8 @@ pub proof fn a_slow_test_cannot_pass(real: [Event], generated: [Event], options:
   require generated.size * intervals_spanned(real, options.burst_interval) * 10
     <= real.size * intervals_spanned(generated, options.burst_interval) * 7
   claim if compare(real, generated, options) returns report { not report.passes() }
+
+  rates_are_exact(real, generated, options)
 }
 
 pub proof fn a_recording_matches_itself(events: [Event], options: Options) {

@@ -39,8 +39,15 @@ pub fn shortfall(a: Rate, b: Rate) -> Percent {
 
 // The shortfall, or 0 if the higher rate is at most a tenth above the lower.
 pub fn rate_gap(a: Rate, b: Rate) -> Percent {
+  claim if is_far_below(a, b) { result >= 30 }
+
   (lower, higher) = in_order(a, b)
   if higher * 10 <= lower * 11 { 0 } else { shortfall(a, b) }
+}
+
+// Whether a is 70% of b or less.
+pub spec fn is_far_below(a: Rate, b: Rate) -> Bool {
+  a.requests * b.intervals * 10 <= b.requests * a.intervals * 7
 }
 
 fn in_order(a: Rate, b: Rate) -> (i128, i128) {

@@ -2,7 +2,7 @@
 
 import ./bursts { Interval }
 import ./percent { Hundredths, Percent }
-import ./rate { Rates }
+import ./rate { Rates, is_far_below }
 
 pub data Options {
   // The number of slices that the real recording is cut into, to see how much it varies.
@@ -110,4 +110,27 @@ pub spec fn is_match(finding: Finding) -> Bool {
   } else {
     finding.verdict is :unknown(:too_few_observations)
   }
+}
+
+// If the rate is judged, it's on these counts of requests and intervals. It leans the way that they
+// differ, and 70% of the real rate or less is a gap of 30% or more.
+pub spec fn has_rates(
+  finding: Finding,
+  real_requests: Int,
+  real_intervals: Int,
+  generated_requests: Int,
+  generated_intervals: Int,
+) -> Bool {
+  evidence = finding.evidence else return true
+  rates = evidence.rates else return false
+  (real, generated) = (rates.real, rates.generated)
+  surplus = generated.requests * real.intervals - real.requests * generated.intervals
+  real.requests == real_requests
+    and real.intervals == real_intervals
+    and generated.requests == generated_requests
+    and generated.intervals == generated_intervals
+    and (if is_far_below(generated, real) { evidence.gap >= 30 })
+    and if finding.verdict is :unrealistic(lean) {
+      (lean is :too_easy and surplus < 0) or (lean is :too_hard and surplus > 0)
+    }
 }
