@@ -1,7 +1,8 @@
 // Tries load tests that send some of their requests to one hot key, and the rest to fresh ones.
 
-import realism { Event, compare }
+import realism { Distribution, Event, Options, Trait, compare, profile }
 import ./paced { steady }
+import ./plain
 
 fn with_keys(key_at: fn(Int) -> Text) -> List<Event> {
   events = steady()
@@ -19,4 +20,51 @@ fn mostly_hot() -> List<Event> { hot_where(at => at % 4 < 3) }
 test "three requests in four on one key are too easy" {
   report = compare(twenty_keys(), mostly_hot())
   expect report.finding(each(:popularity, :repetition)).verdict == :unrealistic(:too_easy)
+}
+
+// Each side repeats a cycle of eight requests, so its slices are all alike and 2% is allowed.
+type Choice = a | b | c | d | fresh
+type Cycle = [Choice; 8]
+
+fn cycled(cycle: Cycle) -> List<Event> {
+  with_keys(at => if cycle[at % 8] is :fresh { "fresh {at}" } else { "{cycle[at % 8]}" })
+    .first_items(256)
+}
+
+// The most requests by which the first side leads, at any rank or reuse distance.
+fn widest_lead(first: Distribution, second: Distribution) -> Int {
+  var widest = 0
+  for limit in 0..=256 {
+    widest = max(widest, first.at_most(limit) - second.at_most(limit + limit / 10))
+  }
+
+  widest
+}
+
+test "keys that differ most on the easy side are too easy, and those with no easy side aren't" (
+  real: Cycle,
+  generated: Cycle,
+) {
+  report = compare(cycled(real), cycled(generated))
+  (of_real, of_generated) = (profile(cycled(real)), profile(cycled(generated)))
+  for (kind, real_counts, generated_counts) in [
+    (Trait.popularity, of_real.popularity, of_generated.popularity),
+    (Trait.repetition, of_real.repetition, of_generated.repetition),
+  ] {
+    easy = widest_lead(generated_counts, real_counts)
+    hard = widest_lead(real_counts, generated_counts)
+    verdict = report.finding(kind).verdict
+
+    // Five requests in 256 are within what's allowed, and six aren't.
+    expect (verdict == :realistic) == (max(easy, hard) <= 5)
+    if easy > max(hard, 5) { expect verdict == :unrealistic(:too_easy) }
+    if easy == 0 and hard > 5 { expect verdict == :unrealistic(:too_hard) }
+  }
+}
+
+test "keys that cross several times get the plain model's finding" (real: Cycle, generated: Cycle) {
+  report = compare(cycled(real), cycled(generated))
+  for kind in [Trait.popularity, :repetition] {
+    expect report.finding(kind) == plain.finding(kind, cycled(real), cycled(generated), Options {})
+  }
 }
