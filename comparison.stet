@@ -125,7 +125,7 @@ fn compare_mixes<T: Key + Copy + Owned>(
 }
 
 // The traits whose observations are numbers. On each scale, low numbers are easy on a server.
-table Scale  | kind: Trait | depends_on_length: Bool {
+table Scale  | kind: Trait | is_of_keys: Bool {
   popularity | :popularity | true
   repetition | :repetition | true
   bursts     | :bursts     | false
@@ -144,7 +144,7 @@ fn Scale.measure(self, items: [Int]) -> Distribution {
 // A longer recording has more keys and more repeats, so for those traits both sides are measured in
 // stretches of the longest length that they share.
 fn Scale.measure_beside(self, items: [Int], other_size: Int) -> Distribution {
-  if not @depends_on_length or items.size <= other_size { return @measure(items) }
+  if not @is_of_keys or items.size <= other_size { return @measure(items) }
   Distribution.pool(measure_slices(items, other_size, slice => @measure(slice)))
 }
 
@@ -199,7 +199,7 @@ fn compare_scales(scale: Scale, real: [Int], generated: [Int], options: Options)
   real_values = scale.measure_beside(real, generated.size)
   generated_values = scale.measure_beside(generated, real.size)
   shift = generated_values.shift_from(real_values)
-  is_easier = leans_lower(shift, allowed)
+  is_easier = leans_lower(shift, allowed) or (scale.is_of_keys and is_widest_below(shift, allowed))
   along = largest(if is_easier { shift.lower } else { shift.higher })
   against = largest(if is_easier { shift.higher } else { shift.lower })
   example = scale.example(along.value, real_values, generated_values, options)
@@ -229,6 +229,12 @@ fn leans_lower(shift: Shift, allowed: Percent) -> Bool {
   } else {
     largest(shift.lower).share > largest(shift.higher).share
   }
+}
+
+// Whether the gap is too large, and comes from the easy side. A few fresh keys make any test look
+// hard at the top of the scale, and mustn't hide that the rest of its requests go to a hot one.
+fn is_widest_below(shift: Shift, allowed: Percent) -> Bool {
+  largest(shift.lower).share > max(largest(shift.higher).share, allowed)
 }
 
 fn compare_rates(real: [BusyInterval], generated: [BusyInterval], options: Options) -> Finding {

@@ -42,6 +42,7 @@ test "a few fresh records don't hide that the rest are the same ten" {
   })
 
   expect "{report}".contains("requests for the top 10 keys are 75.00% of generated")
+  expect flaws(report) == only([:popularity, :repetition], :unrealistic(:too_easy))
 }
 
 test "never asking for a record twice is too hard" {

@@ -1,6 +1,6 @@
 // Tries load tests that send some of their requests to one hot key, and the rest to fresh ones.
 
-import realism { Distribution, Event, Options, Trait, compare, profile }
+import realism { Distribution, Event, Example, Options, Trait, compare, profile }
 import ./paced { steady }
 import ./plain
 
@@ -20,6 +20,32 @@ fn mostly_hot() -> List<Event> { hot_where(at => at % 4 < 3) }
 test "three requests in four on one key are too easy" {
   report = compare(twenty_keys(), mostly_hot())
   expect report.finding(each(:popularity, :repetition)).verdict == :unrealistic(:too_easy)
+  expect report.finding(:repetition).evidence?.gap == 74.95
+
+  evidence = report.finding(:popularity).evidence else panic("there are enough events")
+  expect evidence.gap == 70
+  expect evidence.example == Example { what: "requests for the top 1 key", real: 5, generated: 75 }
+  expect "{report}".contains(
+    "but requests for the top 20 keys are 75.79% of generated, 100.00% of real"
+  )
+}
+
+test "twenty keys are too easy as well, if it's real traffic that has the fresh ones" {
+  report = compare(mostly_hot(), twenty_keys())
+  expect report.finding(each(:popularity, :repetition)).verdict == :unrealistic(:too_easy)
+  expect report.finding(:repetition).evidence?.gap == 74.95
+  expect report.finding(:popularity).evidence?.gap == 70
+}
+
+test "a key that's only a little hot leaves a test too hard, and shows once it's over the limit" {
+  within = compare(twenty_keys(), hot_where(at => at < 168)).finding(:popularity)
+  expect within.verdict == :unrealistic(:too_hard) and within.evidence?.gap == 92.12
+  expect within.evidence?.opposite is none
+
+  over = compare(twenty_keys(), hot_where(at => at < 169)).finding(:popularity)
+  expect over.verdict == :unrealistic(:too_hard) and over.evidence?.gap == 92.08
+  expect over.evidence?.opposite
+    == Example { what: "requests for the top 1 key", real: 5, generated: 7.04 }
 }
 
 // Each side repeats a cycle of eight requests, so its slices are all alike and 2% is allowed.
