@@ -32,13 +32,14 @@ fn main() -> u8 {
 `stet run demo/main.stet` needs no files. It checks a naive generator against a made-up shop, and prints, in part:
 
 ```
-trait          verdict      gap  allowed
-repetition     too easy  88.93%    2.00%
-popularity     too easy  70.88%    2.00%
-sizes          too easy  65.33%    2.00%
-session order  too easy  21.04%    3.54%
-operation mix  too easy  12.26%    2.20%
-bursts         too easy  59.00%   32.68%
+trait          verdict       gap  allowed
+repetition     too easy   88.93%    2.00%
+popularity     too easy   70.88%    2.00%
+sizes          too easy   65.33%    2.00%
+session order  too easy   21.04%    3.54%
+operation mix  too easy   12.26%    2.20%
+bursts         too easy   59.00%   32.68%
+rate           realistic   0.00%   26.04%
 
 repetition:     hits in an LRU cache of 10 keys are 99.98% of generated, 11.04% of real
 repetition:     but hits in an LRU cache of 9 keys are 0.00% of generated, 10.24% of real
@@ -48,13 +49,13 @@ popularity:     requests for the top 10 keys are 100.00% of generated, 28.07% of
 | Call | What it gives |
 |-|-|
 | `compare(real, generated, options)` | A `Report`, whose `findings` are ranked with the most unrealistic first. The options can be left out. |
-| `report.passes()` | Whether all six traits are realistic. An unknown one doesn't pass. |
+| `report.passes()` | Whether all seven traits are realistic. An unknown one doesn't pass. |
 | `report.finding(:bursts)` | One trait's verdict, counts of observations and evidence. |
 | `profile(events)` | One recording's exact counts. For example, `.repetition.at_most(99)` is the hits of an LRU cache of 100 keys. |
 
-Events can be in any order. The two sides needn't share a length, dates, keys or sessions, but an operation needs the same name in both. `stet build --lib python -o dist/python` builds it for Python, which test/hosts.sh shows in use.
+Events can be in any order, but those at the same time are taken in the order given. So reverse a newest-first log with tied times first, or its tied requests are read backward. The two sides needn't share a length, dates, keys or sessions, but an operation needs the same name in both. `stet build --lib python -o dist/python` builds it for Python, which test/hosts.sh shows in use.
 
-It all happens in memory. Comparing a million events with another million takes under a second, or about three if no operation, key or size ever repeats.
+It all happens in memory. Comparing a million events with another million takes under a second, or about three if no operation, key or size ever repeats. Idle time costs nothing, even years of it.
 
 ## How a trait is judged
 | Trait | What's compared | One observation is |
@@ -65,27 +66,35 @@ It all happens in memory. Comparing a million events with another million takes 
 | repetition | how many different other keys pass between two uses of a key | an event |
 | bursts | how many requests share a request's second | a second with any requests |
 | sizes | the share of requests up to each size | an event |
+| rate | the requests per second, idle seconds included | a second with any requests |
 
 The **gap** is the share of traffic that differs, from 0 to 100%. The real recording is also cut into slices, and the **variation** is how far those stray from their average. Twice the variation is **allowed**. The verdict is:
 - **unrealistic** (too easy, too hard, or just different) if the gap is larger than that. A trait is also too easy if the generator never produces an operation, a pair, a load or a size that real traffic regularly has.
-- **unknown** if there are too few observations, or if the gap is large but the real recording varies as much. A whole day often does that to bursts, so compare with its busiest hour. Steady traffic can do it too, if either side is short or there are many operations, and then it takes more events.
+- **unknown** if there are too few observations, or if the gap is large but the real recording varies as much. A whole day often does that to bursts and the rate, so compare with its busiest hour. Steady traffic can do it too, if either side is short or there are many operations, and then it takes more events.
 - **realistic** otherwise.
+
+A side's **rate** is its requests divided by its seconds, from its first request's to its last's, both included. The gap is how far the lower rate falls short of the higher, as a share of the higher, so half the rate is 50%. There's no gap if the higher is at most a tenth above the lower. An unrealistic rate is too easy if it's the lower, and too hard if it's the higher, and it has no omissions. Its evidence has the exact `rates` in place of an example, and the text gives both:
+
+```
+rate:  requests per 1s are 0.172 in generated, 10 in real
+```
 
 | Option | Default | Meaning |
 |-|-|-|
 | `slices` | 8 | How many slices to cut. There are more if the generated traffic is shorter than one. |
-| `min_observations` | 30 | What a trait needs in each slice, and in the generated traffic. So bursts need 240 busy seconds of real traffic. |
-| `burst_interval` | 1s | The "second" for bursts. Shorten it to see briefer spikes, but not below the step of either side's clock. |
+| `min_observations` | 30 | What a trait needs in each slice, and in the generated traffic. So bursts and the rate need 240 busy seconds of real traffic. |
+| `burst_interval` | 1s | The "second" for bursts and the rate. Shorten it to see briefer spikes, but not below the step of either side's clock. |
 | `negligible_gap` | 2 | A gap that's always allowed, in percent. |
 | `max_passing_gap` | 25 | A larger gap never passes. |
 
 NOTES.md has the finer rules.
 
 ## What a pass doesn't show
-- **The request rate.** Idle intervals aren't counted, so a generator that pauses can pass at a fraction of the real rate. Compare the two profiles' `events` and `duration` yourself.
+- **Idle time before the first request or after the last.** The events don't show it, so a generator that stalls for good is judged on the part that it ran.
 - **Reuse of keys over a longer run than the shorter side.** A short test says nothing about a long one, and a long test can pass by replaying the same keys.
 - **How long a burst lasts.** Thirty busy seconds in a row count the same as thirty apart, so compare again with a longer `burst_interval`. Do that too for brief spikes on a timer, which an interval's edge can cut in two and so cause a false alarm.
 - **Rare requests.** A difference in up to 2% of the traffic passes, however costly those requests are, unless they're left out altogether.
+- **A gap that an incident excuses.** The worst slice in eight is left out of the variation, but an incident that reaches into two slices can still widen what's allowed. Compare with a part of the recording that has none.
 
 ## What's proved
 These hold for every call of `profile` or `compare` that returns, whatever order its events are in. proved.stet states them, and meaning.stet defines what they count, on the events as they were given. slices.stet also proves that it cuts at least as many slices as the options ask for.
@@ -97,14 +106,16 @@ These hold for every call of `profile` or `compare` that returns, whatever order
 | A profile counts each pair of operations exactly as often as one directly follows the other in a session, and so never across sessions. | A report is proved to have the right number of pairs. That it compares those very pairs is only tested. |
 | A profile's `repetition.at_most(n)` is exactly the number of requests that repeat a key after at most n different other keys. | `percentile`, and how a report uses the distances, are only tested. |
 | Each trait's observations are counted exactly: its events, its pairs or its busy intervals. A trait with too few is unknown, and its report doesn't pass. | |
-| A report has each trait once, and passes exactly when all six are realistic. | |
-| A trait passes only if its gap is within `max_passing_gap`, and within twice the variation or `negligible_gap`. | Measuring the gap and the variation, and the exact gap that's allowed, are only tested. So is the finding of omissions. No proof says that a bad generator gets a large gap. |
-| Findings are listed as unrealistic, unknown and then realistic, and within each by the exact gap as a multiple of what's allowed. So a report passes exactly when its first finding does. | Whether a trait is too easy or too hard, and the report's text, are only tested. |
+| A test at 70% of the real rate or less never passes, wherever its pauses are, so long as `max_passing_gap` is under 30. | That it's called too easy, and not unknown, is only tested. |
+| Where the rate has enough observations, its `rates` are each side's exact requests and intervals. An unrealistic rate is too easy only if it's the lower, and too hard only if it's the higher. | The rate's exact gap is only tested. |
+| A report has each trait once, and passes exactly when all seven are realistic. | |
+| A trait passes only if its gap is within `max_passing_gap`, and within twice the variation or `negligible_gap`. | Measuring the gap and the variation, and the exact gap that's allowed, are only tested. So is the finding of omissions. Apart from a slow one, no proof says that a bad generator gets a large gap. |
+| Findings are listed as unrealistic, unknown and then realistic, and within each by the exact gap as a multiple of what's allowed. So a report passes exactly when its first finding does. | Whether a trait other than the rate is too easy or too hard, and the report's text, are only tested. |
 
 ## What's only tested
-- Every part of every finding is compared with a slow, plain model, on random traffic and options: the gap, the variation, what's allowed, the examples, the omission, the verdict and which way it's off. The model is tests/plain.tests. Its recordings have up to 200 events, and longer ones are tried with generators that have known flaws.
-- Which way a trait is off, and that the report shows both directions, are tested on sizes that are built from a known answer. That chance alone omits nothing is tested with up to 30,000 kinds of item.
+- Every part of every finding is compared with a slow, plain model, on random traffic and options: the gap, the variation, what's allowed, the examples, the rates, the omission, the verdict and which way it's off. The model is tests/plain.tests. Its recordings have up to 200 events, and longer ones are tried with generators that have known flaws.
+- Which way a trait is off, and that the report shows both directions, are tested on sizes that are built from a known answer. Which way popularity and repetition are off is tested on drawn cycles of hot and fresh keys. That chance alone omits nothing is tested with up to 30,000 kinds of item.
 - The rest of a profile is compared with plain counts: its events, sessions, keys, operations, popularity, bursts and sizes. Its duration is tested on examples.
-- That no call panics is tested on generated events and options, and on a million events a side. Indexes and arithmetic are checked at run time, and so are the limits on options.
+- That no call panics is tested on generated events and options, and on a million events a side, with and without centuries of idle time. Indexes and arithmetic are checked at run time, and so are the limits on options.
 
 The thresholds are rules of thumb and not significance levels: on the demo's shop, a faithful generator was flagged in none of 100 runs at the recording's own length, and for any one trait in up to 6 of 100 at an eighth of it.
