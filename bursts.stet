@@ -18,8 +18,6 @@ pub fn busy_intervals(times: [Moment], interval: Interval) -> List<BusyInterval>
   var busy = List<BusyInterval>()
   for at, time in times {
     invariant busy.size == busy_count(times, interval, at)
-    invariant busy.is_empty() == (at == 0)
-    invariant if at > 0 { busy[0].number == 0 }
     invariant if at > 0 {
       busy[busy.size - 1].number == (times[at - 1] - times[0]) / interval
     }

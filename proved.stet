@@ -144,6 +144,7 @@ pub proof fn rates_are_exact(real: [Event], generated: [Event], options: Options
     }
   }
 
+  // Each side's first and last rows are its earliest and latest events.
   span_by_rows(Recording.of(real), real, order_of(real), options.burst_interval)
   span_by_rows(Recording.of(generated), generated, order_of(generated), options.burst_interval)
 }

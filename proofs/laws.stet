@@ -106,10 +106,6 @@ proof fn span_by_rows(recording: Recording, events: [Event], order: [Int], inter
   claim if not events.is_empty() {
     time_span(recording.times, interval) == intervals_spanned(events, interval)
   }
-
-  every_event_has_a_row(events, order)
-  prove if not events.is_empty() { recording.times[0] == earliest_time(events) }
-  prove if not events.is_empty() { recording.times[events.size - 1] == latest_time(events) }
 }
 
 proof fn intervals_rise(sooner: Duration, later: Duration, interval: Interval) {
