@@ -5,7 +5,7 @@ None.
 
 ## Rules that must always hold
 1. Consistently renaming keys or sessions changes no result.
-2. A recording always matches itself: it has no gap and no unrealistic trait. If it's tiny, rule 4 wins and its traits are unknown.
+2. A recording always matches itself: it has no gap and no unrealistic trait. If it's tiny, or a named operation is rare in it, rule 4 wins and those traits are unknown.
 3. Operation pairs are counted exactly, and never across sessions.
 4. A trait with too few observations is unknown, and neither it nor its report passes.
 5. The number of other keys between two uses of a key is exact.
@@ -13,14 +13,19 @@ None.
 7. The most unrealistic trait is listed first.
 8. A test at 70% of the real rate or less never passes at the default options, however its idle time is placed between its first request and its last.
 9. Idle time costs no time or memory.
+10. Other traffic can't hide a named operation's flaws: its popularity, repetition, bursts and sizes are exactly those of its requests alone.
+11. Naming operations changes none of the whole traffic's seven findings, so it never turns a failing report into a pass.
+12. Rules 1 to 7 hold of a named operation's findings too.
 
 ## Other rules
 - Events at the same time happened in the order given.
 - Any text is a name, so events whose session or key is empty share one session or key.
-- Burst intervals are fixed, and start at a recording's first event. Each counts in proportion to its requests. Loads are compared as they are, and not as multiples of a side's average.
+- Burst intervals are fixed, and start at a recording's first event, or for a named operation at its own first request. Each counts in proportion to its requests. Loads are compared as they are, and not as multiples of a side's average.
 - Slices hold equal numbers of observations, and overlap where those don't divide evenly.
 - The variation is the largest gap of any slice, after leaving out the worst one in eight.
 - A slice's rate runs from its first busy interval to its last. Its gap is from the whole recording's rate, and counts even within a tenth.
+- A named operation's share has the slices of the operation mix. A slice's gap is from the whole recording's share, and counts even within a tenth.
+- A named operation's pairs are those of the whole sessions in which it's first or second. A pair of it with itself counts once. They're sliced, and their kinds are counted, without the other pairs.
 - The allowed gap goes no more than halfway from the variation to 100%, unless `negligible_gap` is larger.
 - Popularity and repetition are compared over stretches as long as the shorter side. The other traits use each side whole.
 - Ranks, reuse distances, loads and sizes that are within a tenth of each other count as the same.
@@ -28,4 +33,6 @@ None.
 - The example follows the lean. The report also gives the widest difference in the other direction (`opposite`), if that's more than is allowed.
 - Real traffic has something regularly if it's in more than half of the slices, and should come up ten times in a stretch as long as the shorter side. With more than eight kinds of operation, or of pair, it's one more time for each doubling, so 21 times for 10,000 kinds.
 - Findings are listed as unrealistic, then unknown, then realistic, and within each by the gap as an exact multiple of what's allowed. A trait with too few observations counts as having no gap, and an omission doesn't add to a gap.
+- On a tie, the whole traffic's findings come first, and then the operations', by the UTF-8 bytes of their names. Those of one operation, or of the whole traffic, go in the order: share or operation mix, session order, popularity, repetition, bursts, sizes, rate.
+- No operation's name can control the terminal: the text replaces its control characters. A finding has the name as it was given.
 - Percentages are rounded down to two places. The text rounds a rate to three significant digits, or to a whole number if it's 100 or more.
