@@ -5,15 +5,24 @@ part proofs/report
 import unicode
 import ./verdict { Evidence, Example, Finding, Trait, Verdict }
 
-// Has a finding for each trait: first the unrealistic ones, then the unknown ones, and then the
-// realistic ones. Within each group, the most severe comes first.
+// Lists the unrealistic findings, then the unknown ones, and then the realistic ones. Within each
+// group, the most severe comes first. On a tie, the whole traffic's come first, and then the
+// operations', by name.
 pub data Report { findings: List<Finding> }
 
 internal fn Report.ranking(take findings: List<Finding>) -> Report {
   claim is_permutation(result.findings, old findings)
   claim is_ranked(result.findings)
 
-  findings.sort_by(finding => (group(finding), -severity(finding)))
+  findings.sort_by(
+    finding => (
+      group(finding),
+      -severity(finding),
+      finding.operation is not none,
+      finding.operation else "",
+    )
+  )
+
   prove every later in 0..findings.size {
     every earlier in 0..later { may_precede(findings[earlier], findings[later]) }
   } by {
@@ -46,17 +55,30 @@ spec fn is_as_far_over(first: Evidence?, second: Evidence?) -> Bool {
   a.gap.units * b.allowed.units >= b.gap.units * a.allowed.units
 }
 
-// Whether every trait is realistic. An unknown trait doesn't pass.
+// Whether every finding is realistic. An unknown one doesn't pass.
 export fn Report.passes(self) -> Bool {
   claim result == every finding in @findings { finding.verdict is :realistic }
 
   @findings.all(finding => finding.verdict is :realistic)
 }
 
+// Returns the whole traffic's finding for a trait.
 export fn Report.finding(self, kind: Trait) -> Finding {
-  claim result.kind == kind and @findings.has(result)
+  claim result.kind == kind and result.operation is none and @findings.has(result)
 
-  @findings.first_where(finding => finding.kind == kind) else panic("a report has every trait")
+  @findings.first_where(finding => finding.kind == kind and finding.operation is none)
+    else panic("a report has every trait")
+}
+
+// Returns an operation's finding for a trait, or none if the report doesn't have one.
+export fn Report.finding_of(self, operation: Str, kind: Trait) -> Finding? {
+  claim (result is none)
+    == every finding in @findings { finding.kind != kind or finding.operation != operation }
+  claim if result is some(found) {
+    found.kind == kind and found.operation == operation and @findings.has(found)
+  }
+
+  @findings.first_where(finding => finding.kind == kind and finding.operation == operation)
 }
 
 fn group(finding: Finding) -> Int {
@@ -82,16 +104,20 @@ Report is Shown {
 
     // This is a table too, since that keeps an operation's name from controlling the terminal.
     details = unicode.format_table(
-      @findings.flat_map(finding => reasons(finding)
-        .map(reason => ["{finding.kind.title}:", reason])),
+      @findings.flat_map(finding => reasons(finding).map(reason => ["{title(finding)}:", reason])),
       [],
     )
     "{summary}\n{details}".trim_end()
   }
 }
 
+fn title(finding: Finding) -> Text {
+  name = finding.operation else return finding.kind.title
+  "{finding.kind.title} of {name}"
+}
+
 fn row(finding: Finding) -> List<Text> {
-  cells: List<Text> = [finding.kind.title, wording(finding.verdict)]
+  cells: List<Text> = [title(finding), wording(finding.verdict)]
   evidence = finding.evidence else return cells
   cells + ["{evidence.gap}%", "{evidence.allowed}%"]
 }

@@ -92,3 +92,55 @@ test "the worse of two traits is first, however slight the difference" {
   better = found(:bursts, :unrealistic(:too_easy), 100, 99.99)
   expect Report.ranking([better, worse]).findings == [worse, better]
 }
+
+fn of(operation: Str, finding: Finding) -> Finding { Finding { ..finding, operation } }
+
+test "on a tie the whole traffic is first, and then the operations by name" {
+  tied = found(:sizes, :unrealistic(:too_easy), 10, 2)
+  worse = of("view", found(:bursts, :unrealistic(:too_easy), 10.01, 2))
+  expect Report.ranking([
+    of("pay", tied),
+    of("add", tied),
+    of("", tied),
+    tied,
+    of("Z", tied),
+    worse,
+  ]).findings == [worse, tied, of("", tied), of("Z", tied), of("add", tied), of("pay", tied)]
+}
+
+test "a finding is asked for by its trait, and its operation if it has one" {
+  whole = found(:sizes, :realistic, 1, 2)
+  own = of("pay", found(:sizes, :unrealistic(:too_easy), 10, 2))
+  report = Report.ranking([whole, own])
+  expect report.finding(:sizes) == whole and report.finding_of("pay", :sizes) == own
+  expect report.finding_of(each("Pay", "pay ", "view", ""), :sizes) is none
+  expect report.finding_of("pay", :bursts) is none
+}
+
+test "an operation's rows and reasons name it" {
+  finding = of("pay", found(:bursts, :unknown(:real_varies_too_much), 30, 70))
+  expect "{Report.ranking([finding, found(:sizes, :realistic, 1, 2)])}" == """
+    trait          verdict       gap  allowed
+    bursts of pay  unknown    30.00%   70.00%
+    sizes          realistic   1.00%    2.00%
+
+    bursts of pay:  the real recording's own slices vary by 1.00%, so try a steadier part of it
+    """
+}
+
+// Whether the text has a heading, a row, a blank line and a reason, and nothing unsafe in those.
+fn is_shown_safely(name: Str) -> Bool {
+  report = Report.ranking([of(name, found(:bursts, :unknown(:real_varies_too_much), 30, 70))])
+  lines = "{report}".split('\n').map(line => line.char_list())
+  lines.size == 4 and lines.all(line => not line.any(char => char.is_unsafe_to_print()))
+}
+
+test "no name can control the terminal" (name: Text) { expect is_shown_safely(name) }
+
+test "nor can a name with any of the characters that are unsafe to print" {
+  unsafe = List
+    .filled_by(0x11_0000, code => Char.of(u32(code)))
+    .filter_map(char => char)
+    .filter(char => char.is_unsafe_to_print())
+  expect unsafe.filter(char => not is_shown_safely("a{char}b")).map(char => Int(char)) == []
+}

@@ -55,7 +55,14 @@ pub data Evidence {
 pub data Observations { real: Int, generated: Int }
 
 // A finding has evidence unless there were too few observations.
-pub data Finding { kind: Trait, verdict: Verdict, observations: Observations, evidence: Evidence? }
+pub data Finding {
+  kind: Trait,
+  verdict: Verdict,
+  observations: Observations,
+  evidence: Evidence?,
+  // The operation that it's about, or none if it's about the whole traffic.
+  operation: Text? = none,
+}
 
 // Allows twice the variation, since both sides have noise of their own. It goes no more than
 // halfway from the variation to 100, or an unsteady recording would explain any gap at all.
