@@ -10,30 +10,43 @@ import ./rate { Rate, Rates, rate_gap, shortfall }
 import ./recording { Recording }
 import ./report { Report, is_ranked }
 import ./sessions { pair_count, pairs }
+import ./side { Operation, Side }
 import ./slices { measure_real_slices, measure_slices, variation_among }
 import ./verdict {
   Evidence, Example, Finding, Observations, Options, Trait, allowed_gap, has_rates, is_enough,
   is_match, is_sound, verdict_of,
 }
 
-pub fn compare_recordings(real: Recording, generated: Recording, options: Options) -> Report {
-  claim every finding in result.findings { is_sound(finding, options) }
+pub fn compare_sides(real: Side, generated: Side, options: Options) -> Report {
+  require real.operations.size == generated.operations.size
   claim is_ranked(result.findings)
+
+  var findings = compare_recordings(real.whole, generated.whole, options)
+  for at, operation in real.operations {
+    findings.append(compare_operations(operation, generated.operations[at], options))
+  }
+
+  Report.ranking(findings)
+}
+
+// Judges the whole traffic.
+fn compare_recordings(real: Recording, generated: Recording, options: Options) -> List<Finding> {
+  claim every finding in result { is_sound(finding, options) }
   claim if real == generated {
-    every finding in result.findings { is_match(finding) }
+    every finding in result { is_match(finding) }
   }
 
-  claim result.findings.size == 7
+  claim result.size == 7
   claim every kind: Trait {
-    any finding in result.findings { finding.kind == kind }
+    any finding in result { finding.kind == kind }
   }
 
-  claim every finding in result.findings {
+  claim every finding in result {
     finding.observations.real == observed(finding.kind, real, options)
       and finding.observations.generated == observed(finding.kind, generated, options)
   }
 
-  claim every finding in result.findings {
+  claim every finding in result {
     if finding.kind == :rate {
       has_rates(
         finding,
@@ -50,7 +63,7 @@ pub fn compare_recordings(real: Recording, generated: Recording, options: Option
   generated_pairs = pairs(generated.sessions, generated.operations)
   real_busy = busy_intervals(real.times, options.burst_interval)
   generated_busy = busy_intervals(generated.times, options.burst_interval)
-  Report.ranking([
+  [
     compare_mixes(
       :operation_mix,
       real.operations,
@@ -70,7 +83,18 @@ pub fn compare_recordings(real: Recording, generated: Recording, options: Option
     compare_scales(:bursts, loads(real_busy), loads(generated_busy), options),
     compare_scales(:sizes, real.sizes, generated.sizes, options),
     compare_rates(real_busy, generated_busy, options),
-  ])
+  ]
+}
+
+fn compare_operations(real: Operation, generated: Operation, options: Options) -> List<Finding> {
+  real_busy = busy_intervals(real.requests.times, options.burst_interval)
+  generated_busy = busy_intervals(generated.requests.times, options.burst_interval)
+  [
+    compare_scales(:popularity, real.requests.keys, generated.requests.keys, options),
+    compare_scales(:repetition, real.requests.keys, generated.requests.keys, options),
+    compare_scales(:bursts, loads(real_busy), loads(generated_busy), options),
+    compare_scales(:sizes, real.requests.sizes, generated.requests.sizes, options),
+  ].map(finding => Finding { ..finding, operation: real.name })
 }
 
 spec fn observed(kind: Trait, recording: Recording, options: Options) -> Int {

@@ -11,6 +11,7 @@ import ./rate
 import ./recording { Recording }
 import ./report
 import ./sessions
+import ./side { Side }
 import ./verdict
 
 pub type Hundredths = percent.Hundredths
@@ -45,5 +46,10 @@ export fn profile(events: [Event], burst_interval: Interval = 1s) -> Profile {
 // Judges each trait of the generated traffic against the real recording. The two needn't have the
 // same length, dates, keys or sessions, but an operation needs the same name in both.
 export fn compare(real: [Event], generated: [Event], options: Options = Options {}) -> Report {
-  comparison.compare_recordings(Recording.of(real), Recording.of(generated), options)
+  var names = options.operations.sorted()
+  names.dedup()
+
+  // The names choose what's judged, and have no say in how.
+  rules = Options { ..options, operations: [] }
+  comparison.compare_sides(Side.of(real, names), Side.of(generated, names), rules)
 }

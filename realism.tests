@@ -99,5 +99,6 @@ test "the default options are those in README.md" {
     burst_interval: 1s,
     negligible_gap: 2,
     max_passing_gap: 25,
+    operations: [],
   }
 }

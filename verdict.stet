@@ -14,6 +14,8 @@ pub data Options {
   negligible_gap: Percent = 2,
   // A larger gap never passes, however much the real recording varies.
   max_passing_gap: Percent = 25,
+  // The operations to judge on their own too. Their order, and any repeats, change nothing.
+  operations: List<Text> = [],
 } where slices >= 2 and min_observations >= 1 and 0 < negligible_gap <= max_passing_gap
 
 pub table Trait | title: Str {

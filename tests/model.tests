@@ -1,6 +1,6 @@
 // Checks the public functions on small, crowded recordings, against plain readings of SPEC.md.
 
-import realism { Event, Options, Pair, Trait, compare, profile }
+import realism { Event, Finding, Options, Pair, Trait, compare, profile }
 import ./plain
 
 // With so few values, times often tie, and keys and sessions often repeat.
@@ -23,7 +23,9 @@ fn in_order(requests: [Request]) -> List<Event> {
 }
 
 // These let a handful of events be judged.
-fn lenient() -> Options { Options { slices: 2, min_observations: 1 } }
+fn lenient(named: [Few] = []) -> Options {
+  Options { slices: 2, min_observations: 1, operations: named.map(operation => "{operation}") }
+}
 
 test "a profile counts the events, sessions and keys" (requests: List<Request>) {
   found = profile(events_of(requests))
@@ -97,7 +99,21 @@ test "a recording passes against itself once each trait has observations" (
   expect compare(events, events, lenient()).passes() == has_enough
 }
 
-test "new names and a new date change no report" (real: List<Request>, generated: List<Request>) {
+test "a recording's named operations match themselves" (requests: List<Request>, named: List<Few>) {
+  for finding in compare(events_of(requests), events_of(requests), lenient(named)).findings {
+    if finding.observations.real >= 2 {
+      expect finding.verdict == :realistic and finding.evidence?.gap == 0
+    } else {
+      expect finding.verdict == :unknown(:too_few_observations)
+    }
+  }
+}
+
+test "new names and a new date change no report" (
+  real: List<Request>,
+  generated: List<Request>,
+  named: List<Few>,
+) {
   // This reverses the order of the names, and makes each side's differ from the other's.
   renamed = generated.map(request => Request {
     ..request,
@@ -108,8 +124,8 @@ test "new names and a new date change no report" (real: List<Request>, generated
   moved = events_of(renamed)
     .map(event => Event { ..event, time: event.time + 900_000h + 123ms, key: "new {event.key}" })
 
-  expect compare(events_of(real), moved, lenient())
-    == compare(events_of(real), events_of(generated), lenient())
+  expect compare(events_of(real), moved, lenient(named))
+    == compare(events_of(real), events_of(generated), lenient(named))
 }
 
 test "a crowded comparison is the plain model's" (real: List<Request>, generated: List<Request>) {
@@ -120,12 +136,43 @@ test "a crowded comparison is the plain model's" (real: List<Request>, generated
   }
 }
 
+test "a named operation's keys, bursts and sizes are those of its requests alone" (
+  real: List<Request>,
+  generated: List<Request>,
+  named: List<Few>,
+) {
+  report = compare(events_of(real), events_of(generated), lenient(named))
+  for operation in Set.of(named) {
+    alone = compare(
+      events_of(real.filter(request => request.operation == operation)),
+      events_of(generated.filter(request => request.operation == operation)),
+      lenient(),
+    )
+
+    for kind in [Trait.popularity, :repetition, :bursts, :sizes] {
+      expect report.finding_of("{operation}", kind)
+        == Finding { ..alone.finding(kind), operation: "{operation}" }
+    }
+  }
+}
+
+test "naming operations only adds findings, whatever their order and repeats" (
+  real: List<Request>,
+  generated: List<Request>,
+  named: List<Few>,
+) {
+  report = compare(events_of(real), events_of(generated), lenient(named))
+  expect report.findings.filter(finding => finding.operation is none)
+    == compare(events_of(real), events_of(generated), lenient()).findings
+  expect report == compare(events_of(real), events_of(generated), lenient(named.reversed() + named))
+}
+
 test "any events and options give a report" (
   real: List<Event>,
   generated: List<Event>,
   options: Options,
 ) {
-  expect compare(real, generated, options).findings.size == 7
+  expect compare(real, generated, options).findings.size == 7 + 4 * Set.of(options.operations).size
   expect "{compare(real, generated, lenient())}".lines().size >= 8
 }
 
