@@ -9,7 +9,7 @@ import ./percent { Percent }
 import ./rate { Rate, Rates, rate_gap, shortfall }
 import ./recording { Recording }
 import ./report { Report, is_ranked }
-import ./sessions { pair_count, pairs }
+import ./sessions { Pair, pair_count, pairs }
 import ./side { Operation, Side }
 import ./slices { measure_real_slices, measure_slices, variation_among }
 import ./verdict {
@@ -71,13 +71,7 @@ fn compare_recordings(real: Recording, generated: Recording, options: Options) -
       options,
       name => "requests that are {name}",
     ),
-    compare_mixes(
-      :session_order,
-      real_pairs,
-      generated_pairs,
-      options,
-      pair => "steps from {pair.first} to {pair.next}",
-    ),
+    compare_mixes(:session_order, real_pairs, generated_pairs, options, describe_pair),
     compare_scales(:popularity, real.keys, generated.keys, options),
     compare_scales(:repetition, real.keys, generated.keys, options),
     compare_scales(:bursts, loads(real_busy), loads(generated_busy), options),
@@ -90,6 +84,7 @@ fn compare_operations(real: Operation, generated: Operation, options: Options) -
   real_busy = busy_intervals(real.requests.times, options.burst_interval)
   generated_busy = busy_intervals(generated.requests.times, options.burst_interval)
   [
+    compare_mixes(:session_order, real.pairs, generated.pairs, options, describe_pair),
     compare_scales(:popularity, real.requests.keys, generated.requests.keys, options),
     compare_scales(:repetition, real.requests.keys, generated.requests.keys, options),
     compare_scales(:bursts, loads(real_busy), loads(generated_busy), options),
@@ -147,6 +142,8 @@ fn compare_mixes<T: Key + Copy + Owned>(
 
   Finding { kind, verdict: verdict_of(evidence, :different, options), observations, evidence }
 }
+
+fn describe_pair(pair: Pair) -> Text { "steps from {pair.first} to {pair.next}" }
 
 // The traits whose observations are numbers. On each scale, low numbers are easy on a server.
 table Scale  | kind: Trait | is_of_keys: Bool {

@@ -59,3 +59,34 @@ test "the two agree on every verdict that each trait can have" {
   // A trait can be realistic, unrealistic in two ways, or unknown for two reasons.
   expect seen.size == 7 * 5
 }
+
+// The same for named operations, which either side may lack. It returns only their verdicts.
+fn agreed_verdicts_of_operations(seed: Int) -> List<(Trait, Verdict)> {
+  var rng = random.new(seed)
+  real = traffic(edit rng)
+  generated = traffic(edit rng)
+  names = List.filled_by(1 + rng.below(3), _ => "call {rng.below(5)}")
+  options = Options { ..some_options(edit rng), operations: names }
+  report = compare(real, generated, options)
+  for name in names {
+    for kind in Trait.all {
+      expect report.finding_of(name, kind) == plain.finding_of(name, kind, real, generated, options)
+    }
+  }
+
+  expect report.findings.map(plain.rank).is_sorted()
+  report.findings
+    .filter(finding => finding.operation is not none)
+    .map(finding => (finding.kind, finding.verdict))
+}
+
+test "every finding of a named operation is the plain model's" (seed: Int) {
+  expect agreed_verdicts_of_operations(seed).size is 5 | 10 | 15
+}
+
+test "the two agree on every verdict that each trait of an operation can have" {
+  set_time_limit(120s)
+  var seen = Set<(Trait, Verdict)>()
+  for seed in 0..400 { seen.extend(agreed_verdicts_of_operations(seed)) }
+  expect seen.size == 5 * 5
+}

@@ -136,6 +136,18 @@ test "a crowded comparison is the plain model's" (real: List<Request>, generated
   }
 }
 
+test "a crowded comparison of one operation is the plain model's" (
+  real: List<Request>,
+  generated: List<Request>,
+  named: Few,
+) {
+  report = compare(events_of(real), events_of(generated), lenient([named]))
+  for kind in Trait.all {
+    expect report.finding_of("{named}", kind)
+      == plain.finding_of("{named}", kind, events_of(real), events_of(generated), lenient())
+  }
+}
+
 test "a named operation's keys, bursts and sizes are those of its requests alone" (
   real: List<Request>,
   generated: List<Request>,
@@ -172,7 +184,7 @@ test "any events and options give a report" (
   generated: List<Event>,
   options: Options,
 ) {
-  expect compare(real, generated, options).findings.size == 7 + 4 * Set.of(options.operations).size
+  expect compare(real, generated, options).findings.size == 7 + 5 * Set.of(options.operations).size
   expect "{compare(real, generated, lenient())}".lines().size >= 8
 }
 

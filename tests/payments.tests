@@ -50,7 +50,7 @@ test "paying for one key passes, until pay is named" {
   expect compare(usual(), generated).passes()
 
   report = judged(generated)
-  expect report.findings.size == 11 and realistic(report) == 9 and not report.passes()
+  expect report.findings.size == 12 and realistic(report) == 10 and not report.passes()
   expect report.findings[..2] == [of_pay(report, :repetition), of_pay(report, :popularity)]
   expect report.findings[0].evidence?.gap == 99.58 and report.findings[1].evidence?.gap == 90
   for finding in report.findings[..2] {
@@ -65,6 +65,25 @@ test "paying for one key passes, until pay is named" {
 test "small payments are too easy" {
   report = judged(with_payments(event => Event { ..event, size: 300 }))
   finding = of_pay(report, :sizes)
-  expect finding.verdict == too_easy and finding.evidence?.gap == 100 and realistic(report) == 10
+  expect finding.verdict == too_easy and finding.evidence?.gap == 100 and realistic(report) == 11
   expect "{report}".ends_with("sizes of pay:  sizes above 300 are never generated")
+}
+
+test "paying first in half of the sessions is a different order" {
+  report = judged(shop((session, place) => place == if session % 2 == 0 { 0 } else { 99 }))
+  finding = of_pay(report, :session_order)
+  expect finding.verdict == :unrealistic(:different) and finding.evidence?.gap == 50
+  expect finding.observations == counts(240, 240) and realistic(report) == 11
+}
+
+test "paying eight times in one session of eight is too hard, and a different order" {
+  report = judged(shop((session, place) => session % 8 == 0 and place >= 92))
+  bursts = of_pay(report, :bursts)
+  expect bursts.verdict == :unrealistic(:too_hard) and bursts.evidence?.gap == 100
+  expect bursts.observations == counts(240, 30)
+
+  // A payment that follows another is one pair, and not two.
+  order = of_pay(report, :session_order)
+  expect order.verdict == :unrealistic(:different) and order.evidence?.gap == 87.5
+  expect order.observations == counts(240, 240)
 }

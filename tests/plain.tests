@@ -13,20 +13,56 @@ const infinite = 1 << 58
 data Measured { evidence: Evidence, lean: Lean }
 
 pub fn finding(kind: Trait, real: [Event], generated: [Event], options: Options) -> Finding {
-  real_items = observe(kind, real, options)
-  generated_items = observe(kind, generated, options)
+  judge(kind, observe(kind, real, options), observe(kind, generated, options), options, (a, b) => {
+    match kind {
+      :operation_mix | :session_order => measure_mix(a, b, options)
+      :rate => measure_rate(a, b, real, generated, options)
+      else => measure_scale(kind, a, b, options)
+    }
+  })
+}
+
+pub fn finding_of(
+  name: Str,
+  kind: Trait,
+  real: [Event],
+  generated: [Event],
+  options: Options,
+) -> Finding? {
+  found = match kind {
+    :operation_mix | :rate => return none
+    :session_order => judge(
+      kind,
+      steps(real, (first, next) => first == name or next == name),
+      steps(generated, (first, next) => first == name or next == name),
+      options,
+      (a, b) => measure_mix(a, b, options),
+    )
+    :popularity | :repetition | :bursts | :sizes => finding(
+      kind,
+      real.filter(event => event.operation == name),
+      generated.filter(event => event.operation == name),
+      options,
+    )
+  }
+
+  Finding { ..found, operation: name }
+}
+
+fn judge(
+  kind: Trait,
+  real_items: [Text],
+  generated_items: [Text],
+  options: Options,
+  measure: fn([Text], [Text]) -> Measured,
+) -> Finding {
   observations = Observations { real: real_items.size, generated: generated_items.size }
   if real_items.size < options.slices * options.min_observations
       or generated_items.size < options.min_observations {
     return Finding { kind, verdict: :unknown(:too_few_observations), observations, evidence: none }
   }
 
-  measured = match kind {
-    :operation_mix | :session_order => measure_mix(real_items, generated_items, options)
-    :rate => measure_rate(real_items, generated_items, real, generated, options)
-    else => measure_scale(kind, real_items, generated_items, options)
-  }
-
+  measured = measure(real_items, generated_items)
   Finding { kind, verdict: verdict(measured, options), observations, evidence: measured.evidence }
 }
 
@@ -39,9 +75,10 @@ fn verdict(measured: Measured, options: Options) -> Verdict {
 }
 
 // Findings are listed with the lowest of these first.
-pub fn rank(found: Finding) -> (Bool, Bool, F64) {
+pub fn rank(found: Finding) -> (Bool, Bool, F64, List<Text>) {
   multiple = found.evidence.map(each => F64(each.gap.units) / F64(each.allowed.units)) else 0.0
-  (found.verdict is :realistic, found.verdict is :unknown(_), -multiple)
+  names: List<Text> = if found.operation is some(name) { [name] } else { [] }
+  (found.verdict is :realistic, found.verdict is :unknown(_), -multiple, names)
 }
 
 // Lists a trait's observations in time order. They're all text, so that one model can slice them.
@@ -51,21 +88,26 @@ fn observe(kind: Trait, given: [Event], options: Options) -> List<Text> {
     :operation_mix => events.map(event => "requests that are {event.operation}")
     :popularity | :repetition => events.map(event => event.key)
     :sizes => events.map(event => "{event.size}")
-    :session_order => {
-      var steps = List<Text>()
-      for at, event in events {
-        before = events[..at].last_where(other => other.session == event.session) else continue
-        steps.push("steps from {before.operation} to {event.operation}")
-      }
-
-      steps
-    }
+    :session_order => steps(given, (_, _) => true)
     :bursts => {
       intervals = intervals_of(events, options)
       Set.of(intervals).keys().map(busy => "{intervals.count(each => each == busy)}")
     }
     :rate => Set.of(intervals_of(events, options)).keys().map(busy => "{busy}")
   }
+}
+
+fn steps(given: [Event], is_wanted: fn(Str, Str) -> Bool) -> List<Text> {
+  events = given.sorted_by(event => event.time)
+  var found = List<Text>()
+  for at, event in events {
+    before = events[..at].last_where(other => other.session == event.session) else continue
+    if is_wanted(before.operation, event.operation) {
+      found.push("steps from {before.operation} to {event.operation}")
+    }
+  }
+
+  found
 }
 
 // Gives each event the number of its interval.
