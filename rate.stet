@@ -1,7 +1,8 @@
 // Measures how fast requests arrive on average, counting the time in which none do.
 
 import ./bursts { BusyInterval, Interval }
-import ./percent { Percent, percent }
+import ./percent { Percent }
+import ./ratios { Ratios }
 
 // So many requests in so many burst intervals, idle ones included.
 pub data Rate { requests: Int, intervals: Int } where requests >= 1 and intervals >= 1
@@ -29,20 +30,16 @@ internal fn Rate.of(busy: [BusyInterval]) -> Rate {
   }
 }
 
-internal fn Rate.is_below(self, other: Rate) -> Bool { @scaled_for(other) < other.scaled_for(self) }
+internal fn Rate.is_below(self, other: Rate) -> Bool { @beside(other).is_first_lower() }
 
 // How far the lower rate falls short of the higher, as a share of the higher.
-pub fn shortfall(a: Rate, b: Rate) -> Percent {
-  (lower, higher) = in_order(a, b)
-  percent(higher - lower, higher)
-}
+pub fn shortfall(a: Rate, b: Rate) -> Percent { a.beside(b).shortfall() }
 
 // The shortfall, or 0 if the higher rate is at most a tenth above the lower.
 pub fn rate_gap(a: Rate, b: Rate) -> Percent {
   claim if is_far_below(a, b) { result >= 30 }
 
-  (lower, higher) = in_order(a, b)
-  if higher * 10 <= lower * 11 { 0 } else { shortfall(a, b) }
+  a.beside(b).gap()
 }
 
 // Whether a is 70% of b or less.
@@ -50,9 +47,6 @@ pub spec fn is_far_below(a: Rate, b: Rate) -> Bool {
   a.requests * b.intervals * 10 <= b.requests * a.intervals * 7
 }
 
-fn in_order(a: Rate, b: Rate) -> (i128, i128) {
-  (min(a.scaled_for(b), b.scaled_for(a)), max(a.scaled_for(b), b.scaled_for(a)))
+fn Rate.beside(self, other: Rate) -> Ratios {
+  Ratios.of(@requests, @intervals, other.requests, other.intervals)
 }
-
-// The rate times both sides' intervals, so that the two compare exactly.
-fn Rate.scaled_for(self, other: Rate) -> i128 { i128(@requests) * other.intervals }
