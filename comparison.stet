@@ -10,6 +10,7 @@ import ./rate { Rate, Rates, rate_gap, shortfall }
 import ./recording { Recording }
 import ./report { Report, is_ranked }
 import ./sessions { Pair, pair_count, pairs }
+import ./share { Share, Shares }
 import ./side { Operation, Side }
 import ./slices { measure_real_slices, measure_slices, variation_among }
 import ./verdict {
@@ -22,6 +23,7 @@ pub fn compare_sides(real: Side, generated: Side, options: Options) -> Report {
   claim is_ranked(result.findings)
 
   var findings = compare_recordings(real.whole, generated.whole, options)
+  findings.append(compare_shares(real, generated, options))
   for at, operation in real.operations {
     findings.append(compare_operations(operation, generated.operations[at], options))
   }
@@ -80,6 +82,7 @@ fn compare_recordings(real: Recording, generated: Recording, options: Options) -
   ]
 }
 
+// Judges all that an operation has, but for its share.
 fn compare_operations(real: Operation, generated: Operation, options: Options) -> List<Finding> {
   real_busy = busy_intervals(real.requests.times, options.burst_interval)
   generated_busy = busy_intervals(generated.requests.times, options.burst_interval)
@@ -289,6 +292,51 @@ fn compare_rates(real: [BusyInterval], generated: [BusyInterval], options: Optio
   is_easier = generated_rate.is_below(real_rate)
   verdict = verdict_of(evidence, if is_easier { :too_easy } else { :too_hard }, options)
   Finding { kind: :rate, verdict, observations, evidence }
+}
+
+// Judges every named operation's share at once, so that the recording is only sliced once.
+fn compare_shares(real: Side, generated: Side, options: Options) -> List<Finding> {
+  observations = Observations { real: real.whole.times.size, generated: generated.whole.times.size }
+  if real.operations.is_empty() or not is_enough(observations, options) {
+    return real.operations.map(each => Finding {
+      ..too_few(:operation_mix, observations),
+      operation: each.name,
+    })
+  }
+
+  slices = measure_real_slices(real.whole.operations, observations, options, slice => Mix.of(slice))
+  List.filled_by(real.operations.size, at => {
+    shares = Shares { real: real.share(at), generated: generated.share(at) }
+    compare_share(real.operations[at].name, shares, slices, options)
+  })
+}
+
+fn compare_share(name: Text, shares: Shares, slices: [Mix<Text>], options: Options) -> Finding {
+  slice_gaps = slices.map(
+    slice => Share { requests: slice.count(name), total: slice.total }.beside(shares.real)
+      .shortfall()
+  )
+  variation = variation_among(slice_gaps)
+  both = shares.generated.beside(shares.real)
+  evidence = Evidence {
+    gap: both.gap(),
+    variation,
+    allowed: allowed_gap(variation, options),
+    example: none,
+    shares,
+  }
+
+  Finding {
+    kind: :operation_mix,
+    verdict: verdict_of(
+      evidence,
+      if both.is_first_lower() { :too_easy } else { :too_hard },
+      options,
+    ),
+    observations: Observations { real: shares.real.total, generated: shares.generated.total },
+    evidence,
+    operation: name,
+  }
 }
 
 fn too_few(kind: Trait, observations: Observations) -> Finding {

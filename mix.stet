@@ -20,7 +20,7 @@ pub fn tally<T: Key + Copy + Owned>(items: [T]) -> Map<T, Int> {
   counts
 }
 
-pub type Mix<T: Key + Copy + Owned> { counts: Map<T, Int>, total: Int }
+pub type Mix<T: Key + Copy + Owned> { counts: Map<T, Int>, pub readonly total: Int }
 
 pub fn Mix.of(items: [T]) -> Mix<T> { Mix { counts: tally(items), total: items.size } }
 

@@ -11,6 +11,7 @@ import ./rate
 import ./recording { Recording }
 import ./report
 import ./sessions
+import ./share
 import ./side { Side }
 import ./verdict
 
@@ -35,6 +36,8 @@ pub type Evidence = verdict.Evidence
 pub type Example = verdict.Example
 pub type Rates = rate.Rates
 pub type Rate = rate.Rate
+pub type Shares = share.Shares
+pub type Share = share.Share
 pub type Percent = percent.Percent
 
 // Describes one recording. The events can be in any order, and those at the same time are taken

@@ -70,7 +70,8 @@ export fn Report.finding(self, kind: Trait) -> Finding {
     else panic("a report has every trait")
 }
 
-// Returns an operation's finding for a trait, or none if the report doesn't have one.
+// Returns an operation's finding for a trait, or none if the report doesn't have one. Its share
+// is its finding for `operation_mix`.
 export fn Report.finding_of(self, operation: Str, kind: Trait) -> Finding? {
   claim (result is none)
     == every finding in @findings { finding.kind != kind or finding.operation != operation }
@@ -113,7 +114,7 @@ Report is Shown {
 
 fn title(finding: Finding) -> Text {
   name = finding.operation else return finding.kind.title
-  "{finding.kind.title} of {name}"
+  if finding.kind == :operation_mix { "share of {name}" } else { "{finding.kind.title} of {name}" }
 }
 
 fn row(finding: Finding) -> List<Text> {
@@ -151,6 +152,11 @@ fn reasons(finding: Finding) -> List<Text> {
     lines.push(
       "requests per {rates.interval} are {rates.generated} in generated, {rates.real} in real"
     )
+  }
+
+  // These are counts, since a rare share would round to 0.00%.
+  if evidence.gap > evidence.allowed and evidence.shares is some(exact) {
+    lines.push("{exact.generated} generated requests and {exact.real} real ones")
   }
 
   if evidence.opposite is some(example) { lines.push("but {shares(example)}") }

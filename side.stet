@@ -2,6 +2,7 @@
 
 import ./recording { Event, Recording }
 import ./sessions { Pair, pairs }
+import ./share { Share }
 
 // An operation's own requests, and the pairs of the whole sessions that it's in.
 pub data Operation { name: Text, requests: Recording, pairs: List<Pair> }
@@ -22,6 +23,11 @@ pub fn Side.of(events: [Event], names: [Text]) -> Side {
   })
 
   Side { whole, operations }
+}
+
+// The share of the operation at this position.
+pub fn Side.share(self, at: Int) -> Share {
+  Share { requests: @operations[at].requests.times.size, total: @whole.times.size }
 }
 
 // This and the next take one pass, however many names there are.

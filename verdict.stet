@@ -3,6 +3,7 @@
 import ./bursts { Interval }
 import ./percent { Hundredths, Percent }
 import ./rate { Rates, is_far_below }
+import ./share { Shares }
 
 pub data Options {
   // The number of slices that the real recording is cut into, to see how much it varies.
@@ -18,6 +19,8 @@ pub data Options {
   operations: List<Text> = [],
 } where slices >= 2 and min_observations >= 1 and 0 < negligible_gap <= max_passing_gap
 
+// The whole traffic has all of these. A named operation has no rate, and its `operation_mix` is its
+// share of the requests.
 pub table Trait | title: Str {
   operation_mix | "operation mix"
   popularity    | "popularity"
@@ -52,6 +55,8 @@ pub data Evidence {
   opposite: Example? = none,
   // What the rate has in place of an example. The other traits have none.
   rates: Rates? = none,
+  // What an operation's share has in place of an example. The other findings have none.
+  shares: Shares? = none,
 } where allowed > 0
 
 pub data Observations { real: Int, generated: Int }

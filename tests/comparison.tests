@@ -81,12 +81,12 @@ fn agreed_verdicts_of_operations(seed: Int) -> List<(Trait, Verdict)> {
 }
 
 test "every finding of a named operation is the plain model's" (seed: Int) {
-  expect agreed_verdicts_of_operations(seed).size is 5 | 10 | 15
+  expect agreed_verdicts_of_operations(seed).size is 6 | 12 | 18
 }
 
 test "the two agree on every verdict that each trait of an operation can have" {
   set_time_limit(120s)
   var seen = Set<(Trait, Verdict)>()
   for seed in 0..400 { seen.extend(agreed_verdicts_of_operations(seed)) }
-  expect seen.size == 5 * 5
+  expect seen.size == 6 * 5
 }

@@ -184,7 +184,7 @@ test "any events and options give a report" (
   generated: List<Event>,
   options: Options,
 ) {
-  expect compare(real, generated, options).findings.size == 7 + 5 * Set.of(options.operations).size
+  expect compare(real, generated, options).findings.size == 7 + 6 * Set.of(options.operations).size
   expect "{compare(real, generated, lenient())}".lines().size >= 8
 }
 

@@ -1,6 +1,8 @@
 // Tries load tests whose flaws are all in their payments, which are one request in a hundred.
 
-import realism { Event, Finding, Observations, Options, Report, Trait, Verdict, compare }
+import realism {
+  Event, Finding, Observations, Options, Report, Share, Shares, Trait, Verdict, compare,
+}
 
 // Session n has 100 requests, all at second n. Views go round twenty keys in turn, and payments go
 // round ten others.
@@ -39,6 +41,8 @@ fn of_pay(report: Report, kind: Trait) -> Finding {
   report.finding_of("pay", kind) else panic("pay is named")
 }
 
+fn share(report: Report) -> Finding { of_pay(report, :operation_mix) }
+
 fn realistic(report: Report) -> Int { report.findings.count(each => each.verdict == :realistic) }
 
 fn counts(real: Int, generated: Int) -> Observations { Observations { real, generated } }
@@ -50,7 +54,7 @@ test "paying for one key passes, until pay is named" {
   expect compare(usual(), generated).passes()
 
   report = judged(generated)
-  expect report.findings.size == 12 and realistic(report) == 10 and not report.passes()
+  expect report.findings.size == 13 and realistic(report) == 11 and not report.passes()
   expect report.findings[..2] == [of_pay(report, :repetition), of_pay(report, :popularity)]
   expect report.findings[0].evidence?.gap == 99.58 and report.findings[1].evidence?.gap == 90
   for finding in report.findings[..2] {
@@ -65,7 +69,7 @@ test "paying for one key passes, until pay is named" {
 test "small payments are too easy" {
   report = judged(with_payments(event => Event { ..event, size: 300 }))
   finding = of_pay(report, :sizes)
-  expect finding.verdict == too_easy and finding.evidence?.gap == 100 and realistic(report) == 11
+  expect finding.verdict == too_easy and finding.evidence?.gap == 100 and realistic(report) == 12
   expect "{report}".ends_with("sizes of pay:  sizes above 300 are never generated")
 }
 
@@ -73,11 +77,13 @@ test "paying first in half of the sessions is a different order" {
   report = judged(shop((session, place) => place == if session % 2 == 0 { 0 } else { 99 }))
   finding = of_pay(report, :session_order)
   expect finding.verdict == :unrealistic(:different) and finding.evidence?.gap == 50
-  expect finding.observations == counts(240, 240) and realistic(report) == 11
+  expect finding.observations == counts(240, 240) and realistic(report) == 12
 }
 
 test "paying eight times in one session of eight is too hard, and a different order" {
   report = judged(shop((session, place) => session % 8 == 0 and place >= 92))
+  expect share(report).evidence?.gap == 0
+
   bursts = of_pay(report, :bursts)
   expect bursts.verdict == :unrealistic(:too_hard) and bursts.evidence?.gap == 100
   expect bursts.observations == counts(240, 30)
@@ -86,4 +92,84 @@ test "paying eight times in one session of eight is too hard, and a different or
   order = of_pay(report, :session_order)
   expect order.verdict == :unrealistic(:different) and order.evidence?.gap == 87.5
   expect order.observations == counts(240, 240)
+}
+
+// Only one session in this many has its payment.
+fn paying_one_in(step: Int) -> List<Event> {
+  shop((session, place) => place == 99 and session % step == 0)
+}
+
+test "a quarter of the payments is too easy, and the text has the counts" {
+  report = judged(paying_one_in(4))
+  expect share(report).verdict == too_easy and share(report).evidence?.gap == 75
+  expect share(report).observations == counts(24_000, 24_000) and realistic(report) == 12
+  expect share(report).evidence?.shares == Shares {
+    real: Share { requests: 240, total: 24_000 },
+    generated: Share { requests: 60, total: 24_000 },
+  }
+
+  expect "{report}".ends_with(
+    "\nshare of pay:  60 of 24,000 generated requests and 240 of 24,000 real ones"
+  )
+}
+
+// The observations of each of the operation's findings that has too few.
+fn too_few(report: Report, name: Str) -> List<Observations> {
+  report.findings
+    .filter(each => each.operation == name and each.verdict == :unknown(:too_few_observations))
+    .map(each => each.observations)
+}
+
+test "a single payment has a share, and too few observations for the rest" {
+  report = judged(paying_one_in(240))
+  expect share(report).verdict == too_easy and share(report).evidence?.gap == 99.58
+  expect too_few(report, "pay") == List.filled(5, counts(240, 1))
+}
+
+// The 50th request is a payment too, in one session of this many.
+fn paying_twice_in(step: Int) -> List<Event> {
+  shop((session, place) => place == 99 or (place == 49 and session % step == 0))
+}
+
+test "a tenth more payments is no gap, and a fifth more is too hard" {
+  expect share(judged(paying_twice_in(10))).evidence?.shares?.generated.requests == 264
+  expect share(judged(paying_twice_in(10))).evidence?.gap == 0
+
+  finding = share(judged(paying_twice_in(5)))
+  expect finding.evidence?.shares?.generated.requests == 288
+  expect finding.verdict == :unrealistic(:too_hard) and finding.evidence?.gap == 16.66
+}
+
+test "real payments that stop for a while leave the share unknown" {
+  real = shop((session, place) => place == 99 and session < 180)
+  report = compare(real, paying_one_in(4), naming(["pay"]))
+  evidence = share(report).evidence else panic("there are enough requests")
+  expect (evidence.gap, evidence.variation, evidence.allowed) == (66.66, 100, 100)
+  expect share(report).verdict == :unknown(:real_varies_too_much)
+  expect not "{report}".contains("generated requests")
+}
+
+test "a name that neither side has can't pass" {
+  report = compare(usual(), usual(), naming(["refund", "pay", "refund"]))
+  expect report == compare(usual(), usual(), naming(["pay", "refund"]))
+  expect report.findings.size == 19 and not report.passes()
+  expect report.finding_of("refund", :operation_mix)?.evidence?.gap == 0
+  expect too_few(report, "refund") == List.filled(5, counts(0, 0))
+  expect report.finding_of("view", :popularity) is none and report.finding_of("pay", :rate) is none
+}
+
+test "a name that only one side has is off by all of its share" {
+  generated = with_payments(event => Event { ..event, operation: "refund" })
+  report = compare(usual(), generated, naming(["refund", "pay", "refund"]))
+  refund = report.finding_of("refund", :operation_mix) else panic("refund is named")
+  expect refund.verdict == :unrealistic(:too_hard) and refund.evidence?.gap == 100
+  expect share(report).verdict == too_easy and share(report).evidence?.gap == 100
+}
+
+test "findings that tie are the whole traffic's, and then each operation's by name" {
+  report = compare(usual(), usual(), naming(["view", "pay"]))
+  own: List<Trait> = [:operation_mix, :session_order, :popularity, :repetition, :bursts, :sizes]
+  expect report.passes() and report.findings.map(each => each.kind) == own + [:rate] + own + own
+  expect report.findings.map(each => each.operation else "all")
+    == List.filled(7, "all") + List.filled(6, "pay") + List.filled(6, "view")
 }

@@ -3,7 +3,7 @@
 
 import realism {
   Event, Evidence, Example, Finding, Hundredths, Lean, Observations, Options, Percent, Rate, Rates,
-  Trait, Verdict,
+  Share, Shares, Trait, Verdict,
 }
 
 // The reuse distance of a key's first use, which is above any size.
@@ -30,7 +30,14 @@ pub fn finding_of(
   options: Options,
 ) -> Finding? {
   found = match kind {
-    :operation_mix | :rate => return none
+    :rate => return none
+    :operation_mix => judge(
+      kind,
+      observe(kind, real, options),
+      observe(kind, generated, options),
+      options,
+      (a, b) => measure_share("requests that are {name}", a, b, options),
+    )
     :session_order => judge(
       kind,
       steps(real, (first, next) => first == name or next == name),
@@ -353,6 +360,34 @@ fn measure_rate(
     allowed,
     example: none,
     rates: Rates { real: real_rate, generated: generated_rate, interval: options.burst_interval },
+  }
+
+  Measured { evidence, lean: if is_lower { :too_easy } else { :too_hard } }
+}
+
+// How far the item's lower share falls short of its higher, as a part of the higher.
+fn shares_apart(item: Str, a: [Text], b: [Text]) -> Percent {
+  if not a.has(item) and not b.has(item) { return 0 }
+  share(difference(a, b, item), max(times_in(a, item) * b.size, times_in(b, item) * a.size))
+}
+
+fn measure_share(item: Str, real: [Text], generated: [Text], options: Options) -> Measured {
+  slice_gaps = slices_of(real, generated, options).map(slice => shares_apart(item, slice, real))
+  (variation, allowed) = tolerance(slice_gaps, options)
+
+  (in_real, in_generated) = (times_in(real, item), times_in(generated, item))
+  is_lower = in_generated * real.size < in_real * generated.size
+  lower = if is_lower { in_generated * real.size } else { in_real * generated.size }
+  is_close = difference(real, generated, item) * 10 <= lower
+  evidence = Evidence {
+    gap: if is_close { 0 } else { shares_apart(item, real, generated) },
+    variation,
+    allowed,
+    example: none,
+    shares: Shares {
+      real: Share { requests: in_real, total: real.size },
+      generated: Share { requests: in_generated, total: generated.size },
+    },
   }
 
   Measured { evidence, lean: if is_lower { :too_easy } else { :too_hard } }
