@@ -1,6 +1,7 @@
 #!/bin/sh
-# Builds the library for Python, and calls it from there.
+# Checks that each language can call every export, and then calls the library from Python.
 set -e
+stet check realism.stet --lib python,rust,go,c,js,wasm
 folder=$(mktemp -d)
 trap 'rm -rf "$folder"' EXIT
 stet build --lib python -o "$folder"
@@ -29,6 +30,14 @@ report = compare(traffic(400), traffic(400)[::2])
 assert report.finding(Trait.rate).verdict == Verdict.unrealistic(Lean.too_easy)
 assert report.finding(Trait.rate).evidence.rates.generated.requests == 2500
 assert "requests per 1s are 5 in generated, 10 in real" in str(report)
+
+report = compare(traffic(400), traffic(400)[::2], Options(operations=["read", "write"]))
+assert len(report.findings) == 19 and report.finding(Trait.bursts).operation is None
+assert report.finding_of("read", Trait.bursts).operation == "read"
+assert report.finding_of("read", Trait.operation_mix).evidence.shares.generated.requests == 2500
+assert report.finding_of("read", Trait.rate) is None
+assert "popularity of write" in str(report)
+assert all(report.finding(kind).kind == kind for kind in Trait)
 
 try:
     compare([], [], Options(slices=1))

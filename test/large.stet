@@ -1,13 +1,13 @@
 // Compares large recordings, in the shapes that would expose work that grows faster than the input.
 
-import realism { Event, Report, compare }
+import realism { Event, Options, Report, compare }
 import ../demo/shop
 
 const length = 1_000_000
 
-fn timed(name: Str, real: [Event], generated: [Event]) -> Report {
+fn timed(name: Str, real: [Event], generated: [Event], named: [Text] = []) -> Report {
   start = Clock.monotonic()
-  report = compare(real, generated)
+  report = compare(real, generated, Options { operations: copy named })
   Console.print("{name}: {Clock.monotonic() - start}")
   report
 }
@@ -28,6 +28,29 @@ fn spaced(events: [Event], pause: Duration) -> List<Event> {
   List.filled_by(events.size, at => Event { ..events[at], time: Moment.epoch() + pause * at })
 }
 
+// Gives the events these operations in turn.
+fn spread_over(operations: [Text], events: [Event]) -> List<Event> {
+  List.filled_by(events.size, at => Event {
+    ..events[at],
+    operation: operations[at % operations.size],
+  })
+}
+
+fn name_a_thousand_operations(traffic: [Event]) {
+  names = List.filled_by(1000, at => "operation {at}")
+  real = spread_over(names, traffic)
+  start = Clock.monotonic()
+  report = timed("a thousand named operations", real, real, names)
+  if not report.passes() or "{report}".lines().size != 1 + 7 + 6000 { panic("they should pass") }
+
+  // This cuts the recording into 25,000 slices, for every share.
+  if timed("a short test of a thousand named operations", real, real[..40], names).passes() {
+    panic("it shouldn't pass")
+  }
+
+  if Clock.monotonic() - start > 1m { panic("it should take seconds") }
+}
+
 fn main() {
   real = shop.traffic(1, length)
   if not timed("a faithful generator", real, shop.traffic(2, length)).passes() {
@@ -46,4 +69,6 @@ fn main() {
   if timed("a long test of a short recording", real[..300], odd).passes() {
     panic("it shouldn't pass")
   }
+
+  name_a_thousand_operations(real)
 }
