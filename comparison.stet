@@ -18,22 +18,105 @@ import ./verdict {
   is_match, is_sound, verdict_of,
 }
 
+// Both sides have the same operations, in the same order.
 pub fn compare_sides(real: Side, generated: Side, options: Options) -> Report {
   require real.operations.size == generated.operations.size
+  claim every finding in result.findings { is_sound(finding, options) }
   claim is_ranked(result.findings)
+  claim if real == generated {
+    every finding in result.findings { is_match(finding) }
+  }
+
+  claim result.findings.size == 7 + 6 * real.operations.size
+  claim every kind: Trait {
+    any finding in result.findings { finding.kind == kind and finding.operation is none }
+  }
+
+  claim compare_recordings(real.whole, generated.whole, options) returns _
+  claim every finding in compare_recordings(real.whole, generated.whole, options) {
+    result.findings.has(finding)
+  }
+
+  claim every finding in result.findings {
+    if finding.operation is none {
+      compare_recordings(real.whole, generated.whole, options).has(finding)
+    }
+  }
+
+  claim every operation in real.operations {
+    every kind: Trait {
+      kind == :rate or any finding in result.findings {
+        finding.kind == kind and finding.operation == operation.name
+      }
+    }
+  }
+
+  claim every finding in result.findings {
+    finding.operation is none
+      or any at in 0..real.operations.size { is_about(finding, real, generated, at, options) }
+  }
 
   var findings = compare_recordings(real.whole, generated.whole, options)
   findings.append(compare_shares(real, generated, options))
+  spec first = findings
   for at, operation in real.operations {
-    findings.append(compare_operations(operation, generated.operations[at], options))
+    invariant findings.size == first.size + 5 * at
+    invariant every finding in first { findings.has(finding) }
+    invariant every finding in findings { is_sound(finding, options) }
+    invariant if real == generated {
+      every finding in findings { is_match(finding) }
+    }
+
+    invariant every finding in findings { finding.operation is not none or first.has(finding) }
+    invariant every done in 0..at {
+      every kind: Trait {
+        kind is :rate | :operation_mix or any finding in findings {
+          finding.kind == kind and finding.operation == real.operations[done].name
+        }
+      }
+    }
+
+    invariant every finding in findings {
+      finding.operation is none
+        or any each in 0..real.operations.size { is_about(finding, real, generated, each, options) }
+    }
+
+    own = compare_operations(operation, generated.operations[at], options)
+    prove every finding in own { is_about(finding, real, generated, at, options) }
+    findings.append(own)
   }
 
   Report.ranking(findings)
 }
 
+// Whether a finding names the operation at this position, and has its observations.
+pub spec fn is_about(
+  finding: Finding,
+  real: Side,
+  generated: Side,
+  at: Int,
+  options: Options,
+) -> Bool {
+  0 <= at < min(real.operations.size, generated.operations.size)
+    and finding.operation == real.operations[at].name
+    and finding.kind != :rate
+    and if finding.kind == :operation_mix {
+      finding.observations.real == real.whole.times.size
+        and finding.observations.generated == generated.whole.times.size
+    } else {
+      finding.observations.real == observed_alone(finding.kind, real.operations[at], options)
+        and finding.observations.generated
+          == observed_alone(finding.kind, generated.operations[at], options)
+    }
+}
+
 // Judges the whole traffic.
-fn compare_recordings(real: Recording, generated: Recording, options: Options) -> List<Finding> {
-  claim every finding in result { is_sound(finding, options) }
+pub fn compare_recordings(
+  real: Recording,
+  generated: Recording,
+  options: Options,
+) -> List<Finding> {
+  claim every finding in result { is_sound(finding, options) and finding.operation is none }
   claim if real == generated {
     every finding in result { is_match(finding) }
   }
@@ -84,6 +167,24 @@ fn compare_recordings(real: Recording, generated: Recording, options: Options) -
 
 // Judges all that an operation has, but for its share.
 fn compare_operations(real: Operation, generated: Operation, options: Options) -> List<Finding> {
+  claim every finding in result {
+    is_sound(finding, options) and finding.operation == real.name
+  }
+
+  claim if real == generated {
+    every finding in result { is_match(finding) }
+  }
+
+  claim result.size == 5
+  claim every kind: Trait {
+    (any finding in result { finding.kind == kind }) == (kind is not :operation_mix | :rate)
+  }
+
+  claim every finding in result {
+    finding.observations.real == observed_alone(finding.kind, real, options)
+      and finding.observations.generated == observed_alone(finding.kind, generated, options)
+  }
+
   real_busy = busy_intervals(real.requests.times, options.burst_interval)
   generated_busy = busy_intervals(generated.requests.times, options.burst_interval)
   [
@@ -95,7 +196,15 @@ fn compare_operations(real: Operation, generated: Operation, options: Options) -
   ].map(finding => Finding { ..finding, operation: real.name })
 }
 
-spec fn observed(kind: Trait, recording: Recording, options: Options) -> Int {
+pub spec fn observed_alone(kind: Trait, operation: Operation, options: Options) -> Int {
+  if kind == :session_order {
+    operation.pairs.size
+  } else {
+    observed(kind, operation.requests, options)
+  }
+}
+
+pub spec fn observed(kind: Trait, recording: Recording, options: Options) -> Int {
   events = recording.times.size
   match kind {
     :session_order => pair_count(recording.sessions, events)
@@ -111,7 +220,7 @@ fn compare_mixes<T: Key + Copy + Owned>(
   options: Options,
   describe: fn(T) -> Text,
 ) -> Finding {
-  claim is_sound(result, options) and result.kind == kind
+  claim is_sound(result, options) and result.kind == kind and result.operation is none
   claim result.observations == Observations { real: real.size, generated: generated.size }
   claim if identical(real, generated) { is_match(result) }
 
@@ -208,7 +317,7 @@ fn Scale.omission(self, real: [Int], generated: [Int], options: Options) -> Text
 }
 
 fn compare_scales(scale: Scale, real: [Int], generated: [Int], options: Options) -> Finding {
-  claim is_sound(result, options) and result.kind == scale.kind
+  claim is_sound(result, options) and result.kind == scale.kind and result.operation is none
   claim result.observations == Observations { real: real.size, generated: generated.size }
   claim if identical(real, generated) { is_match(result) }
 
@@ -262,7 +371,7 @@ fn is_widest_below(shift: Shift, allowed: Percent) -> Bool {
 }
 
 fn compare_rates(real: [BusyInterval], generated: [BusyInterval], options: Options) -> Finding {
-  claim is_sound(result, options) and result.kind == :rate
+  claim is_sound(result, options) and result.kind == :rate and result.operation is none
   claim result.observations == Observations { real: real.size, generated: generated.size }
   claim if identical(real, generated) { is_match(result) }
   claim has_rates(
@@ -296,6 +405,18 @@ fn compare_rates(real: [BusyInterval], generated: [BusyInterval], options: Optio
 
 // Judges every named operation's share at once, so that the recording is only sliced once.
 fn compare_shares(real: Side, generated: Side, options: Options) -> List<Finding> {
+  require real.operations.size == generated.operations.size
+  claim result.size == real.operations.size
+  claim every at, finding in result {
+    is_sound(finding, options)
+      and finding.kind == :operation_mix
+      and is_about(finding, real, generated, at, options)
+  }
+
+  claim if real == generated {
+    every finding in result { is_match(finding) }
+  }
+
   observations = Observations { real: real.whole.times.size, generated: generated.whole.times.size }
   if real.operations.is_empty() or not is_enough(observations, options) {
     return real.operations.map(each => Finding {
@@ -312,6 +433,12 @@ fn compare_shares(real: Side, generated: Side, options: Options) -> List<Finding
 }
 
 fn compare_share(name: Text, shares: Shares, slices: [Mix<Text>], options: Options) -> Finding {
+  claim result.kind == :operation_mix and result.operation == name
+  claim result.observations
+    == Observations { real: shares.real.total, generated: shares.generated.total }
+  claim if is_enough(result.observations, options) { is_sound(result, options) }
+  claim if shares.real == shares.generated { is_match(result) }
+
   slice_gaps = slices.map(
     slice => Share { requests: slice.count(name), total: slice.total }.beside(shares.real)
       .shortfall()

@@ -77,6 +77,28 @@ pub spec fn observations_of(kind: Trait, events: [Event], interval: Interval) ->
   }
 }
 
+// The same for a finding about one operation, or about the whole traffic if that's none.
+pub spec fn observations_for(
+  operation: Text?,
+  kind: Trait,
+  events: [Event],
+  interval: Interval,
+) -> Int {
+  name = operation else return observations_of(kind, events, interval)
+  match kind {
+    :operation_mix => events.size
+    :session_order => range_list(0, events.size).count(at => completes_pair_with(events, at, name))
+    else => observations_of(kind, requests_of(events, name), interval)
+  }
+}
+
+pub spec fn completes_pair_with(events: [Event], at: Int, name: Text) -> Bool {
+  any before in 0..events.size {
+    is_next_in_session(events, before, at)
+      and (events[before].operation == name or events[at].operation == name)
+  }
+}
+
 pub spec fn continues_session(events: [Event], at: Int) -> Bool {
   any before in 0..events.size {
     is_earlier(events, before, at) and events[before].session == events[at].session
@@ -104,4 +126,8 @@ pub spec fn latest_time(events: [Event]) -> Moment {
 // The intervals from the first event's to the last's, with both of those and the idle ones.
 pub spec fn intervals_spanned(events: [Event], interval: Interval) -> Int {
   (latest_time(events) - earliest_time(events)) / interval + 1
+}
+
+pub spec fn requests_of(events: [Event], name: Text) -> [Event] {
+  events.filter(event => event.operation == name)
 }

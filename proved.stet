@@ -3,18 +3,23 @@
 part proofs/laws
 
 import ./bursts { busy_count, changes_interval, time_span }
+import ./comparison { observed, observed_alone }
 import ./key_use { different_keys, is_new_since, is_reuse_within, reuses_within }
 import ./meaning {
   brings_key_between, completes_pair, continues_session, earliest_time, intervals_spanned,
-  is_next_in_session, is_next_use, is_repeat_within, keys_between, latest_time, observations_of,
-  opens_interval, repeats_within, times_of_pair,
+  is_next_in_session, is_next_use, is_repeat_within, keys_between, latest_time, observations_for,
+  observations_of, completes_pair_with, requests_of, opens_interval, repeats_within, times_of_pair,
 }
 import ./realism { Event, Interval, Options, Pair, Trait, compare, profile }
 import ./recording {
   Recording, is_recording_of, is_renaming, is_time_order, order_of, renaming_keeps_the_recording,
 }
 import ./report { is_ranked }
-import ./sessions { completes, has_earlier, is_latest, occurrences, pair_count }
+import ./sessions {
+  completes, completes_with, has_earlier, is_in, is_latest, occurrences, pair_count, pairs,
+  pairs_with,
+}
+import ./side { Side, renaming_keeps_the_side }
 import ./verdict { has_rates, is_match, is_sound }
 
 pub proof fn renaming_changes_no_profile(events: [Event], renamed: [Event], interval: Interval) {
@@ -39,9 +44,9 @@ pub proof fn renaming_changes_no_report(
     if compare(renamed_real, renamed_generated, options) returns after { after == before }
   }
 
-  // A comparison sees only the two Recordings, and neither of those changes.
-  renaming_keeps_the_recording(real, renamed_real)
-  renaming_keeps_the_recording(generated, renamed_generated)
+  // A comparison sees only the two Sides, and neither of those changes.
+  renaming_keeps_the_side(real, renamed_real, options.names())
+  renaming_keeps_the_side(generated, renamed_generated, options.names())
 }
 
 pub proof fn pairs_are_exact(events: [Event], interval: Interval, pair: Pair) {
@@ -83,41 +88,43 @@ pub proof fn new_keys_are_never_hits(events: [Event], interval: Interval, limit:
 }
 
 pub proof fn observations_are_exact(real: [Event], generated: [Event], options: Options) {
+  spec interval = options.burst_interval
+
   claim if compare(real, generated, options) returns report {
     every finding in report.findings {
-      finding.observations.real == observations_of(finding.kind, real, options.burst_interval)
+      finding.observations.real == observations_for(finding.operation, finding.kind, real, interval)
         and finding.observations.generated
-          == observations_of(finding.kind, generated, options.burst_interval)
+          == observations_for(finding.operation, finding.kind, generated, interval)
     }
   }
 
-  steps_by_rows(Recording.of(real), real, order_of(real))
-  steps_by_rows(Recording.of(generated), generated, order_of(generated))
-  busy_intervals_by_rows(Recording.of(real), real, order_of(real), options.burst_interval)
-  busy_intervals_by_rows(
-    Recording.of(generated),
-    generated,
-    order_of(generated),
-    options.burst_interval,
-  )
+  observations_by_rows(real, options.names(), options.without_names())
+  observations_by_rows(generated, options.names(), options.without_names())
 }
 
+// This is about a trait of the whole traffic, or one that a named operation has.
 pub proof fn too_few_observations_cannot_pass(
   real: [Event],
   generated: [Event],
   options: Options,
+  operation: Text?,
   kind: Trait,
 ) {
-  require observations_of(kind, generated, options.burst_interval) < options.min_observations
-    or observations_of(kind, real, options.burst_interval)
+  require if operation is some(name) { options.operations.has(name) and kind != :rate }
+  require observations_for(operation, kind, generated, options.burst_interval)
+      < options.min_observations
+    or observations_for(operation, kind, real, options.burst_interval)
       < options.slices * options.min_observations
   claim if compare(real, generated, options) returns report {
     not report.passes() and every finding in report.findings {
-      if finding.kind == kind { finding.verdict is :unknown(:too_few_observations) }
+      if finding.kind == kind and finding.operation == operation {
+        finding.verdict is :unknown(:too_few_observations)
+      }
     }
   }
 
   observations_are_exact(real, generated, options)
+  each_trait_is_judged_once(real, generated, options)
 }
 
 // The harm to rule out is a load test that's approved on almost no data.
@@ -127,6 +134,9 @@ pub proof fn a_few_events_pass_nothing(real: [Event], generated: [Event], option
   claim if compare(real, generated, options) returns report {
     not report.passes() and every finding in report.findings { finding.verdict is :unknown(_) }
   }
+
+  observations_are_exact(real, generated, options)
+  each_trait_is_judged_once(real, generated, options)
 }
 
 pub proof fn rates_are_exact(real: [Event], generated: [Event], options: Options) {
@@ -158,6 +168,7 @@ pub proof fn a_slow_test_cannot_pass(real: [Event], generated: [Event], options:
   claim if compare(real, generated, options) returns report { not report.passes() }
 
   rates_are_exact(real, generated, options)
+  each_trait_is_judged_once(real, generated, options)
 }
 
 pub proof fn a_recording_matches_itself(events: [Event], options: Options) {
@@ -177,8 +188,17 @@ pub proof fn the_worst_trait_is_first(real: [Event], generated: [Event], options
 
 pub proof fn each_trait_is_judged_once(real: [Event], generated: [Event], options: Options) {
   claim if compare(real, generated, options) returns report {
-    report.findings.size == 7 and every kind: Trait {
-      any finding in report.findings { finding.kind == kind }
+    report.findings.size == 7 + 6 * options.names().size and every kind: Trait {
+      any finding in report.findings { finding.kind == kind and finding.operation is none }
+    }
+  }
+
+  claim if compare(real, generated, options) returns report {
+    every name in options.operations {
+      every kind: Trait {
+        kind == :rate
+          or any finding in report.findings { finding.kind == kind and finding.operation == name }
+      }
     }
   }
 

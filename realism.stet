@@ -49,10 +49,6 @@ export fn profile(events: [Event], burst_interval: Interval = 1s) -> Profile {
 // Judges each trait of the generated traffic against the real recording. The two needn't have the
 // same length, dates, keys or sessions, but an operation needs the same name in both.
 export fn compare(real: [Event], generated: [Event], options: Options = Options {}) -> Report {
-  var names = options.operations.sorted()
-  names.dedup()
-
-  // The names choose what's judged, and have no say in how.
-  rules = Options { ..options, operations: [] }
-  comparison.compare_sides(Side.of(real, names), Side.of(generated, names), rules)
+  names = options.names()
+  comparison.compare_sides(Side.of(real, names), Side.of(generated, names), options.without_names())
 }

@@ -11,6 +11,11 @@ pub fn pairs(sessions: [Int], operations: [Text]) -> List<Pair> {
     result.count(found => found == pair) == occurrences(sessions, operations, pair, sessions.size)
   }
 
+  claim every name: Text {
+    result.count(found => is_in(name, found))
+      == pairs_with(sessions, operations, name, sessions.size)
+  }
+
   var latest = Map<Int, Int>(), found = List<Pair>()
   for at, session in sessions {
     invariant every done in 0..at { latest.has(sessions[done]) }
@@ -18,6 +23,10 @@ pub fn pairs(sessions: [Int], operations: [Text]) -> List<Pair> {
     invariant found.size == pair_count(sessions, at)
     invariant every pair: Pair {
       found.count(each => each == pair) == occurrences(sessions, operations, pair, at)
+    }
+
+    invariant every name: Text {
+      found.count(each => is_in(name, each)) == pairs_with(sessions, operations, name, at)
     }
 
     if latest.put(session, at) is some(before) {
@@ -48,6 +57,20 @@ pub spec fn completes(sessions: [Int], operations: [Text], pair: Pair, at: Int) 
     and any before in 0..at {
       is_latest(sessions, sessions[at], before, at) and operations[before] == pair.first
     }
+}
+
+pub spec fn is_in(name: Text, pair: Pair) -> Bool { pair.first == name or pair.next == name }
+
+// How many of the events before `end` complete a pair that this operation is in.
+pub spec fn pairs_with(sessions: [Int], operations: [Text], name: Text, end: Int) -> Int {
+  range_list(0, end).count(at => completes_with(sessions, operations, name, at))
+}
+
+pub spec fn completes_with(sessions: [Int], operations: [Text], name: Text, at: Int) -> Bool {
+  0 <= at < min(sessions.size, operations.size) and any before in 0..at {
+    is_latest(sessions, sessions[at], before, at)
+      and (operations[before] == name or operations[at] == name)
+  }
 }
 
 // Whether the event at `last` is the session's last one before `end`.

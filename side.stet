@@ -1,7 +1,10 @@
 // Holds one side of a comparison, with the operations that are judged on their own set apart.
 
-import ./recording { Event, Recording }
-import ./sessions { Pair, pairs }
+part proofs/side
+
+import ./meaning { requests_of }
+import ./recording { Event, Recording, is_renaming, renaming_keeps_the_recording }
+import ./sessions { Pair, is_in, pairs }
 import ./share { Share }
 
 // An operation's own requests, and the pairs of the whole sessions that it's in.
@@ -11,6 +14,14 @@ pub data Side { whole: Recording, operations: List<Operation> }
 
 // An operation's Recording is made from its own events, so no other traffic can affect it.
 pub fn Side.of(events: [Event], names: [Text]) -> Side {
+  claim result.whole == Recording.of(events) and result.operations.size == names.size
+  claim every at, operation in result.operations {
+    operation.name == names[at]
+      and operation.requests == Recording.of(requests_of(events, names[at]))
+      and operation.pairs == pairs(result.whole.sessions, result.whole.operations)
+        .filter(pair => is_in(names[at], pair))
+  }
+
   whole = Recording.of(events)
   if names.is_empty() { return Side { whole, operations: [] } }
 
@@ -32,8 +43,16 @@ pub fn Side.share(self, at: Int) -> Share {
 
 // This and the next take one pass, however many names there are.
 fn events_by_operation(events: [Event], names: [Text]) -> Map<Text, List<Event>> {
+  claim every name in names {
+    result.get(name) is some(group) and group == requests_of(events, name)
+  }
+
   var groups = Map.of(names, name => (name, List<Event>()))
-  for event in events {
+  for at, event in events {
+    invariant every name in names {
+      groups.get(name) is some(own) and own == requests_of(events[..at], name)
+    }
+
     if edit groups.get(event.operation) is some(group) { group.push(event) }
   }
 
@@ -41,8 +60,16 @@ fn events_by_operation(events: [Event], names: [Text]) -> Map<Text, List<Event>>
 }
 
 fn pairs_by_operation(all: [Pair], names: [Text]) -> Map<Text, List<Pair>> {
+  claim every name in names {
+    result.get(name) is some(group) and group == all.filter(pair => is_in(name, pair))
+  }
+
   var groups = Map.of(names, name => (name, List<Pair>()))
-  for pair in all {
+  for at, pair in all {
+    invariant every name in names {
+      groups.get(name) is some(own) and own == all[..at].filter(each => is_in(name, each))
+    }
+
     if edit groups.get(pair.first) is some(group) { group.push(pair) }
     if pair.next != pair.first and edit groups.get(pair.next) is some(group) { group.push(pair) }
   }

@@ -19,6 +19,21 @@ pub data Options {
   operations: List<Text> = [],
 } where slices >= 2 and min_observations >= 1 and 0 < negligible_gap <= max_passing_gap
 
+// Each named operation once, in order.
+internal fn Options.names(self) -> List<Text> {
+  claim every name: Text { result.has(name) == @operations.has(name) }
+  claim every later in 0..result.size {
+    every earlier in 0..later { result[earlier] < result[later] }
+  }
+
+  var names = @operations.sorted()
+  names.dedup()
+  names
+}
+
+// The names choose what's judged, and have no say in how.
+internal fn Options.without_names(self) -> Options { Options { ..self, operations: [] } }
+
 // The whole traffic has all of these. A named operation has no rate, and its `operation_mix` is its
 // share of the requests.
 pub table Trait | title: Str {

@@ -56,6 +56,85 @@ proof fn next_in_session_by_rows(
     == is_next_in_session(events, order[before], order[row])
 }
 
+proof fn pairs_with_by_rows(recording: Recording, events: [Event], order: [Int], name: Text) {
+  require is_recording_of(recording, events, order)
+  claim pairs_with(recording.sessions, recording.operations, name, events.size)
+    == range_list(0, events.size).count(at => completes_pair_with(events, at, name))
+
+  every_event_has_a_row(events, order)
+  prove every row in 0..order.size {
+    completes_with(recording.sessions, recording.operations, name, row)
+      == completes_pair_with(events, order[row], name)
+  } by {
+    prove every before in 0..order.size {
+      is_latest(recording.sessions, recording.sessions[row], before, row)
+        == is_next_in_session(events, order[before], order[row])
+    } by {
+      next_in_session_by_rows(recording, events, order, before, row)
+    }
+  }
+
+  count_by_rows(
+    order,
+    row => completes_with(recording.sessions, recording.operations, name, row),
+    at => completes_pair_with(events, at, name),
+  )
+}
+
+proof fn observed_by_rows(recording: Recording, events: [Event], order: [Int], options: Options) {
+  require is_recording_of(recording, events, order)
+  claim every kind: Trait {
+    observed(kind, recording, options) == observations_of(kind, events, options.burst_interval)
+  }
+
+  steps_by_rows(recording, events, order)
+  busy_intervals_by_rows(recording, events, order, options.burst_interval)
+}
+
+proof fn observations_by_rows(events: [Event], names: [Text], options: Options) {
+  claim if Side.of(events, names) returns side {
+    every kind: Trait {
+      observed(kind, side.whole, options) == observations_of(kind, events, options.burst_interval)
+    }
+  }
+
+  claim if Side.of(events, names) returns side {
+    every operation in side.operations {
+      every kind: Trait {
+        kind == :operation_mix
+          or observed_alone(kind, operation, options)
+            == observations_for(operation.name, kind, events, options.burst_interval)
+      }
+    }
+  }
+
+  if Side.of(events, names) returns side {
+    observed_by_rows(side.whole, events, order_of(events), options)
+    prove every at, operation in side.operations {
+      every kind: Trait {
+        observed(kind, operation.requests, options)
+          == observations_of(kind, requests_of(events, names[at]), options.burst_interval)
+      }
+    } by {
+      own = requests_of(events, names[at])
+      prove operation.requests == Recording.of(own)
+      observed_by_rows(Recording.of(own), own, order_of(own), options)
+    }
+
+    prove every at, operation in side.operations {
+      operation.pairs.size
+        == observations_for(names[at], :session_order, events, options.burst_interval)
+    } by {
+      all = pairs(side.whole.sessions, side.whole.operations)
+      prove operation.pairs == all.filter(pair => is_in(names[at], pair))
+      prove operation.pairs.size == all.count(pair => is_in(names[at], pair))
+      prove operation.pairs.size
+        == pairs_with(side.whole.sessions, side.whole.operations, names[at], events.size)
+      pairs_with_by_rows(side.whole, events, order_of(events), names[at])
+    }
+  }
+}
+
 proof fn steps_by_rows(recording: Recording, events: [Event], order: [Int]) {
   require is_recording_of(recording, events, order)
   claim pair_count(recording.sessions, events.size)
