@@ -14,8 +14,8 @@ import ./share { Share, Shares }
 import ./side { Operation, Side }
 import ./slices { measure_real_slices, measure_slices, variation_among }
 import ./verdict {
-  Evidence, Example, Finding, Observations, Options, Trait, allowed_gap, has_rates, is_enough,
-  is_match, is_sound, verdict_of,
+  Evidence, Example, Finding, Observations, Options, Trait, allowed_gap, has_rates, has_shares,
+  is_enough, is_match, is_sound, verdict_of,
 }
 
 // Both sides have the same operations, in the same order.
@@ -89,7 +89,7 @@ pub fn compare_sides(real: Side, generated: Side, options: Options) -> Report {
   Report.ranking(findings)
 }
 
-// Whether a finding names the operation at this position, and has its observations.
+// Whether a finding names the operation at this position, and comes from its observations.
 pub spec fn is_about(
   finding: Finding,
   real: Side,
@@ -103,8 +103,19 @@ pub spec fn is_about(
     and if finding.kind == :operation_mix {
       finding.observations.real == real.whole.times.size
         and finding.observations.generated == generated.whole.times.size
+        and has_shares(
+          finding,
+          real.operations[at].requests.times.size,
+          generated.operations[at].requests.times.size,
+        )
     } else {
-      finding.observations.real == observed_alone(finding.kind, real.operations[at], options)
+      is_measured_from(
+        finding,
+        real.operations[at].requests,
+        generated.operations[at].requests,
+        options,
+      )
+        and finding.observations.real == observed_alone(finding.kind, real.operations[at], options)
         and finding.observations.generated
           == observed_alone(finding.kind, generated.operations[at], options)
     }
@@ -121,6 +132,7 @@ pub fn compare_recordings(
     every finding in result { is_match(finding) }
   }
 
+  claim every finding in result { is_measured_from(finding, real, generated, options) }
   claim result.size == 7
   claim every kind: Trait {
     any finding in result { finding.kind == kind }
@@ -175,6 +187,10 @@ fn compare_operations(real: Operation, generated: Operation, options: Options) -
     every finding in result { is_match(finding) }
   }
 
+  claim every finding in result {
+    is_measured_from(finding, real.requests, generated.requests, options)
+  }
+
   claim result.size == 5
   claim every kind: Trait {
     (any finding in result { finding.kind == kind }) == (kind is not :operation_mix | :rate)
@@ -202,6 +218,42 @@ pub spec fn observed_alone(kind: Trait, operation: Operation, options: Options) 
   } else {
     observed(kind, operation.requests, options)
   }
+}
+
+// If a finding is of popularity, repetition, bursts or sizes, these recordings alone decide it.
+pub spec fn is_measured_from(
+  finding: Finding,
+  real: Recording,
+  generated: Recording,
+  options: Options,
+) -> Bool {
+  interval = options.burst_interval
+  match finding.kind {
+    :popularity => is_found_by(finding, :popularity, real.keys, generated.keys, options)
+    :repetition => is_found_by(finding, :repetition, real.keys, generated.keys, options)
+    :sizes => is_found_by(finding, :sizes, real.sizes, generated.sizes, options)
+    :bursts => busy_intervals(real.times, interval) returns _
+      and busy_intervals(generated.times, interval) returns _
+      and is_found_by(
+        finding,
+        :bursts,
+        loads(busy_intervals(real.times, interval)),
+        loads(busy_intervals(generated.times, interval)),
+        options,
+      )
+    :operation_mix | :session_order | :rate => true
+  }
+}
+
+spec fn is_found_by(
+  finding: Finding,
+  scale: Scale,
+  real: [Int],
+  generated: [Int],
+  options: Options,
+) -> Bool {
+  compare_scales(scale, real, generated, options) returns _
+    and compare_scales(scale, real, generated, options) == Finding { ..finding, operation: none }
 }
 
 pub spec fn observed(kind: Trait, recording: Recording, options: Options) -> Int {
@@ -437,6 +489,7 @@ fn compare_share(name: Text, shares: Shares, slices: [Mix<Text>], options: Optio
   claim result.observations
     == Observations { real: shares.real.total, generated: shares.generated.total }
   claim if is_enough(result.observations, options) { is_sound(result, options) }
+  claim has_shares(result, shares.real.requests, shares.generated.requests)
   claim if shares.real == shares.generated { is_match(result) }
 
   slice_gaps = slices.map(

@@ -3,14 +3,14 @@
 part proofs/laws
 
 import ./bursts { busy_count, changes_interval, time_span }
-import ./comparison { observed, observed_alone }
+import ./comparison { is_about, is_measured_from, observed, observed_alone }
 import ./key_use { different_keys, is_new_since, is_reuse_within, reuses_within }
 import ./meaning {
   brings_key_between, completes_pair, continues_session, earliest_time, intervals_spanned,
   is_next_in_session, is_next_use, is_repeat_within, keys_between, latest_time, observations_for,
   observations_of, completes_pair_with, requests_of, opens_interval, repeats_within, times_of_pair,
 }
-import ./realism { Event, Interval, Options, Pair, Trait, compare, profile }
+import ./realism { Event, Finding, Interval, Options, Pair, Trait, compare, profile }
 import ./recording {
   Recording, is_recording_of, is_renaming, is_time_order, order_of, renaming_keeps_the_recording,
 }
@@ -20,7 +20,7 @@ import ./sessions {
   pairs_with,
 }
 import ./side { Side, renaming_keeps_the_side }
-import ./verdict { has_rates, is_match, is_sound }
+import ./verdict { has_rates, has_shares, is_match, is_sound }
 
 pub proof fn renaming_changes_no_profile(events: [Event], renamed: [Event], interval: Interval) {
   require is_renaming(events, renamed)
@@ -100,6 +100,22 @@ pub proof fn observations_are_exact(real: [Event], generated: [Event], options: 
 
   observations_by_rows(real, options.names(), options.without_names())
   observations_by_rows(generated, options.names(), options.without_names())
+  if compare(real, generated, options) returns report {
+    real_side = Side.of(real, options.names())
+    generated_side = Side.of(generated, options.names())
+    prove every finding in report.findings {
+      every at in 0..options.names().size {
+        if is_about(finding, real_side, generated_side, at, options.without_names()) {
+          finding.observations.real
+              == observations_for(finding.operation, finding.kind, real, interval)
+            and finding.observations.generated
+              == observations_for(finding.operation, finding.kind, generated, interval)
+        }
+      }
+    } by {
+      prove generated_side.operations[at].name == real_side.operations[at].name
+    }
+  }
 }
 
 // This is about a trait of the whole traffic, or one that a named operation has.
@@ -204,5 +220,118 @@ pub proof fn each_trait_is_judged_once(real: [Event], generated: [Event], option
 
   claim if compare(real, generated, options) returns report {
     every finding in report.findings { is_sound(finding, options) }
+  }
+}
+
+// The second report is of the operation's requests and nothing else.
+pub proof fn other_traffic_hides_nothing(
+  real: [Event],
+  generated: [Event],
+  own_real: [Event],
+  own_generated: [Event],
+  options: Options,
+  name: Text,
+) {
+  require own_real == requests_of(real, name), own_generated == requests_of(generated, name)
+  claim if compare(real, generated, options) returns report {
+    if compare(own_real, own_generated, options) returns alone {
+      every finding in report.findings {
+        if finding.operation == name
+            and finding.kind is :popularity | :repetition | :bursts | :sizes {
+          alone.findings.has(Finding { ..finding, operation: none })
+        }
+      }
+    }
+  }
+
+  measured_alone(real, generated, own_real, own_generated, options, name)
+  measured_whole(own_real, own_generated, options)
+  each_trait_is_judged_once(own_real, own_generated, options)
+}
+
+pub proof fn naming_only_adds_findings(real: [Event], generated: [Event], options: Options) {
+  spec unnamed = Options { ..options, operations: [] }
+
+  claim if compare(real, generated, options) returns report {
+    if compare(real, generated, unnamed) returns before {
+      every finding in before.findings { report.findings.has(finding) }
+    }
+  }
+
+  claim if compare(real, generated, options) returns report {
+    if compare(real, generated, unnamed) returns before {
+      every finding in report.findings {
+        finding.operation is not none or before.findings.has(finding)
+      }
+    }
+  }
+
+  // The harm is a failing load test that's approved because an operation was named.
+  claim if compare(real, generated, options) returns report {
+    if compare(real, generated, unnamed) returns before { before.passes() or not report.passes() }
+  }
+}
+
+// The harm is a misspelled name, which would seem to approve an operation that nobody looked at.
+pub proof fn a_missing_operation_cannot_pass(
+  real: [Event],
+  generated: [Event],
+  options: Options,
+  name: Text,
+) {
+  require options.operations.has(name)
+  require real.all(event => event.operation != name)
+    or generated.all(event => event.operation != name)
+  claim if compare(real, generated, options) returns report { not report.passes() }
+
+  too_few_observations_cannot_pass(real, generated, options, name, :sizes)
+}
+
+pub proof fn shares_are_exact(real: [Event], generated: [Event], options: Options, name: Text) {
+  claim if compare(real, generated, options) returns report {
+    every finding in report.findings {
+      if finding.kind == :operation_mix and finding.operation == name {
+        has_shares(finding, requests_of(real, name).size, requests_of(generated, name).size)
+      }
+    }
+  }
+
+  counted_alone(real, options.names(), name)
+  counted_alone(generated, options.names(), name)
+}
+
+// The harm is a load test that's approved though it leaves out much of a named operation. This one
+// has at most 70% of its real share, however small that is.
+pub proof fn a_low_share_cannot_pass(
+  real: [Event],
+  generated: [Event],
+  options: Options,
+  name: Text,
+) {
+  require options.max_passing_gap < 30, options.operations.has(name)
+  require requests_of(generated, name).size * real.size * 10
+    <= requests_of(real, name).size * generated.size * 7
+  claim if compare(real, generated, options) returns report { not report.passes() }
+
+  shares_are_exact(real, generated, options, name)
+  observations_are_exact(real, generated, options)
+  each_trait_is_judged_once(real, generated, options)
+  if requests_of(real, name).size == 0 {
+    too_few_observations_cannot_pass(real, generated, options, name, :sizes)
+  }
+
+  if compare(real, generated, options) returns report {
+    prove every finding in report.findings {
+      if finding.kind == :operation_mix
+          and finding.operation == name
+          and requests_of(real, name).size > 0 {
+        finding.verdict is not :realistic
+      }
+    } by {
+      prove finding.observations.real == real.size
+        and finding.observations.generated == generated.size
+      prove has_shares(finding, requests_of(real, name).size, requests_of(generated, name).size)
+      prove is_sound(finding, options)
+    }
   }
 }

@@ -27,6 +27,7 @@ internal fn Report.ranking(take findings: List<Finding>) -> Report {
     every earlier in 0..later { may_precede(findings[earlier], findings[later]) }
   } by {
     severity_is_exact(findings[earlier], findings[later])
+    ties_are_exact(findings[earlier], findings[later])
   }
 
   Report { findings }
@@ -41,11 +42,17 @@ pub spec fn is_ranked(findings: [Finding]) -> Bool {
 // This mustn't use `group` or `severity`, since it's what checks them.
 spec fn may_precede(earlier: Finding, later: Finding) -> Bool {
   is_as_bad = is_as_far_over(earlier.evidence, later.evidence)
+    and if is_as_far_over(later.evidence, earlier.evidence) { wins_a_tie(earlier, later) }
   match earlier.verdict {
     :unrealistic(_) => later.verdict is not :unrealistic(_) or is_as_bad
     :unknown(_) => later.verdict is :realistic or (later.verdict is :unknown(_) and is_as_bad)
     :realistic => later.verdict is :realistic and is_as_bad
   }
+}
+
+spec fn wins_a_tie(earlier: Finding, later: Finding) -> Bool {
+  name = earlier.operation else return true
+  later.operation is some(other) and name <= other
 }
 
 // Compares gap / allowed as exact fractions. No evidence counts as no gap.

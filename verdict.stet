@@ -163,3 +163,20 @@ pub spec fn has_rates(
       (lean is :too_easy and surplus < 0) or (lean is :too_hard and surplus > 0)
     }
 }
+
+// If a share is judged, it's on these counts of requests, out of the finding's observations. It
+// leans the way that they differ, and 70% of the real share or less is a gap of 30% or more.
+pub spec fn has_shares(finding: Finding, real_requests: Int, generated_requests: Int) -> Bool {
+  evidence = finding.evidence else return true
+  shares = evidence.shares else return false
+  real = real_requests * finding.observations.generated
+  generated = generated_requests * finding.observations.real
+  shares.real.requests == real_requests
+    and shares.real.total == finding.observations.real
+    and shares.generated.requests == generated_requests
+    and shares.generated.total == finding.observations.generated
+    and (if real > 0 and generated * 10 <= real * 7 { evidence.gap >= 30 })
+    and if finding.verdict is :unrealistic(lean) {
+      (lean is :too_easy and generated < real) or (lean is :too_hard and generated > real)
+    }
+}

@@ -10,6 +10,25 @@ proof fn severity_is_exact(first: Finding, second: Finding) {
   }
 }
 
+proof fn ties_are_exact(first: Finding, second: Finding) {
+  claim if is_as_far_over(second.evidence, first.evidence) { severity(second) >= severity(first) }
+
+  if first.evidence is some(a) and second.evidence is some(b) {
+    rounding_keeps_order(b.gap.units, b.allowed.units, a.gap.units, a.allowed.units)
+  }
+}
+
+proof fn rounding_keeps_order(a: Int, b: Int, c: Int, d: Int) {
+  require a >= 0, c >= 0, b > 0, d > 0
+  claim if a * d >= c * b { a * 100_000_000 / b >= c * 100_000_000 / d }
+
+  rounded = c * 100_000_000 / d
+  if a * d >= c * b {
+    prove rounded * d * b <= c * 100_000_000 * b
+    prove rounded * b <= a * 100_000_000
+  }
+}
+
 // Two such fractions differ by at least 1 / (b * d), if they differ at all.
 proof fn eight_places_are_enough(a: Int, b: Int, c: Int, d: Int) {
   require a >= 0, c >= 0, 0 < b <= 10_000, 0 < d <= 10_000
