@@ -49,13 +49,49 @@ popularity:     requests for the top 10 keys are 100.00% of generated, 28.07% of
 | Call | What it gives |
 |-|-|
 | `compare(real, generated, options)` | A `Report`, whose `findings` are ranked with the most unrealistic first. The options can be left out. |
-| `report.passes()` | Whether all seven traits are realistic. An unknown one doesn't pass. |
-| `report.finding(:bursts)` | One trait's verdict, counts of observations and evidence. |
+| `report.passes()` | Whether every finding is realistic. An unknown one doesn't pass. |
+| `report.finding(:bursts)` | One trait's verdict, counts of observations and evidence, for the whole traffic. |
+| `report.finding_of("pay", :bursts)` | The same for a named operation, or none if the report has no such finding. |
 | `profile(events)` | One recording's exact counts. For example, `.repetition.at_most(99)` is the hits of an LRU cache of 100 keys. |
 
 Events can be in any order, but those at the same time are taken in the order given. So reverse a newest-first log with tied times first, or its tied requests are read backward. The two sides needn't share a length, dates, keys or sessions, but an operation needs the same name in both. `stet build --lib python -o dist/python` builds it for Python, which test/hosts.sh shows in use.
 
-It all happens in memory. Comparing a million events with another million takes under a second, or about three if no operation, key or size ever repeats. Idle time costs nothing, even years of it.
+It all happens in memory. Comparing a million events with another million takes under a second, or about three if no operation, key or size ever repeats. Idle time costs nothing, even years of it. Naming all of a thousand operations in those events takes about four seconds.
+
+## Judging an operation on its own
+Browsing can drown out the few requests that lock rows and fall over. Name those operations, exactly as the events do:
+
+```stet
+report = realism.compare(real, generated, realism.Options { operations: ["pay"] })
+if report.finding_of("pay", :popularity) is some(finding) { Console.print("{finding.verdict}") }
+```
+
+Each name adds six findings, which have it as their `operation`. They're judged with the same options and ranked with the whole traffic's seven, and the report passes only if they all do. If payments are 1% of the requests, and a test sends them all for one key, the text has, in part:
+
+```
+trait                 verdict       gap  allowed
+repetition of pay     too easy   99.58%    2.00%
+popularity of pay     too easy   90.00%    2.00%
+repetition            realistic   0.99%    2.00%
+popularity            realistic   0.70%    2.00%
+
+repetition of pay:  hits in an LRU cache of 1 key are 99.58% of generated, 0.00% of real
+popularity of pay:  requests for the top 1 key are 100.00% of generated, 10.00% of real
+```
+
+| Finding | Ask for it by | What's compared |
+|-|-|-|
+| popularity, repetition, bursts and sizes | those traits | the same as if both sides had only the operation's requests |
+| session order | `:session_order` | the pairs of the whole sessions that the operation is in, as first or second |
+| share | `:operation_mix` | the operation's fraction of each side's requests |
+
+A **share** has the observations and slices of the operation mix, which are all the requests. The gap is how far the lower share falls short of the higher, as a part of the higher, so 0.5% against 1% is 50%. There's no gap if the higher is at most a tenth above the lower, or if both are zero. An unrealistic share is too easy if it's the lower, and too hard if it's the higher, and it has no omissions. Its evidence has the exact `shares` in place of an example, and the text gives them:
+
+```
+share of pay:  60 of 24,000 generated requests and 240 of 24,000 real ones
+```
+
+An operation has no rate of its own. Its other findings need as many observations as the whole traffic's do, so by default it needs 240 busy seconds of its own in the real recording, and 30 in the test. A name that either side lacks is no error, but it has too few, so a misspelled name can't pass.
 
 ## How a trait is judged
 | Trait | What's compared | One observation is |
@@ -86,6 +122,7 @@ rate:  requests per 1s are 0.172 in generated, 10 in real
 | `burst_interval` | 1s | The "second" for bursts and the rate. Shorten it to see briefer spikes, but not below the step of either side's clock. |
 | `negligible_gap` | 2 | A gap that's always allowed, in percent. |
 | `max_passing_gap` | 25 | A larger gap never passes. |
+| `operations` | none | The operations to judge on their own too. Their order, and any repeats, change nothing. |
 
 NOTES.md has the finer rules.
 
@@ -93,29 +130,36 @@ NOTES.md has the finer rules.
 - **Idle time before the first request or after the last.** The events don't show it, so a generator that stalls for good is judged on the part that it ran.
 - **Reuse of keys over a longer run than the shorter side.** A short test says nothing about a long one, and a long test can pass by replaying the same keys.
 - **How long a burst lasts.** Thirty busy seconds in a row count the same as thirty apart, so compare again with a longer `burst_interval`. Do that too for brief spikes on a timer, which an interval's edge can cut in two and so cause a false alarm.
-- **Rare requests.** A difference in up to 2% of the traffic passes, however costly those requests are, unless they're left out altogether.
+- **Rare requests.** A difference in up to 2% of the traffic passes, however costly those requests are, unless they're left out altogether or you name their operation. The same goes for 2% of a named operation's own requests.
+- **Other operations' uses of a named operation's keys.** Its repetition doesn't see them, so a payment for a product that was just viewed counts the same as one for a product that nobody has touched.
 - **A gap that an incident excuses.** The worst slice in eight is left out of the variation, but an incident that reaches into two slices can still widen what's allowed. Compare with a part of the recording that has none.
 
+Each name is also six more chances of a false alarm, so name the costly operations and not all of them.
+
 ## What's proved
-These hold for every call of `profile` or `compare` that returns, whatever order its events are in. proved.stet states them, and meaning.stet defines what they count, on the events as they were given. slices.stet also proves that it cuts at least as many slices as the options ask for.
+These hold for every call of `profile` or `compare` that returns, whatever order its events are in. A trait is the whole traffic's or a named operation's. proved.stet states them, and meaning.stet defines what they count, on the events as they were given. slices.stet also proves that it cuts at least as many slices as the options ask for.
 
 | Proved | Where the proof stops |
 |-|-|
 | Consistently renaming keys or sessions changes no profile and no report. | That moving the dates changes no report is only tested. |
 | Against itself, a recording has no gap, and every trait that has enough observations passes. | |
-| A profile counts each pair of operations exactly as often as one directly follows the other in a session, and so never across sessions. | A report is proved to have the right number of pairs. That it compares those very pairs is only tested. |
+| A profile counts each pair of operations exactly as often as one directly follows the other in a session, and so never across sessions. | A report is proved to have the right number of pairs, for the whole traffic and for each named operation. That it compares those very pairs is only tested. |
 | A profile's `repetition.at_most(n)` is exactly the number of requests that repeat a key after at most n different other keys. | `percentile`, and how a report uses the distances, are only tested. |
 | Each trait's observations are counted exactly: its events, its pairs or its busy intervals. A trait with too few is unknown, and its report doesn't pass. | |
 | A test at 70% of the real rate or less never passes, wherever its pauses are, so long as `max_passing_gap` is under 30. | That it's called too easy, and not unknown, is only tested. |
 | Where the rate has enough observations, its `rates` are each side's exact requests and intervals. An unrealistic rate is too easy only if it's the lower, and too hard only if it's the higher. | The rate's exact gap is only tested. |
-| A report has each trait once, and passes exactly when all seven are realistic. | |
-| A trait passes only if its gap is within `max_passing_gap`, and within twice the variation or `negligible_gap`. | Measuring the gap and the variation, and the exact gap that's allowed, are only tested. So is the finding of omissions. Apart from a slow one, no proof says that a bad generator gets a large gap. |
-| Findings are listed as unrealistic, unknown and then realistic, and within each by the exact gap as a multiple of what's allowed. So a report passes exactly when its first finding does. | Whether a trait other than the rate is too easy or too hard, and the report's text, are only tested. |
+| A report has each of the whole traffic's seven traits once, and each named operation's six once, and nothing else. It passes exactly when all are realistic. | That the order and repeats of the names change nothing else is only tested. |
+| A named operation's popularity, repetition, bursts and sizes are exactly the findings that its requests alone would get. | |
+| Naming operations changes none of the whole traffic's findings, and never turns a failing report into a pass. | |
+| A report doesn't pass if either side lacks a named operation. Nor does it if the test has 70% of that operation's real share or less, so long as `max_passing_gap` is under 30. | |
+| Where a share has enough observations, its `shares` are each side's exact counts. An unrealistic share is too easy only if it's the lower, and too hard only if it's the higher. | The share's exact gap is only tested. |
+| A trait passes only if its gap is within `max_passing_gap`, and within twice the variation or `negligible_gap`. | Measuring the gap and the variation, and the exact gap that's allowed, are only tested. So is the finding of omissions. Apart from a slow one, or one with too little of a named operation, no proof says that a bad generator gets a large gap. |
+| Findings are listed as unrealistic, unknown and then realistic, and within each by the exact gap as a multiple of what's allowed. On a tie, the whole traffic's are first, and then the operations', by name. So a report passes exactly when its first finding does. | Whether a trait other than the rate or a share is too easy or too hard is only tested. So is the report's text, and that no name in it can control the terminal. |
 
 ## What's only tested
-- Every part of every finding is compared with a slow, plain model, on random traffic and options: the gap, the variation, what's allowed, the examples, the rates, the omission, the verdict and which way it's off. The model is tests/plain.tests. Its recordings have up to 200 events, and longer ones are tried with generators that have known flaws.
+- Every part of every finding is compared with a slow, plain model, on random traffic, options and named operations: the gap, the variation, what's allowed, the examples, the rates, the shares, the omission, the verdict and which way it's off. The model is tests/plain.tests. Its recordings have up to 200 events, and longer ones are tried with generators that have known flaws.
 - Which way a trait is off, and that the report shows both directions, are tested on sizes that are built from a known answer. Which way popularity and repetition are off is tested on drawn cycles of hot and fresh keys. That chance alone omits nothing is tested with up to 30,000 kinds of item.
 - The rest of a profile is compared with plain counts: its events, sessions, keys, operations, popularity, bursts and sizes. Its duration is tested on examples.
-- That no call panics is tested on generated events and options, and on a million events a side, with and without centuries of idle time. Indexes and arithmetic are checked at run time, and so are the limits on options.
+- That no call panics is tested on generated events and options, and on a million events a side, with and without centuries of idle time, and with a thousand named operations. Indexes and arithmetic are checked at run time, and so are the limits on options.
 
 The thresholds are rules of thumb and not significance levels: on the demo's shop, a faithful generator was flagged in none of 100 runs at the recording's own length, and for any one trait in up to 6 of 100 at an eighth of it.
