@@ -61,13 +61,6 @@ pub fn compare_sides(real: Side, generated: Side, options: Options) -> Report {
   spec first = findings
   for at, operation in real.operations {
     invariant findings.size == first.size + 5 * at
-    invariant every finding in first { findings.has(finding) }
-    invariant every finding in findings { is_sound(finding, options) }
-    invariant if real == generated {
-      every finding in findings { is_match(finding) }
-    }
-
-    invariant every finding in findings { finding.operation is not none or first.has(finding) }
     invariant every done in 0..at {
       every kind: Trait {
         kind is :rate | :operation_mix or any finding in findings {
@@ -81,9 +74,7 @@ pub fn compare_sides(real: Side, generated: Side, options: Options) -> Report {
         or any each in 0..real.operations.size { is_about(finding, real, generated, each, options) }
     }
 
-    own = compare_operations(operation, generated.operations[at], options)
-    prove every finding in own { is_about(finding, real, generated, at, options) }
-    findings.append(own)
+    findings.append(compare_operations(operation, generated.operations[at], options))
   }
 
   Report.ranking(findings)

@@ -112,8 +112,6 @@ pub proof fn observations_are_exact(real: [Event], generated: [Event], options: 
               == observations_for(finding.operation, finding.kind, generated, interval)
         }
       }
-    } by {
-      prove generated_side.operations[at].name == real_side.operations[at].name
     }
   }
 }
@@ -141,6 +139,11 @@ pub proof fn too_few_observations_cannot_pass(
 
   observations_are_exact(real, generated, options)
   each_trait_is_judged_once(real, generated, options)
+
+  // The report does have that finding, which is what keeps it from passing.
+  if compare(real, generated, options) returns report {
+    prove any finding in report.findings { finding.kind == kind and finding.operation == operation }
+  }
 }
 
 // The harm to rule out is a load test that's approved on almost no data.
@@ -314,7 +317,6 @@ pub proof fn a_low_share_cannot_pass(
   claim if compare(real, generated, options) returns report { not report.passes() }
 
   shares_are_exact(real, generated, options, name)
-  observations_are_exact(real, generated, options)
   each_trait_is_judged_once(real, generated, options)
   if requests_of(real, name).size == 0 {
     too_few_observations_cannot_pass(real, generated, options, name, :sizes)
@@ -327,11 +329,6 @@ pub proof fn a_low_share_cannot_pass(
           and requests_of(real, name).size > 0 {
         finding.verdict is not :realistic
       }
-    } by {
-      prove finding.observations.real == real.size
-        and finding.observations.generated == generated.size
-      prove has_shares(finding, requests_of(real, name).size, requests_of(generated, name).size)
-      prove is_sound(finding, options)
     }
   }
 }

@@ -61,7 +61,6 @@ proof fn pairs_with_by_rows(recording: Recording, events: [Event], order: [Int],
   claim pairs_with(recording.sessions, recording.operations, name, events.size)
     == range_list(0, events.size).count(at => completes_pair_with(events, at, name))
 
-  every_event_has_a_row(events, order)
   prove every row in 0..order.size {
     completes_with(recording.sessions, recording.operations, name, row)
       == completes_pair_with(events, order[row], name)
@@ -308,8 +307,6 @@ proof fn recorded_alone(events: [Event], own: [Event], names: [Text], name: Text
       if names[at] == name { identical(operation.requests, Recording.of(own)) }
     }
   }
-
-  prove identical(own, requests_of(events, name))
 }
 
 proof fn counted_alone(events: [Event], names: [Text], name: Text) {
@@ -319,13 +316,5 @@ proof fn counted_alone(events: [Event], names: [Text], name: Text) {
         operation.requests.times.size == requests_of(events, name).size
       }
     }
-  }
-
-  prove every other in names {
-    if other == name {
-      requests_of(events, other).size == requests_of(events, name).size
-    }
-  } by {
-    filter_same(events, event => event.operation == other, event => event.operation == name)
   }
 }

@@ -23,10 +23,7 @@ proof fn rounding_keeps_order(a: Int, b: Int, c: Int, d: Int) {
   claim if a * d >= c * b { a * 100_000_000 / b >= c * 100_000_000 / d }
 
   rounded = c * 100_000_000 / d
-  if a * d >= c * b {
-    prove rounded * d * b <= c * 100_000_000 * b
-    prove rounded * b <= a * 100_000_000
-  }
+  if a * d >= c * b { prove rounded * d * b <= c * 100_000_000 * b }
 }
 
 // Two such fractions differ by at least 1 / (b * d), if they differ at all.
