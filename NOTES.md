@@ -1,13 +1,13 @@
 # Notes
 
 ## Open questions
-None.
+- **Should accepting a trait also excuse too few observations of it?** The ticket says that an accepted trait's findings don't fail the report, and doesn't mention these. SPEC.md and rule 4 say that they can't pass, so for now such a finding isn't accepted, and still fails the report. Otherwise an empty test or a misspelled operation could pass. The cost is that accepting bursts and the rate doesn't help a test with under 30 busy seconds, which needs a lower `min_observations` or a shorter `burst_interval`.
 
 ## Rules that must always hold
 1. Consistently renaming keys or sessions changes no result.
 2. A recording always matches itself: it has no gap and no unrealistic trait. If it's tiny, or a named operation is rare in it, rule 4 wins and those traits are unknown.
 3. Operation pairs are counted exactly, and never across sessions.
-4. A trait with too few observations is unknown, and neither it nor its report passes.
+4. A trait with too few observations is unknown, and neither it nor its report passes, even if the trait is accepted.
 5. The number of other keys between two uses of a key is exact.
 6. A gap is judged against the variation among slices of the real recording, but no amount of variation lets a huge gap pass.
 7. The most unrealistic trait is listed first.
@@ -16,6 +16,10 @@ None.
 10. Other traffic can't hide a named operation's flaws: its popularity, repetition, bursts and sizes are exactly those of its requests alone.
 11. Naming operations changes none of the whole traffic's seven findings, so it never turns a failing report into a pass.
 12. Rules 1 to 7 hold of a named operation's findings too.
+13. Accepting a trait changes no verdict, evidence or rank.
+14. A report never passes with a finding that isn't realistic in a trait that isn't accepted.
+15. Accepting more traits never turns a pass into a failure.
+16. A finding is marked as accepted exactly when it would have failed the report and now doesn't. So a realistic one never is.
 
 ## Other rules
 - Events at the same time happened in the order given.
@@ -34,5 +38,6 @@ None.
 - Real traffic has something regularly if it's in more than half of the slices, and should come up ten times in a stretch as long as the shorter side. With more than eight kinds of operation, or of pair, it's one more time for each doubling, so 21 times for 10,000 kinds.
 - Findings are listed as unrealistic, then unknown, then realistic, and within each by the gap as an exact multiple of what's allowed. A trait with too few observations counts as having no gap, and an omission doesn't add to a gap.
 - On a tie, the whole traffic's findings come first, and then the operations', by the UTF-8 bytes of their names. Those of one operation, or of the whole traffic, go in the order: share or operation mix, session order, popularity, repetition, bursts, sizes, rate.
+- In an accepted trait, a finding that's unknown because the real recording varies too much is accepted, as a larger gap would be. Its row says "unknown (accepted)".
 - No operation's name can control the terminal: the text replaces its control characters. A finding has the name as it was given.
 - Percentages are rounded down to two places. The text rounds a rate to three significant digits, or to a whole number if it's 100 or more.
