@@ -98,14 +98,14 @@ pub proof fn observations_are_exact(real: [Event], generated: [Event], options: 
     }
   }
 
-  observations_by_rows(real, options.names(), options.without_names())
-  observations_by_rows(generated, options.names(), options.without_names())
+  observations_by_rows(real, options.names(), options.for_judging())
+  observations_by_rows(generated, options.names(), options.for_judging())
   if compare(real, generated, options) returns report {
     real_side = Side.of(real, options.names())
     generated_side = Side.of(generated, options.names())
     prove every finding in report.findings {
       every at in 0..options.names().size {
-        if is_about(finding, real_side, generated_side, at, options.without_names()) {
+        if is_about(finding, real_side, generated_side, at, options.for_judging()) {
           finding.observations.real
               == observations_for(finding.operation, finding.kind, real, interval)
             and finding.observations.generated

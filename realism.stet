@@ -50,5 +50,6 @@ export fn profile(events: [Event], burst_interval: Interval = 1s) -> Profile {
 // same length, dates, keys or sessions, but an operation needs the same name in both.
 export fn compare(real: [Event], generated: [Event], options: Options = Options {}) -> Report {
   names = options.names()
-  comparison.compare_sides(Side.of(real, names), Side.of(generated, names), options.without_names())
+  comparison.compare_sides(Side.of(real, names), Side.of(generated, names), options.for_judging())
+    .accepting(options)
 }

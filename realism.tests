@@ -100,5 +100,6 @@ test "the default options are those in README.md" {
     negligible_gap: 2,
     max_passing_gap: 25,
     operations: [],
+    accepted: [],
   }
 }

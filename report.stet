@@ -3,7 +3,7 @@
 part proofs/report
 
 import unicode
-import ./verdict { Evidence, Example, Finding, Trait, Verdict }
+import ./verdict { Evidence, Example, Finding, Options, Trait, Verdict }
 
 // Lists the unrealistic findings, then the unknown ones, and then the realistic ones. Within each
 // group, the most severe comes first. On a tie, the whole traffic's come first, and then the
@@ -62,11 +62,22 @@ spec fn is_as_far_over(first: Evidence?, second: Evidence?) -> Bool {
   a.gap.units * b.allowed.units >= b.gap.units * a.allowed.units
 }
 
-// Whether every finding is realistic. An unknown one doesn't pass.
-export fn Report.passes(self) -> Bool {
-  claim result == every finding in @findings { finding.verdict is :realistic }
+// Marks the findings that the options accept, and leaves them in their places.
+internal fn Report.accepting(self, options: Options) -> Report {
+  Report {
+    findings: @findings.map(finding => Finding {
+      ..finding,
+      is_accepted: options.accepts(finding),
+    }),
+  }
+}
 
-  @findings.all(finding => finding.verdict is :realistic)
+// Whether every finding is realistic or accepted. One with too few observations is neither.
+export fn Report.passes(self) -> Bool {
+  claim result
+    == every finding in @findings { finding.verdict is :realistic or finding.is_accepted }
+
+  @findings.all(finding => finding.verdict is :realistic or finding.is_accepted)
 }
 
 // Returns the whole traffic's finding for a trait.

@@ -17,6 +17,8 @@ pub data Options {
   max_passing_gap: Percent = 25,
   // The operations to judge on their own too. Their order, and any repeats, change nothing.
   operations: List<Text> = [],
+  // The traits whose differences don't fail the report. Their order and repeats change nothing.
+  accepted: List<Trait> = [],
 } where slices >= 2 and min_observations >= 1 and 0 < negligible_gap <= max_passing_gap
 
 // Each named operation once, in order.
@@ -31,8 +33,19 @@ internal fn Options.names(self) -> List<Text> {
   names
 }
 
-// The names choose what's judged, and have no say in how.
-internal fn Options.without_names(self) -> Options { Options { ..self, operations: [] } }
+// The names choose what's judged, and the accepted traits what can fail. Neither has a say in how.
+internal fn Options.for_judging(self) -> Options {
+  Options { ..self, operations: [], accepted: [] }
+}
+
+// Too few observations aren't a difference, and accepting them would let an empty test or a
+// misspelled operation pass.
+internal fn Options.accepts(self, finding: Finding) -> Bool {
+  match finding.verdict {
+    :unrealistic(_) | :unknown(:real_varies_too_much) => @accepted.has(finding.kind)
+    :realistic | :unknown(:too_few_observations) => false
+  }
+}
 
 // The whole traffic has all of these. A named operation has no rate, and its `operation_mix` is its
 // share of the requests.
@@ -84,6 +97,8 @@ pub data Finding {
   evidence: Evidence?,
   // The operation that it's about, or none if it's about the whole traffic.
   operation: Text? = none,
+  // Whether it would have failed the report, and doesn't because its trait is accepted.
+  is_accepted: Bool = false,
 }
 
 // Allows twice the variation, since both sides have noise of their own. It goes no more than

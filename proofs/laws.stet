@@ -267,7 +267,7 @@ proof fn measured_whole(real: [Event], generated: [Event], options: Options) {
           finding,
           Recording.of(real),
           Recording.of(generated),
-          options.without_names(),
+          options.for_judging(),
         )
       }
     }
@@ -290,7 +290,7 @@ proof fn measured_alone(
           finding,
           Recording.of(own_real),
           Recording.of(own_generated),
-          options.without_names(),
+          options.for_judging(),
         )
       }
     }

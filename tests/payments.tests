@@ -27,9 +27,9 @@ fn shop(is_payment: fn(Int, Int) -> Bool) -> List<Event> {
 }
 
 // Each session ends in a payment.
-fn usual() -> List<Event> { shop((_, place) => place == 99) }
+pub fn usual() -> List<Event> { shop((_, place) => place == 99) }
 
-fn with_payments(change: fn(Event) -> Event) -> List<Event> {
+pub fn with_payments(change: fn(Event) -> Event) -> List<Event> {
   usual().map(event => if event.operation == "pay" { change(event) } else { event })
 }
 
@@ -95,7 +95,7 @@ test "paying eight times in one session of eight is too hard, and a different or
 }
 
 // Only one session in this many has its payment.
-fn paying_one_in(step: Int) -> List<Event> {
+pub fn paying_one_in(step: Int) -> List<Event> {
   shop((session, place) => place == 99 and session % step == 0)
 }
 

@@ -1,0 +1,124 @@
+// Tries load tests that differ from the real traffic on purpose.
+
+import realism { Event, Finding, Options, Report, Trait, Verdict, compare }
+import ./payments { paying_one_in, usual, with_payments }
+
+// Moves each session from its own second to the one given.
+fn moved(events: [Event], second_of: fn(Int) -> Int) -> List<Event> {
+  events.map(event => Event { ..event, time: Moment.from_seconds(second_of(event.time.seconds())) })
+}
+
+fn half_as_fast() -> List<Event> { moved(usual(), session => session * 2) }
+
+fn twice_as_fast() -> List<Event> { moved(usual(), session => session / 2) }
+
+fn judged(generated: [Event], accepted: List<Trait>, named: List<Text> = []) -> Report {
+  compare(usual(), generated, Options { operations: named, accepted })
+}
+
+fn label(finding: Finding) -> Text {
+  name = finding.operation else return finding.kind.name
+  "{finding.kind.name} of {name}"
+}
+
+// Describes each finding that isn't realistic, in the report's order.
+fn flaws(report: Report) -> List<(Text, Verdict, Text)> {
+  report.findings
+    .filter(finding => finding.verdict != :realistic)
+    .map(each => (label(each), each.verdict, each.evidence.map(found => "{found.gap}%") else ""))
+}
+
+fn marked(report: Report) -> List<Text> {
+  report.findings.filter(finding => finding.is_accepted).map(label)
+}
+
+const too_easy: Verdict = :unrealistic(:too_easy)
+const too_hard: Verdict = :unrealistic(:too_hard)
+const too_few: Verdict = :unknown(:too_few_observations)
+
+test "half the rate passes once the rate is accepted, and is still first" {
+  report = judged(half_as_fast(), [:rate])
+  expect flaws(report) == [("rate", too_easy, "49.89%")] and report.findings[0].kind == :rate
+  expect report.passes() and marked(report) == ["rate"]
+}
+
+test "accepting another trait doesn't excuse the rate" {
+  report = judged(half_as_fast(), [:sizes])
+  expect not report.passes() and marked(report) == []
+}
+
+test "twice the rate needs its bursts accepted too" {
+  report = judged(twice_as_fast(), [:rate])
+  expect flaws(report) == [("bursts", too_hard, "100.00%"), ("rate", too_hard, "50.00%")]
+  expect not report.passes() and marked(report) == ["rate"]
+
+  both = judged(twice_as_fast(), [:bursts, :rate])
+  expect both.passes() and judged(twice_as_fast(), [:rate, :bursts, :rate]) == both
+}
+
+test "accepting a trait covers a named operation's finding" {
+  report = judged(twice_as_fast(), [:bursts, :rate], named: ["pay"])
+  expect flaws(report) == [
+    ("bursts", too_hard, "100.00%"),
+    ("bursts of pay", too_hard, "100.00%"),
+    ("rate", too_hard, "50.00%"),
+  ]
+
+  expect report.passes() and marked(report) == ["bursts", "bursts of pay", "rate"]
+  expect report.findings[..3].all(finding => finding.is_accepted)
+}
+
+test "a flaw that wasn't intended still fails the report" {
+  one_key = with_payments(event => Event { ..event, key: "order 0" })
+  report = judged(moved(one_key, session => session * 2), [:rate], named: ["pay"])
+  expect flaws(report) == [
+    ("repetition of pay", too_easy, "99.58%"),
+    ("popularity of pay", too_easy, "90.00%"),
+    ("rate", too_easy, "49.89%"),
+  ]
+
+  expect not report.passes() and marked(report) == ["rate"]
+}
+
+test "an omission is accepted with its trait" {
+  report = judged(usual().map(event => Event { ..event, size: 300 }), [:sizes])
+  expect flaws(report) == [("sizes", too_easy, "100.00%")]
+  expect report.passes() and marked(report) == ["sizes"]
+}
+
+test "an operation's share is accepted with the operation mix" {
+  report = judged(paying_one_in(4), [:operation_mix], named: ["pay"])
+  expect flaws(report) == [("operation_mix of pay", too_easy, "75.00%")]
+  expect report.passes() and marked(report) == ["operation_mix of pay"]
+}
+
+test "accepting traits that are realistic changes nothing" {
+  report = judged(usual(), [:bursts, :rate])
+  expect report.passes() and report == compare(usual(), usual())
+  expect "{report}" == "{compare(usual(), usual())}"
+}
+
+test "a large gap is accepted though the real recording varies as much" {
+  // The real traffic slows to a third of its rate halfway through, and the test never does.
+  real = moved(usual(), session => session + 2 * max(session - 120, 0))
+  expect not compare(real, usual()).passes()
+
+  report = compare(real, usual(), Options { accepted: [:rate] })
+  expect flaws(report) == [("rate", :unknown(:real_varies_too_much), "49.79%")]
+  expect report.passes() and marked(report) == ["rate"]
+}
+
+test "too few observations fail the report, though their trait is accepted" {
+  // At ten times the rate, there are only 24 busy seconds.
+  rushed = moved(usual(), session => session / 10)
+  report = judged(rushed, [:bursts, :rate])
+  expect flaws(report) == [("bursts", too_few, ""), ("rate", too_few, "")]
+  expect not report.passes() and marked(report) == []
+  expect compare(usual(), rushed, Options { min_observations: 24, accepted: [:bursts, :rate] })
+    .passes()
+}
+
+test "accepting every trait passes neither an empty test nor a misspelled name" {
+  expect not judged([], copy Trait.all).passes()
+  expect not judged(usual(), copy Trait.all, named: ["Pay"]).passes()
+}
