@@ -115,7 +115,7 @@ fn severity(finding: Finding) -> Int {
   evidence.gap.units * 100_000_000 / evidence.allowed.units
 }
 
-// A table of the findings, and then the reasons for each one that doesn't pass.
+// A table of the findings, and then the reasons for each one that isn't realistic.
 Report is Shown {
   fn text(self) -> Text {
     heading: List<Text> = ["trait", "verdict", "gap", "allowed"]
@@ -136,7 +136,8 @@ fn title(finding: Finding) -> Text {
 }
 
 fn row(finding: Finding) -> List<Text> {
-  cells: List<Text> = [title(finding), wording(finding.verdict)]
+  mark = if finding.is_accepted { " (accepted)" } else { "" }
+  cells: List<Text> = [title(finding), wording(finding.verdict) + mark]
   evidence = finding.evidence else return cells
   cells + ["{evidence.gap}%", "{evidence.allowed}%"]
 }

@@ -86,6 +86,29 @@ test "the text names each verdict, and explains only those that don't pass" {
     """
 }
 
+test "an accepted finding is marked after its verdict, and keeps its reasons" {
+  example = Example { what: "reads", real: 40, generated: 70 }
+  evidence = Evidence { gap: 30, variation: 5, allowed: 10, example }
+  report = Report.ranking([
+    Finding { ..found(:repetition, :unrealistic(:too_hard), 30, 10), evidence },
+    Finding { ..found(:popularity, :unrealistic(:too_easy), 30, 10), evidence },
+    found(:bursts, :unknown(:real_varies_too_much), 30, 70),
+    found(:sizes, :realistic, 1, 2),
+  ])
+
+  expect "{report.accepting(Options { accepted: [:repetition, :bursts, :sizes] })}" == """
+    trait       verdict                 gap  allowed
+    repetition  too hard (accepted)  30.00%   10.00%
+    popularity  too easy             30.00%   10.00%
+    bursts      unknown (accepted)   30.00%   70.00%
+    sizes       realistic             1.00%    2.00%
+
+    repetition:  reads are 70.00% of generated, 40.00% of real
+    popularity:  reads are 70.00% of generated, 40.00% of real
+    bursts:      the real recording's own slices vary by 1.00%, so try a steadier part of it
+    """
+}
+
 test "the worse of two traits is first, however slight the difference" {
   // These are 1.00010002 and 1.00010001 times what's allowed, and no two multiples are closer.
   worse = found(:sizes, :unrealistic(:too_easy), 99.99, 99.98)

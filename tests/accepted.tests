@@ -40,11 +40,13 @@ test "half the rate passes once the rate is accepted, and is still first" {
   report = judged(half_as_fast(), [:rate])
   expect flaws(report) == [("rate", too_easy, "49.89%")] and report.findings[0].kind == :rate
   expect report.passes() and marked(report) == ["rate"]
+  expect "{report}".lines()[1].starts_with("rate           too easy (accepted)  49.89%")
+  expect "{report}".contains("requests per 1s are 50.1 in generated, 100 in real")
 }
 
 test "accepting another trait doesn't excuse the rate" {
   report = judged(half_as_fast(), [:sizes])
-  expect not report.passes() and marked(report) == []
+  expect not report.passes() and marked(report) == [] and not "{report}".contains("accepted")
 }
 
 test "twice the rate needs its bursts accepted too" {
@@ -84,12 +86,15 @@ test "an omission is accepted with its trait" {
   report = judged(usual().map(event => Event { ..event, size: 300 }), [:sizes])
   expect flaws(report) == [("sizes", too_easy, "100.00%")]
   expect report.passes() and marked(report) == ["sizes"]
+  expect "{report}".lines()[1].starts_with("sizes          too easy (accepted)  100.00%")
+  expect "{report}".contains("sizes above 300 are never generated")
 }
 
 test "an operation's share is accepted with the operation mix" {
   report = judged(paying_one_in(4), [:operation_mix], named: ["pay"])
   expect flaws(report) == [("operation_mix of pay", too_easy, "75.00%")]
   expect report.passes() and marked(report) == ["operation_mix of pay"]
+  expect "{report}".lines()[1].starts_with("share of pay          too easy (accepted)  75.00%")
 }
 
 test "accepting traits that are realistic changes nothing" {
