@@ -31,6 +31,7 @@ fn some_options(edit rng: random.Rng) -> Options {
     burst_interval: (1 + rng.below(2000)) * 1ms,
     negligible_gap: Hundredths.units(negligible),
     max_passing_gap: Hundredths.units(negligible + rng.below(2000)),
+    accepted: List.filled_by(rng.below(8), _ => Trait.all[rng.below(Trait.all.size)]),
   }
 }
 

@@ -179,6 +179,40 @@ test "naming operations only adds findings, whatever their order and repeats" (
   expect report == compare(events_of(real), events_of(generated), lenient(named.reversed() + named))
 }
 
+fn accepting(accepted: List<Trait>, named: [Few]) -> Options {
+  Options { ..lenient(named), accepted }
+}
+
+test "accepting traits only marks findings, whatever their order and repeats" (
+  real: List<Request>,
+  generated: List<Request>,
+  named: List<Few>,
+  accepted: List<Trait>,
+) {
+  (a, b) = (events_of(real), events_of(generated))
+  report = compare(a, b, accepting(accepted, named))
+  expect report.findings.map(finding => Finding { ..finding, is_accepted: false })
+    == compare(a, b, lenient(named)).findings
+  expect report == compare(a, b, accepting(accepted.reversed() + accepted, named))
+}
+
+test "a report passes once every flawed trait is accepted, unless it has too few observations" (
+  real: List<Request>,
+  generated: List<Request>,
+  named: List<Few>,
+  others: List<Trait>,
+) {
+  (a, b) = (events_of(real), events_of(generated))
+  flaws = compare(a, b, lenient(named)).findings.filter(finding => finding.verdict != :realistic)
+  enough = flaws.map(finding => finding.kind) + others
+  expect compare(a, b, accepting(enough, named)).passes()
+    == flaws.all(finding => finding.evidence is not none)
+
+  for flaw in flaws {
+    expect not compare(a, b, accepting(enough.filter(kind => kind != flaw.kind), named)).passes()
+  }
+}
+
 test "any events and options give a report" (
   real: List<Event>,
   generated: List<Event>,

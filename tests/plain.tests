@@ -70,7 +70,9 @@ fn judge(
   }
 
   measured = measure(real_items, generated_items)
-  Finding { kind, verdict: verdict(measured, options), observations, evidence: measured.evidence }
+  found = verdict(measured, options)
+  is_accepted = found != :realistic and options.accepted.has(kind)
+  Finding { kind, verdict: found, observations, evidence: measured.evidence, is_accepted }
 }
 
 fn verdict(measured: Measured, options: Options) -> Verdict {
