@@ -12,9 +12,9 @@ from stet_realism import Event, InvalidArgument, Lean, Options, Trait, Verdict, 
 
 start = datetime(2027, 1, 1, tzinfo=timezone.utc)
 
-def traffic(keys):
+def traffic(keys, step_ms=100):
     return [
-        Event(start + timedelta(milliseconds=100 * i), f"user {i % 7}", "read", f"record {i % keys}", 512)
+        Event(start + timedelta(milliseconds=step_ms * i), f"user {i % 7}", "read", f"record {i % keys}", 512)
         for i in range(5000)
     ]
 
@@ -38,6 +38,12 @@ assert report.finding_of("read", Trait.operation_mix).evidence.shares.generated.
 assert report.finding_of("read", Trait.rate) is None
 assert "popularity of write" in str(report)
 assert all(report.finding(kind).kind == kind for kind in Trait)
+
+slow = traffic(400, step_ms=200)
+assert not compare(traffic(400), slow, Options(accepted=[Trait.rate])).passes()
+report = compare(traffic(400), slow, Options(accepted=[Trait.rate, Trait.bursts, Trait.sizes]))
+assert report.passes() and "too easy (accepted)" in str(report)
+assert [each.kind for each in report.findings if each.is_accepted] == [Trait.bursts, Trait.rate]
 
 try:
     compare([], [], Options(slices=1))

@@ -1,13 +1,13 @@
 // Compares large recordings, in the shapes that would expose work that grows faster than the input.
 
-import realism { Event, Options, Report, compare }
+import realism { Event, Options, Report, Trait, compare }
 import ../demo/shop
 
 const length = 1_000_000
 
-fn timed(name: Str, real: [Event], generated: [Event], named: [Text] = []) -> Report {
+fn timed(name: Str, real: [Event], generated: [Event], options: Options = Options {}) -> Report {
   start = Clock.monotonic()
-  report = compare(real, generated, Options { operations: copy named })
+  report = compare(real, generated, options)
   Console.print("{name}: {Clock.monotonic() - start}")
   report
 }
@@ -38,15 +38,20 @@ fn spread_over(operations: [Text], events: [Event]) -> List<Event> {
 
 fn name_a_thousand_operations(traffic: [Event]) {
   names = List.filled_by(1000, at => "operation {at}")
+  named = Options { operations: names }
   real = spread_over(names, traffic)
   start = Clock.monotonic()
-  report = timed("a thousand named operations", real, real, names)
+  report = timed("a thousand named operations", real, real, named)
   if not report.passes() or "{report}".lines().size != 1 + 7 + 6000 { panic("they should pass") }
 
   // This cuts the recording into 25,000 slices, for every share.
-  if timed("a short test of a thousand named operations", real, real[..40], names).passes() {
+  if timed("a short test of a thousand named operations", real, real[..40], named).passes() {
     panic("it shouldn't pass")
   }
+
+  lenient = Options { ..named, accepted: copy Trait.all }
+  slow = timed("a thousand named operations, all accepted", real, spaced(real, 1h), lenient)
+  if not slow.passes() or not slow.finding(:rate).is_accepted { panic("it should be accepted") }
 
   if Clock.monotonic() - start > 1m { panic("it should take seconds") }
 }
