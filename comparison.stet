@@ -244,7 +244,8 @@ spec fn is_found_by(
   options: Options,
 ) -> Bool {
   compare_scales(scale, real, generated, options) returns _
-    and compare_scales(scale, real, generated, options) == Finding { ..finding, operation: none }
+    and compare_scales(scale, real, generated, options)
+      == Finding { ..finding, operation: none, is_accepted: false }
 }
 
 pub spec fn observed(kind: Trait, recording: Recording, options: Options) -> Int {

@@ -3,7 +3,7 @@
 part proofs/laws
 
 import ./bursts { busy_count, changes_interval, time_span }
-import ./comparison { is_about, is_measured_from, observed, observed_alone }
+import ./comparison { compare_sides, is_about, is_measured_from, observed, observed_alone }
 import ./key_use { different_keys, is_new_since, is_reuse_within, reuses_within }
 import ./meaning {
   brings_key_between, completes_pair, continues_session, earliest_time, intervals_spanned,
@@ -100,9 +100,10 @@ pub proof fn observations_are_exact(real: [Event], generated: [Event], options: 
 
   observations_by_rows(real, options.names(), options.for_judging())
   observations_by_rows(generated, options.names(), options.for_judging())
-  if compare(real, generated, options) returns report {
+  if compare(real, generated, options) returns _ {
     real_side = Side.of(real, options.names())
     generated_side = Side.of(generated, options.names())
+    report = compare_sides(real_side, generated_side, options.for_judging())
     prove every finding in report.findings {
       every at in 0..options.names().size {
         if is_about(finding, real_side, generated_side, at, options.for_judging()) {
@@ -112,6 +113,12 @@ pub proof fn observations_are_exact(real: [Event], generated: [Event], options: 
               == observations_for(finding.operation, finding.kind, generated, interval)
         }
       }
+    }
+
+    prove every finding in report.findings {
+      finding.observations.real == observations_for(finding.operation, finding.kind, real, interval)
+        and finding.observations.generated
+          == observations_for(finding.operation, finding.kind, generated, interval)
     }
   }
 }
@@ -176,12 +183,25 @@ pub proof fn rates_are_exact(real: [Event], generated: [Event], options: Options
   // Each side's first and last rows are its earliest and latest events.
   span_by_rows(Recording.of(real), real, order_of(real), options.burst_interval)
   span_by_rows(Recording.of(generated), generated, order_of(generated), options.burst_interval)
+  if compare(real, generated, options) returns _ {
+    prove every finding in unmarked(real, generated, options) {
+      if finding.kind == :rate {
+        has_rates(
+          finding,
+          real.size,
+          intervals_spanned(real, options.burst_interval),
+          generated.size,
+          intervals_spanned(generated, options.burst_interval),
+        )
+      }
+    }
+  }
 }
 
 // The harm is a load test that's approved though it sends far too little. This one has at most 70%
 // of the real requests per interval, and its idle time can be anywhere.
 pub proof fn a_slow_test_cannot_pass(real: [Event], generated: [Event], options: Options) {
-  require options.max_passing_gap < 30
+  require options.max_passing_gap < 30, not options.accepted.has(:rate)
   require generated.size * intervals_spanned(real, options.burst_interval) * 10
     <= real.size * intervals_spanned(generated, options.burst_interval) * 7
   claim if compare(real, generated, options) returns report { not report.passes() }
@@ -199,9 +219,14 @@ pub proof fn a_recording_matches_itself(events: [Event], options: Options) {
 pub proof fn the_worst_trait_is_first(real: [Event], generated: [Event], options: Options) {
   claim if compare(real, generated, options) returns report { is_ranked(report.findings) }
 
-  // The harm is a reader who stops at the first line, and takes a failing report for a pass.
+  // The harm is a reader who stops at the first line that isn't marked as accepted, and takes a
+  // failing report for a pass.
   claim if compare(real, generated, options) returns report {
-    report.passes() == (report.findings[0].verdict is :realistic)
+    every at, finding in report.findings {
+      if not finding.is_accepted and every above in 0..at { report.findings[above].is_accepted } {
+        report.passes() == (finding.verdict is :realistic)
+      }
+    }
   }
 }
 
@@ -273,6 +298,15 @@ pub proof fn naming_only_adds_findings(real: [Event], generated: [Event], option
   claim if compare(real, generated, options) returns report {
     if compare(real, generated, unnamed) returns before { before.passes() or not report.passes() }
   }
+
+  if compare(real, generated, options) returns _ and compare(real, generated, unnamed) returns _ {
+    with_names = unmarked(real, generated, options)
+    without_names = unmarked(real, generated, unnamed)
+    prove every finding in without_names { with_names.has(finding) }
+    prove every finding in with_names {
+      finding.operation is not none or without_names.has(finding)
+    }
+  }
 }
 
 // The harm is a misspelled name, which would seem to approve an operation that nobody looked at.
@@ -312,6 +346,7 @@ pub proof fn a_low_share_cannot_pass(
   name: Text,
 ) {
   require options.max_passing_gap < 30, options.operations.has(name)
+  require not options.accepted.has(:operation_mix)
   require requests_of(generated, name).size * real.size * 10
     <= requests_of(real, name).size * generated.size * 7
   claim if compare(real, generated, options) returns report { not report.passes() }
@@ -329,6 +364,71 @@ pub proof fn a_low_share_cannot_pass(
           and requests_of(real, name).size > 0 {
         finding.verdict is not :realistic
       }
+    }
+  }
+}
+
+// The two reports have the same findings in the same places, but for their marks.
+pub proof fn accepting_changes_only_marks(
+  real: [Event],
+  generated: [Event],
+  options: Options,
+  accepted: List<Trait>,
+) {
+  claim if compare(real, generated, options) returns before {
+    if compare(real, generated, Options { ..options, accepted }) returns after {
+      after.findings.size == before.findings.size and every at, finding in after.findings {
+        finding == Finding { ..before.findings[at], is_accepted: finding.is_accepted }
+      }
+    }
+  }
+}
+
+pub proof fn marks_are_exact(real: [Event], generated: [Event], options: Options) {
+  claim if compare(real, generated, options) returns report {
+    every finding in report.findings {
+      finding.is_accepted
+        == (options.accepted.has(finding.kind)
+          and finding.verdict is not :realistic | :unknown(:too_few_observations))
+    }
+  }
+}
+
+// The harm is a flaw that nobody intended, which gets by along with one that was.
+pub proof fn other_flaws_cannot_pass(real: [Event], generated: [Event], options: Options) {
+  claim if compare(real, generated, options) returns report {
+    every finding in report.findings {
+      if report.passes() {
+        finding.verdict is :realistic or options.accepted.has(finding.kind)
+      }
+    }
+  }
+}
+
+pub proof fn accepting_more_keeps_a_pass(
+  real: [Event],
+  generated: [Event],
+  options: Options,
+  more: List<Trait>,
+) {
+  require every kind in options.accepted { more.has(kind) }
+  claim if compare(real, generated, options) returns before {
+    if compare(real, generated, Options { ..options, accepted: more }) returns after {
+      after.passes() or not before.passes()
+    }
+  }
+}
+
+pub proof fn order_and_repeats_of_accepted_change_nothing(
+  real: [Event],
+  generated: [Event],
+  options: Options,
+  same: List<Trait>,
+) {
+  require every kind: Trait { same.has(kind) == options.accepted.has(kind) }
+  claim if compare(real, generated, options) returns before {
+    if compare(real, generated, Options { ..options, accepted: same }) returns after {
+      after == before
     }
   }
 }

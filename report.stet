@@ -64,6 +64,8 @@ spec fn is_as_far_over(first: Evidence?, second: Evidence?) -> Bool {
 
 // Marks the findings that the options accept, and leaves them in their places.
 internal fn Report.accepting(self, options: Options) -> Report {
+  claim if is_ranked(@findings) { is_ranked(result.findings) }
+
   Report {
     findings: @findings.map(finding => Finding {
       ..finding,

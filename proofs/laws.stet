@@ -259,9 +259,28 @@ proof fn keys_between_by_rows(
   )
 }
 
+// A report's findings, before any are marked as accepted.
+spec fn unmarked(real: [Event], generated: [Event], options: Options) -> [Finding] {
+  names = options.names()
+  compare_sides(Side.of(real, names), Side.of(generated, names), options.for_judging()).findings
+}
+
 proof fn measured_whole(real: [Event], generated: [Event], options: Options) {
   claim if compare(real, generated, options) returns report {
     every finding in report.findings {
+      if finding.operation is none {
+        is_measured_from(
+          finding,
+          Recording.of(real),
+          Recording.of(generated),
+          options.for_judging(),
+        )
+      }
+    }
+  }
+
+  if compare(real, generated, options) returns _ {
+    prove every finding in unmarked(real, generated, options) {
       if finding.operation is none {
         is_measured_from(
           finding,
