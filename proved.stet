@@ -275,6 +275,8 @@ pub proof fn other_traffic_hides_nothing(
   measured_alone(real, generated, own_real, own_generated, options, name)
   measured_whole(own_real, own_generated, options)
   each_trait_is_judged_once(own_real, own_generated, options)
+  marks_are_exact(real, generated, options)
+  marks_are_exact(own_real, own_generated, options)
 }
 
 pub proof fn naming_only_adds_findings(real: [Event], generated: [Event], options: Options) {
@@ -364,6 +366,11 @@ pub proof fn a_low_share_cannot_pass(
           and requests_of(real, name).size > 0 {
         finding.verdict is not :realistic
       }
+    }
+
+    // The share is in the report, and nothing excuses it.
+    prove any finding in report.findings {
+      finding.kind == :operation_mix and finding.operation == name and not finding.is_accepted
     }
   }
 }
