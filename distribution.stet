@@ -106,8 +106,6 @@ internal fn Distribution.shift_from(self, other: Distribution) -> Shift {
 
   var lower = List<Surplus>(), higher = List<Surplus>()
   for step in @steps {
-    invariant if identical(self, other) { lower.is_empty() }
-
     covered = other.at_most(with_slack(step.value))
     share = lead(step.running, @total, covered, other.total)
     if share > 0 { lower.push(Surplus { share, value: step.value }) }

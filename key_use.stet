@@ -107,7 +107,7 @@ fn Marks.mark(edit self, position: Size) {
       sum == (old @sums)[index] + Int(index < at and covers(index, position))
     }
 
-    proof next_cover(at, position)
+    proof next_cover(at, position)  // The next sum that's visited covers this position too.
 
     @sums[at] += 1
     at |= at + 1

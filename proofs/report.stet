@@ -34,6 +34,6 @@ proof fn eight_places_are_enough(a: Int, b: Int, c: Int, d: Int) {
   rounded = c * 100_000_000 / d
   if a * 100_000_000 / b >= rounded {
     prove a * d * 100_000_000 >= rounded * b * d
-    prove c * 100_000_000 < rounded * d + d
+    prove c * 100_000_000 < rounded * d + d  // Rounding down loses less than one.
   }
 }
