@@ -49,7 +49,7 @@ popularity:     requests for the top 10 keys are 100.00% of generated, 28.07% of
 | Call | What it gives |
 |-|-|
 | `compare(real, generated, options)` | A `Report`, whose `findings` are ranked with the most unrealistic first. The options can be left out. |
-| `report.passes()` | Whether every finding is realistic. An unknown one doesn't pass. |
+| `report.passes()` | Whether every finding is realistic or accepted. One with too few observations never passes. |
 | `report.finding(:bursts)` | One trait's verdict, counts of observations and evidence, for the whole traffic. |
 | `report.finding_of("pay", :bursts)` | The same for a named operation, or none if the report has no such finding. |
 | `profile(events)` | One recording's exact counts. For example, `.repetition.at_most(99)` is the hits of an LRU cache of 100 keys. |
@@ -93,6 +93,31 @@ share of pay:  60 of 24,000 generated requests and 240 of 24,000 real ones
 
 An operation has no rate of its own. Its other findings need as many observations as the whole traffic's do, so by default it needs 240 busy seconds of its own in the real recording, and 30 in the test. A name that either side lacks is no error, but it has too few, so a misspelled name can't pass.
 
+## Accepting a difference that you made on purpose
+A stress test at twice the real rate always fails on bursts and the rate. Accept those traits, and the report fails only on the flaws that you didn't intend:
+
+```stet
+report = realism.compare(real, generated, realism.Options { accepted: [:bursts, :rate] })
+for finding in report.findings {
+  if finding.is_accepted { Console.print("{finding.kind.title} differs, as intended") }
+}
+```
+
+An accepted trait is still judged, ranked and explained, so a report can pass though its first finding is unrealistic. This one passes, and its text has, in part:
+
+```
+trait          verdict                  gap  allowed
+bursts         too hard (accepted)  100.00%    2.00%
+rate           too hard (accepted)   50.00%    2.00%
+operation mix  realistic              0.00%    2.00%
+
+rate:    requests per 1s are 200 in generated, 100 in real
+```
+
+A finding `is_accepted` if it would have failed the report and now doesn't, so a realistic one never is. That covers a difference in either direction, an omission, and a gap that's unknown because the real recording varies as much. It covers the whole traffic's finding and each named operation's, and a share goes with `:operation_mix`.
+
+**A finding with too few observations still fails the report,** even in an accepted trait, so an empty test or a misspelled operation can't pass. If a fast test is over in under 30 busy seconds, run it for longer, or lower `min_observations` or `burst_interval`.
+
 ## How a trait is judged
 | Trait | What's compared | One observation is |
 |-|-|-|
@@ -123,10 +148,12 @@ rate:  requests per 1s are 0.172 in generated, 10 in real
 | `negligible_gap` | 2 | A gap that's always allowed, in percent. |
 | `max_passing_gap` | 25 | A larger gap never passes. |
 | `operations` | none | The operations to judge on their own too. Their order, and any repeats, change nothing. |
+| `accepted` | none | The traits whose differences don't fail the report. Their order, and any repeats, change nothing. |
 
 NOTES.md has the finer rules.
 
 ## What a pass doesn't show
+- **Anything about an accepted trait.** It can be off by any amount, in either direction. If you accept the rate to run at twice the real one, a test at a tenth of it passes too, so read that finding yourself.
 - **Idle time before the first request or after the last.** The events don't show it, so a generator that stalls for good is judged on the part that it ran.
 - **Reuse of keys over a longer run than the shorter side.** A short test says nothing about a long one, and a long test can pass by replaying the same keys.
 - **How long a burst lasts.** Thirty busy seconds in a row count the same as thirty apart, so compare again with a longer `burst_interval`. Do that too for brief spikes on a timer, which an interval's edge can cut in two and so cause a false alarm.
@@ -145,19 +172,22 @@ These hold for every call of `profile` or `compare` that returns, whatever order
 | Against itself, a recording has no gap, and every trait that has enough observations passes. | |
 | A profile counts each pair of operations exactly as often as one directly follows the other in a session, and so never across sessions. | A report is proved to have the right number of pairs, for the whole traffic and for each named operation. That it compares those very pairs is only tested. |
 | A profile's `repetition.at_most(n)` is exactly the number of requests that repeat a key after at most n different other keys. | `percentile`, and how a report uses the distances, are only tested. |
-| Each trait's observations are counted exactly: its events, its pairs or its busy intervals. A trait with too few is unknown, and its report doesn't pass. | |
-| A test at 70% of the real rate or less never passes, wherever its pauses are, so long as `max_passing_gap` is under 30. | That it's called too easy, and not unknown, is only tested. |
+| Each trait's observations are counted exactly: its events, its pairs or its busy intervals. A trait with too few is unknown, and its report doesn't pass, whatever is accepted. | |
+| A test at 70% of the real rate or less never passes, wherever its pauses are, so long as `max_passing_gap` is under 30 and the rate isn't accepted. | That it's called too easy, and not unknown, is only tested. |
 | Where the rate has enough observations, its `rates` are each side's exact requests and intervals. An unrealistic rate is too easy only if it's the lower, and too hard only if it's the higher. | The rate's exact gap is only tested. |
-| A report has each of the whole traffic's seven traits once, and each named operation's six once, and nothing else. It passes exactly when all are realistic. | That the order and repeats of the names change nothing else is only tested. |
+| A report has each of the whole traffic's seven traits once, and each named operation's six once, and nothing else. It passes exactly when each is realistic or accepted. | That the order and repeats of the names change nothing else is only tested. |
 | A named operation's popularity, repetition, bursts and sizes are exactly the findings that its requests alone would get. | |
 | Naming operations changes none of the whole traffic's findings, and never turns a failing report into a pass. | |
-| A report doesn't pass if either side lacks a named operation. Nor does it if the test has 70% of that operation's real share or less, so long as `max_passing_gap` is under 30. | |
+| A report doesn't pass if either side lacks a named operation. Nor does it if the test has 70% of that operation's real share or less, so long as `max_passing_gap` is under 30 and the operation mix isn't accepted. | |
 | Where a share has enough observations, its `shares` are each side's exact counts. An unrealistic share is too easy only if it's the lower, and too hard only if it's the higher. | The share's exact gap is only tested. |
-| A trait passes only if its gap is within `max_passing_gap`, and within twice the variation or `negligible_gap`. | Measuring the gap and the variation, and the exact gap that's allowed, are only tested. So is the finding of omissions. Apart from a slow one, or one with too little of a named operation, no proof says that a bad generator gets a large gap. |
-| Findings are listed as unrealistic, unknown and then realistic, and within each by the exact gap as a multiple of what's allowed. On a tie, the whole traffic's are first, and then the operations', by name. So a report passes exactly when its first finding does. | Whether a trait other than the rate or a share is too easy or too hard is only tested. So is the report's text, and that no name in it can control the terminal. |
+| Accepting traits changes nothing in a report's findings or their order but `is_accepted`. The order and repeats of the accepted traits change nothing at all. | The mark in the text is only tested. |
+| A finding is accepted exactly when its trait is, it isn't realistic, and it has enough observations. | |
+| A report never passes with a finding that isn't realistic in a trait that isn't accepted. Accepting more traits never turns a pass into a failure. | |
+| A trait is realistic only if its gap is within `max_passing_gap`, and within twice the variation or `negligible_gap`. | Measuring the gap and the variation, and the exact gap that's allowed, are only tested. So is the finding of omissions. Apart from a slow one, or one with too little of a named operation, no proof says that a bad generator gets a large gap. |
+| Findings are listed as unrealistic, unknown and then realistic, and within each by the exact gap as a multiple of what's allowed. On a tie, the whole traffic's are first, and then the operations', by name. So the first finding that isn't accepted, if there is one, is realistic exactly when the report passes. | Whether a trait other than the rate or a share is too easy or too hard is only tested. So is the report's text, and that no name in it can control the terminal. |
 
 ## What's only tested
-- Every part of every finding is compared with a slow, plain model, on random traffic, options and named operations: the gap, the variation, what's allowed, the examples, the rates, the shares, the omission, the verdict and which way it's off. The model is tests/plain.tests. Its recordings have up to 200 events, and longer ones are tried with generators that have known flaws.
+- Every part of every finding is compared with a slow, plain model, on random traffic, options, named operations and accepted traits: the gap, the variation, what's allowed, the examples, the rates, the shares, the omission, the verdict, which way it's off and whether it's accepted. The model is tests/plain.tests. Its recordings have up to 200 events, and longer ones are tried with generators that have known flaws.
 - Which way a trait is off, and that the report shows both directions, are tested on sizes that are built from a known answer. Which way popularity and repetition are off is tested on drawn cycles of hot and fresh keys. That chance alone omits nothing is tested with up to 30,000 kinds of item.
 - The rest of a profile is compared with plain counts: its events, sessions, keys, operations, popularity, bursts and sizes. Its duration is tested on examples.
 - That no call panics is tested on generated events and options, and on a million events a side, with and without centuries of idle time, and with a thousand named operations. Indexes and arithmetic are checked at run time, and so are the limits on options.
