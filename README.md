@@ -164,31 +164,42 @@ NOTES.md has the finer rules.
 Each name is also six more chances of a false alarm, so name the costly operations and not all of them.
 
 ## What's proved
-These hold for every call of `profile` or `compare` that returns, whatever order its events are in. A trait is the whole traffic's or a named operation's. proved.stet states them, and meaning.stet defines what they count, on the events as they were given. slices.stet also proves that it cuts at least as many slices as the options ask for.
+These rules hold for every call of `profile` or `compare` that returns, whatever order its events are in. They cover a named operation's findings as well as the whole traffic's. proved.stet states them, and meaning.stet defines what they count.
 
-| Proved | Where the proof stops |
-|-|-|
-| Consistently renaming keys or sessions changes no profile and no report. | That moving the dates changes no report is only tested. |
-| Against itself, a recording has no gap, and every trait that has enough observations passes. | |
-| A profile counts each pair of operations exactly as often as one directly follows the other in a session, and so never across sessions. | A report is proved to have the right number of pairs, for the whole traffic and for each named operation. That it compares those very pairs is only tested. |
-| A profile's `repetition.at_most(n)` is exactly the number of requests that repeat a key after at most n different other keys. | `percentile`, and how a report uses the distances, are only tested. |
-| Each trait's observations are counted exactly: its events, its pairs or its busy intervals. A trait with too few is unknown, and its report doesn't pass, whatever is accepted. | |
-| A test at 70% of the real rate or less never passes, wherever its pauses are, so long as `max_passing_gap` is under 30 and the rate isn't accepted. | That it's called too easy, and not unknown, is only tested. |
-| Where the rate has enough observations, its `rates` are each side's exact requests and intervals. An unrealistic rate is too easy only if it's the lower, and too hard only if it's the higher. | The rate's exact gap is only tested. |
-| A report has each of the whole traffic's seven traits once, and each named operation's six once, and nothing else. It passes exactly when each is realistic or accepted. | That the order and repeats of the names change nothing else is only tested. |
-| A named operation's popularity, repetition, bursts and sizes are exactly the findings that its requests alone would get. | |
-| Naming operations changes none of the whole traffic's findings, and never turns a failing report into a pass. | |
-| A report doesn't pass if either side lacks a named operation. Nor does it if the test has 70% of that operation's real share or less, so long as `max_passing_gap` is under 30 and the operation mix isn't accepted. | |
-| Where a share has enough observations, its `shares` are each side's exact counts. An unrealistic share is too easy only if it's the lower, and too hard only if it's the higher. | The share's exact gap is only tested. |
-| Accepting traits changes nothing in a report's findings or their order but `is_accepted`. The order and repeats of the accepted traits change nothing at all. | The mark in the text is only tested. |
-| A finding is accepted exactly when its trait is, it isn't realistic, and it has enough observations. | |
-| A report never passes with a finding that isn't realistic in a trait that isn't accepted. Accepting more traits never turns a pass into a failure. | |
-| A trait is realistic only if its gap is within `max_passing_gap`, and within twice the variation or `negligible_gap`. | Measuring the gap and the variation, and the exact gap that's allowed, are only tested. So is the finding of omissions. Apart from a slow one, or one with too little of a named operation, no proof says that a bad generator gets a large gap. |
-| Findings are listed as unrealistic, unknown and then realistic, and within each by the exact gap as a multiple of what's allowed. On a tie, the whole traffic's are first, and then the operations', by name. So the first finding that isn't accepted, if there is one, is realistic exactly when the report passes. | Whether a trait other than the rate or a share is too easy or too hard is only tested. So is the report's text, and that no name in it can control the terminal. |
+**Measuring is only tested.** No proof says that a gap or a variation is the right size, or that an omission is found. So it isn't proved that a bad generator fails, even one that asks for ten records all day, except where a rule below says so.
+
+**Names and counts**
+- Consistently renaming keys or sessions changes no profile and no report.
+- Against itself, a recording has no gap, and every finding with enough observations is realistic.
+- A profile counts each pair of operations exactly, and never across sessions. Its `repetition.at_most(n)` is exactly the number of requests that repeat a key after at most n different other keys. That a report compares those same pairs and repeats is only tested.
+- A finding's counts of observations are exact. So are the counts in its `rates` or `shares`.
+- Slicing gives at least as many slices as the options ask for (slices.stet).
+
+**What can't pass**
+- A report passes exactly when each finding is realistic or accepted.
+- A finding is realistic only if its gap is within `max_passing_gap`, and also within twice the variation or `negligible_gap`.
+- A finding with too few observations is unknown, and its report fails, whatever is accepted. So a report fails if either side lacks a named operation.
+- A test fails if it has 70% of the real rate or less, or 70% of a named operation's real share or less. That needs `max_passing_gap` to be under 30, and that trait not to be accepted. A rate is the average from a side's first request to its last, so a test that stalls for good can still pass, and one stray early or late event in the recording lowers the real rate.
+
+**The report**
+- It has the whole traffic's seven findings and each named operation's six, once each, and no others.
+- Unrealistic findings come first, then unknown ones, then realistic ones. Within each group, the gap that's the largest multiple of what's allowed comes first. On a tie, the whole traffic's come first, and then the operations', by name.
+- The first finding that isn't accepted, if there is one, is realistic exactly when the report passes.
+- An unrealistic rate or share is too easy if it's lower than the real one, and too hard if it's higher. Which way the other traits are off is only tested.
+
+**Named operations**
+- An operation's popularity, repetition, bursts and sizes are exactly the findings that its requests alone would get.
+- Naming operations changes none of the whole traffic's findings, so a report that fails with no names fails with any. That naming one operation doesn't change another's share or session order is only tested.
+
+**Accepted traits**
+- A finding is accepted exactly when its trait is, it isn't realistic, and it has enough observations. So a report never passes with an unrealistic or unknown finding in a trait that you haven't accepted.
+- Accepting traits changes nothing in the findings, or their order, but `is_accepted`. The order and repeats of the accepted traits change nothing at all.
+- Accepting more traits never turns a pass into a failure.
 
 ## What's only tested
 - Every part of every finding is compared with a slow, plain model, on random traffic, options, named operations and accepted traits: the gap, the variation, what's allowed, the examples, the rates, the shares, the omission, the verdict, which way it's off and whether it's accepted. The model is tests/plain.tests. Its recordings have up to 200 events, and longer ones are tried with generators that have known flaws.
 - Which way a trait is off, and that the report shows both directions, are tested on sizes that are built from a known answer. Which way popularity and repetition are off is tested on drawn cycles of hot and fresh keys. That chance alone omits nothing is tested with up to 30,000 kinds of item.
+- The report's text is only tested, including its "(accepted)" mark and that no name in it can control the terminal. So is `percentile`, and that moving the dates, or reordering or repeating the named operations, changes no report.
 - The rest of a profile is compared with plain counts: its events, sessions, keys, operations, popularity, bursts and sizes. Its duration is tested on examples.
 - That no call panics is tested on generated events and options, and on a million events a side, with and without centuries of idle time, and with a thousand named operations. Indexes and arithmetic are checked at run time, and so are the limits on options.
 
