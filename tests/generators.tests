@@ -1,8 +1,9 @@
 // Tries load generators, good and bad, against a made-up shop's traffic.
 
 import random
-import realism { Event, Options, Report, Trait, Verdict, compare }
+import realism { Event, Options, Report, Verdict, compare }
 import ../demo/shop
+import ./reading { flaws, only }
 
 const length = 24_000
 
@@ -10,17 +11,6 @@ const length = 24_000
 fn with_flaw(change: fn(Int, Event) -> Event) -> Report {
   other = shop.traffic(2, length)
   compare(shop.traffic(1, length), List.filled_by(length, at => change(at, other[at])))
-}
-
-fn flaws(report: Report) -> Map<Trait, Verdict> {
-  Map.of(
-    report.findings.filter(each => each.verdict != :realistic),
-    each => (each.kind, each.verdict),
-  )
-}
-
-fn only(kinds: [Trait], verdict: Verdict) -> Map<Trait, Verdict> {
-  Map.of(kinds, kind => (kind, verdict))
 }
 
 test "another run of the same shop passes, whether it's shorter or longer" {

@@ -2,6 +2,7 @@
 
 import realism { Event, Observations, Options, Percent, Report, Verdict, compare }
 import ./paced { in_seconds, seconds, steady }
+import ./reading { reasons }
 
 // The rate's gap, its variation and what's allowed.
 fn figures(report: Report) -> (Percent, Percent, Percent) {
@@ -59,14 +60,10 @@ test "sparse traffic can have the right bursts and the wrong rate" {
   expect report.finding(:bursts).verdict == :realistic
 }
 
-fn rate_reasons(report: Report) -> List<Text> {
-  "{report}".lines().filter_map(line => line.strip_prefix("rate:").map(rest => "{rest.trim()}"))
-}
-
 test "the text gives both rates, however low they are" {
-  expect rate_reasons(compare(sparse(10), sparse(100)))
+  expect reasons(compare(sparse(10), sparse(100)), :rate)
     == ["requests per 1s are 0.01 in generated, 0.1 in real"]
-  expect rate_reasons(compare(sparse(10), sparse(1), Options { burst_interval: 1ms }))
+  expect reasons(compare(sparse(10), sparse(1), Options { burst_interval: 1ms }), :rate)
     == ["requests per 1ms are 0.001 in generated, 0.0001 in real"]
 }
 
