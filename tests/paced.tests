@@ -18,3 +18,9 @@ pub fn seconds(count: Size, step: Int = 1) -> List<Int> { List.filled_by(count, 
 
 // Ten requests a second, for four minutes.
 pub fn steady() -> List<Event> { in_seconds(seconds(240), 10) }
+
+// A hundred requests a second, of size 1,000, each as `change` makes it from its position.
+pub fn hundred_a_second(duration: Size, change: fn(Int, Event) -> Event) -> List<Event> {
+  events = in_seconds(seconds(duration), 100)
+  List.filled_by(events.size, at => change(at, Event { ..events[at], size: 1000 }))
+}
