@@ -210,6 +210,18 @@ pub proof fn a_slow_test_cannot_pass(real: [Event], generated: [Event], options:
   each_trait_is_judged_once(real, generated, options)
 }
 
+// The harm is a load test that's approved though it has lost its sessions. This one has at most half
+// of the real pairs per request, whichever pairs they are.
+pub proof fn lost_sessions_cannot_pass(real: [Event], generated: [Event], options: Options) {
+  require options.max_passing_gap < 50, not options.accepted.has(:session_order)
+  require observations_of(:session_order, generated, options.burst_interval) * real.size * 2
+    <= observations_of(:session_order, real, options.burst_interval) * generated.size
+  claim if compare(real, generated, options) returns report { not report.passes() }
+
+  observations_are_exact(real, generated, options)
+  each_trait_is_judged_once(real, generated, options)
+}
+
 pub proof fn a_recording_matches_itself(events: [Event], options: Options) {
   claim if compare(events, events, options) returns report {
     every finding in report.findings { is_match(finding) }

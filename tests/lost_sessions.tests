@@ -33,3 +33,44 @@ test "half of the real pairs is too easy, and any more is no gap" {
   more = compare(whole(), keeping(session => session % 2 == 0 or session == 1))
   expect more.passes() and more.finding(:session_order).evidence?.gap == 0
 }
+
+// Each side repeats a cycle of eight requests, so its slices are all alike and 2% is allowed. A
+// cycle's sessions end with it.
+type Session = a | b | c | own
+data Request { session: Session, is_write: Bool }
+type Cycle = [Request; 8]
+
+fn cycled(cycle: Cycle, times: Size) -> List<Event> {
+  hundred_a_second(times * 2, (at, event) => {
+    request = cycle[at % 8]
+    Event {
+      ..event,
+      session: if request.session is :own { "own {at}" } else { "{request.session} {at / 8}" },
+      operation: if request.is_write { "write" } else { "read" },
+    }
+  })
+}
+
+fn pairs_in(cycle: Cycle) -> Int {
+  shared = cycle.map(request => request.session).filter(session => session != :own)
+  shared.size - Set.of(shared).size
+}
+
+test "half the real pairs per request or fewer are too easy, in any order and at any length" (
+  real: Cycle,
+  generated: Cycle,
+) {
+  (real_pairs, pairs) = (pairs_in(real), pairs_in(generated))
+  if pairs * 2 > real_pairs { return }
+
+  report = compare(cycled(real, 16), cycled(generated, each(2, 16, 40)))
+  finding = report.finding(:session_order)
+  if pairs == 0 {
+    expect finding.verdict == :unknown(:too_few_observations)
+    return
+  }
+
+  evidence = finding.evidence else panic("there are enough pairs")
+  expect finding.verdict == :unrealistic(:too_easy)
+  expect evidence.gap.units >= (real_pairs - pairs) * 10_000 / real_pairs
+}
