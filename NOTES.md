@@ -2,6 +2,7 @@
 
 ## Open questions
 - **Should accepting a trait also excuse too few observations of it?** The ticket says that an accepted trait's findings don't fail the report, and doesn't mention these. SPEC.md and rule 4 say that they can't pass, so for now such a finding isn't accepted, and still fails the report. Otherwise an empty test or a misspelled operation could pass. The cost is that accepting bursts and the rate doesn't help a test with under 30 busy seconds, which needs a lower `min_observations` or a shorter `burst_interval`.
+- **Is session order too easy if a test has lost its sessions, but by no more than is allowed?** That takes an allowed gap of 50% or more. If the pairs that are left differ by more still, it's called "different" for now, since a trait never leans a way in which it's within what's allowed. It fails either way, and the text gives both figures.
 
 ## Rules that must always hold
 1. Consistently renaming keys or sessions changes no result.
@@ -20,6 +21,7 @@
 14. A report never passes with a finding that isn't realistic in a trait that isn't accepted.
 15. Accepting more traits never turns a pass into a failure.
 16. A finding is marked as accepted exactly when it would have failed the report and now doesn't. So a realistic one never is.
+17. A test with half of the real pairs per request or fewer never passes at the default options.
 
 ## Other rules
 - Events at the same time happened in the order given.
@@ -30,6 +32,7 @@
 - A slice's rate runs from its first busy interval to its last. Its gap is from the whole recording's rate, and counts even within a tenth.
 - A named operation's share has the slices of the operation mix. A slice's gap is from the whole recording's share, and counts even within a tenth.
 - A named operation's pairs are those of the whole sessions in which it's first or second. A pair of it with itself counts once. They're sliced, and their kinds are counted, without the other pairs.
+- If a test has lost its sessions, session order only has an example if the pairs that are left differ by more than is allowed too.
 - The allowed gap goes no more than halfway from the variation to 100%, unless `negligible_gap` is larger.
 - Popularity and repetition are compared over stretches as long as the shorter side. The other traits use each side whole.
 - Ranks, reuse distances, loads and sizes that are within a tenth of each other count as the same.

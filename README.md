@@ -134,6 +134,14 @@ The **gap** is the share of traffic that differs, from 0 to 100%. The real recor
 - **unknown** if there are too few observations, or if the gap is large but the real recording varies as much. A whole day often does that to bursts and the rate, so compare with its busiest hour. Steady traffic can do it too, if either side is short or there are many operations, and then it takes more events.
 - **realistic** otherwise.
 
+A test has **lost its sessions** if its pairs divided by its requests are half of the real figure or less. Session order's gap is then at least how far it falls short, as a share of the real figure, and it's too easy if that's more than is allowed. This is for the whole traffic only, and too few observations still come first. Its evidence has both figures as `lost_sessions`, and the text gives them:
+
+```
+session order:  requests that continue a session are 0.37% of generated, 75.00% of real
+```
+
+The rule is a simple one, because a short test cuts sessions too. So **a smaller loss can pass, and a test that's much shorter than a real session can fail,** however faithful it is.
+
 A side's **rate** is its requests divided by its seconds, from its first request's to its last's, both included. The gap is how far the lower rate falls short of the higher, as a share of the higher, so half the rate is 50%. There's no gap if the higher is at most a tenth above the lower. An unrealistic rate is too easy if it's the lower, and too hard if it's the higher, and it has no omissions. Its evidence has the exact `rates` in place of an example, and the text gives both:
 
 ```
@@ -157,6 +165,7 @@ NOTES.md has the finer rules.
 - **Idle time before the first request or after the last.** The events don't show it, so a generator that stalls for good is judged on the part that it ran.
 - **Reuse of keys over a longer run than the shorter side.** A short test says nothing about a long one, and a long test can pass by replaying the same keys.
 - **How long a burst lasts.** Thirty busy seconds in a row count the same as thirty apart, so compare again with a longer `burst_interval`. Do that too for brief spikes on a timer, which an interval's edge can cut in two and so cause a false alarm.
+- **That every session was kept.** A test with anything over half of the real pairs per request has no gap for those that it lost.
 - **Rare requests.** A difference in up to 2% of the traffic passes, however costly those requests are, unless they're left out altogether or you name their operation. The same goes for 2% of a named operation's own requests.
 - **Other operations' uses of a named operation's keys.** Its repetition doesn't see them, so a payment for a product that was just viewed counts the same as one for a product that nobody has touched.
 - **A gap that an incident excuses.** The worst slice in eight is left out of the variation, but an incident that reaches into two slices can still widen what's allowed. Compare with a part of the recording that has none.
@@ -180,6 +189,7 @@ These rules hold for every call of `profile` or `compare` that returns, whatever
 - A finding is realistic only if its gap is within `max_passing_gap`, and also within twice the variation or `negligible_gap`.
 - A finding with too few observations is unknown, and its report fails, whatever is accepted. So a report fails if either side lacks a named operation.
 - A test fails if it has 70% of the real rate or less, or 70% of a named operation's real share or less. That needs `max_passing_gap` to be under 30, and that trait not to be accepted. A rate is the average from a side's first request to its last, so a test that stalls for good can still pass, and one stray early or late event in the recording lowers the real rate.
+- A test fails if its pairs per request are half of the real ones or fewer. That needs `max_passing_gap` to be under 50, and session order not to be accepted.
 
 **The report**
 - It has the whole traffic's seven findings and each named operation's six, once each, and no others.

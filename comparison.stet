@@ -5,8 +5,9 @@ import ./distribution { Distribution, Shift, largest }
 import ./key_use { popularity, repetition }
 import ./mix { Mix, tally }
 import ./omissions { exceeded_peak, omitted_item }
-import ./percent { Percent }
+import ./percent { Percent, percent }
 import ./rate { Rate, Rates, rate_gap, shortfall }
+import ./ratios { Ratios }
 import ./recording { Recording }
 import ./report { Report, is_ranked }
 import ./sessions { Pair, pair_count, pairs }
@@ -15,7 +16,7 @@ import ./side { Operation, Side }
 import ./slices { measure_real_slices, measure_slices, variation_among }
 import ./verdict {
   Evidence, Example, Finding, Observations, Options, Trait, allowed_gap, has_rates, has_shares,
-  is_enough, is_match, is_sound, verdict_of,
+  is_enough, is_match, is_sound, shows_lost_sessions, verdict_of,
 }
 
 // Both sides have the same operations, in the same order.
@@ -146,9 +147,12 @@ pub fn compare_recordings(
     }
   }
 
-  // Pairs are found before any slicing, so that none is lost at the edge of a slice.
-  real_pairs = pairs(real.sessions, real.operations)
-  generated_pairs = pairs(generated.sessions, generated.operations)
+  claim every finding in result {
+    if finding.kind == :session_order {
+      shows_lost_sessions(finding, real.times.size, generated.times.size)
+    }
+  }
+
   real_busy = busy_intervals(real.times, options.burst_interval)
   generated_busy = busy_intervals(generated.times, options.burst_interval)
   [
@@ -159,7 +163,7 @@ pub fn compare_recordings(
       options,
       name => "requests that are {name}",
     ),
-    compare_mixes(:session_order, real_pairs, generated_pairs, options, describe_pair),
+    compare_sessions(real, generated, options),
     compare_scales(:popularity, real.keys, generated.keys, options),
     compare_scales(:repetition, real.keys, generated.keys, options),
     compare_scales(:bursts, loads(real_busy), loads(generated_busy), options),
@@ -297,6 +301,41 @@ fn compare_mixes<T: Key + Copy + Owned>(
   }
 
   Finding { kind, verdict: verdict_of(evidence, :different, options), observations, evidence }
+}
+
+// The pairs that are left can be the right ones though most sessions are lost, so this compares how
+// many there are too. A short test cuts sessions as well, so only a loss of half or more counts.
+fn compare_sessions(real: Recording, generated: Recording, options: Options) -> Finding {
+  claim is_sound(result, options) and result.kind == :session_order and result.operation is none
+  claim result.observations.real == observed(:session_order, real, options)
+  claim result.observations.generated == observed(:session_order, generated, options)
+  claim if real == generated { is_match(result) }
+  claim shows_lost_sessions(result, real.times.size, generated.times.size)
+
+  // Pairs are found before any slicing, so that none is lost at the edge of a slice.
+  real_pairs = pairs(real.sessions, real.operations)
+  generated_pairs = pairs(generated.sessions, generated.operations)
+  finding = compare_mixes(:session_order, real_pairs, generated_pairs, options, describe_pair)
+  of_mix = finding.evidence else return finding
+
+  both = Ratios.of(generated_pairs.size, generated.times.size, real_pairs.size, real.times.size)
+  if not both.is_first_half_or_less() { return finding }
+
+  loss = both.shortfall()
+  evidence = Evidence {
+    ..of_mix,
+    gap: max(of_mix.gap, loss),
+    example: if of_mix.gap > of_mix.allowed { of_mix.example } else { none },
+    lost_sessions: Example {
+      what: "requests that continue a session",
+      real: percent(real_pairs.size, real.times.size),
+      generated: percent(generated_pairs.size, generated.times.size),
+    },
+  }
+
+  verdict =
+    verdict_of(evidence, if loss > evidence.allowed { :too_easy } else { :different }, options)
+  Finding { ..finding, verdict, evidence }
 }
 
 fn describe_pair(pair: Pair) -> Text { "steps from {pair.first} to {pair.next}" }

@@ -20,7 +20,7 @@ import ./sessions {
   pairs_with,
 }
 import ./side { Side, renaming_keeps_the_side }
-import ./verdict { has_rates, has_shares, is_match, is_sound }
+import ./verdict { has_rates, has_shares, is_match, is_sound, shows_lost_sessions }
 
 pub proof fn renaming_changes_no_profile(events: [Event], renamed: [Event], interval: Interval) {
   require is_renaming(events, renamed)
@@ -210,8 +210,8 @@ pub proof fn a_slow_test_cannot_pass(real: [Event], generated: [Event], options:
   each_trait_is_judged_once(real, generated, options)
 }
 
-// The harm is a load test that's approved though it has lost its sessions. This one has at most half
-// of the real pairs per request, whichever pairs they are.
+// The harm is a load test that's approved though it has lost its sessions. This one has at most
+// half of the real pairs per request, whichever pairs they are.
 pub proof fn lost_sessions_cannot_pass(real: [Event], generated: [Event], options: Options) {
   require options.max_passing_gap < 50, not options.accepted.has(:session_order)
   require observations_of(:session_order, generated, options.burst_interval) * real.size * 2
@@ -220,6 +220,19 @@ pub proof fn lost_sessions_cannot_pass(real: [Event], generated: [Event], option
 
   observations_are_exact(real, generated, options)
   each_trait_is_judged_once(real, generated, options)
+  if compare(real, generated, options) returns report {
+    prove every finding in unmarked(real, generated, options) {
+      if finding.kind == :session_order and finding.operation is none {
+        shows_lost_sessions(finding, real.size, generated.size)
+      }
+    }
+
+    prove every finding in report.findings {
+      if finding.kind == :session_order and finding.operation is none {
+        finding.verdict is not :realistic
+      }
+    }
+  }
 }
 
 pub proof fn a_recording_matches_itself(events: [Event], options: Options) {

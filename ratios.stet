@@ -12,8 +12,12 @@ pub fn Ratios.of(a: Int, b: Int, c: Int, d: Int) -> Ratios {
 
 pub fn Ratios.is_first_lower(self) -> Bool { @first < @second }
 
+pub fn Ratios.is_first_half_or_less(self) -> Bool { @first * 2 <= @second }
+
 // How far the lower falls short of the higher, as a part of the higher.
 pub fn Ratios.shortfall(self) -> Percent {
+  claim if @first * 2 <= @second and @second > 0 { result >= 50 }
+
   if @first == @second { return 0 }
   percent(@higher() - @lower(), @higher())
 }

@@ -165,6 +165,10 @@ fn reasons(finding: Finding) -> List<Text> {
     )
   }
 
+  if evidence.gap > evidence.allowed and evidence.lost_sessions is some(figures) {
+    lines.push(shares(figures))
+  }
+
   if evidence.gap > evidence.allowed and evidence.example is some(example) {
     lines.push(shares(example))
   }

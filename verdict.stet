@@ -85,6 +85,9 @@ pub data Evidence {
   rates: Rates? = none,
   // What an operation's share has in place of an example. The other findings have none.
   shares: Shares? = none,
+  // Each side's pairs as a share of its requests, if the test's is half of the real one or less.
+  // Only the whole traffic's session order has it.
+  lost_sessions: Example? = none,
 } where allowed > 0
 
 pub data Observations { real: Int, generated: Int }
@@ -177,6 +180,17 @@ pub spec fn has_rates(
     and if finding.verdict is :unrealistic(lean) {
       (lean is :too_easy and surplus < 0) or (lean is :too_hard and surplus > 0)
     }
+}
+
+// If session order is judged, half of the real pairs per request or less is a gap of 50% or more.
+pub spec fn shows_lost_sessions(
+  finding: Finding,
+  real_requests: Int,
+  generated_requests: Int,
+) -> Bool {
+  evidence = finding.evidence else return true
+  pairs = finding.observations
+  if pairs.generated * real_requests * 2 <= pairs.real * generated_requests { evidence.gap >= 50 }
 }
 
 // If a share is judged, it's on these counts of requests, out of the finding's observations. It

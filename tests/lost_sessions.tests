@@ -1,6 +1,6 @@
 // Tries load tests that give some of their requests a session of their own.
 
-import realism { Event, compare }
+import realism { Event, Options, compare }
 import ./paced { hundred_a_second }
 import ./reading { flaws, only, reasons }
 
@@ -32,6 +32,39 @@ test "half of the real pairs is too easy, and any more is no gap" {
 
   more = compare(whole(), keeping(session => session % 2 == 0 or session == 1))
   expect more.passes() and more.finding(:session_order).evidence?.gap == 0
+}
+
+test "a loss is judged as any gap is, and only for the whole traffic" {
+  half = keeping(session => session % 2 == 0)
+  expect compare(whole(), half, Options { negligible_gap: 50, max_passing_gap: 50 }).passes()
+  expect compare(whole(), half, Options { accepted: [:session_order] }).passes()
+  expect compare(half, whole()).passes()
+
+  named = compare(whole(), half, Options { operations: script })
+  expect named.findings.filter(each => each.verdict != :realistic)
+    == [named.finding(:session_order)]
+}
+
+test "pairs that are wrong as well keep their gap and their example" {
+  // Each session that's kept logs in twice, and then pays twice.
+  generated = keeping(session => session % 2 == 0).map(event => Event {
+    ..event,
+    operation: if event.operation is "login" | "view" { "login" } else { "pay" },
+  })
+
+  real = whole().map(event => Event {
+    ..event,
+    operation: if event.operation is "login" | "add" { "login" } else { "pay" },
+  })
+
+  report = compare(real, generated)
+  expect flaws(report) == only([:session_order], :unrealistic(:too_easy))
+  expect report.finding(:session_order).evidence?.gap == 66.66
+  expect reasons(report, :session_order) == [
+    "requests that continue a session are 37.50% of generated, 75.00% of real",
+    "steps from login to pay are 33.33% of generated, 66.66% of real",
+    "steps from pay to login are never generated",
+  ]
 }
 
 // Each side repeats a cycle of eight requests, so its slices are all alike and 2% is allowed. A

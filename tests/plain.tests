@@ -15,7 +15,8 @@ data Measured { evidence: Evidence, lean: Lean }
 pub fn finding(kind: Trait, real: [Event], generated: [Event], options: Options) -> Finding {
   judge(kind, observe(kind, real, options), observe(kind, generated, options), options, (a, b) => {
     match kind {
-      :operation_mix | :session_order => measure_mix(a, b, options)
+      :operation_mix => measure_mix(a, b, options)
+      :session_order => measure_order(a, b, real.size, generated.size, options)
       :rate => measure_rate(a, b, real, generated, options)
       else => measure_scale(kind, a, b, options)
     }
@@ -201,6 +202,30 @@ fn measure_mix(real: [Text], generated: [Text], options: Options) -> Measured {
   }
 
   Measured { evidence, lean: :different }
+}
+
+fn measure_order(
+  real: [Text],
+  generated: [Text],
+  real_requests: Int,
+  generated_requests: Int,
+  options: Options,
+) -> Measured {
+  measured = measure_mix(real, generated, options)
+  (expected, found) = (real.size * generated_requests, generated.size * real_requests)
+  if found > expected / 2 { return measured }
+
+  var evidence = measured.evidence
+  if evidence.gap <= evidence.allowed { evidence.example = none }
+  short_by = share(expected - found, expected)
+  if short_by > evidence.gap { evidence.gap = short_by }
+  evidence.lost_sessions = Example {
+    what: "requests that continue a session",
+    real: share(real.size, real_requests),
+    generated: share(generated.size, generated_requests),
+  }
+
+  Measured { evidence, lean: if short_by <= evidence.allowed { :different } else { :too_easy } }
 }
 
 fn number(item: Str) -> Int { item.to_int() else panic("it was made from a number") }
