@@ -31,3 +31,57 @@ test "a test that ends with 48 hot seconds fails, though a tenth is allowed" {
   expect flaws(report) == only(of_keys, :unrealistic(:too_easy)) and not report.passes()
   expect 16 <= gap(report, each(of_keys)) <= 20
 }
+
+// The shorter side has 1,000 requests, and the longer has up to four times as many.
+const shorter = 1000
+type Longer = Int where shorter < it <= 4 * shorter
+type Tenths = Int where 0 <= it <= 10
+
+fn with_keys(count: Int, key_at: fn(Int) -> Text) -> List<Event> {
+  hundred_a_second(40, (at, event) => Event { ..event, key: key_at(at) }).first_items(count)
+}
+
+// The gap between the two, whichever is the real one.
+fn gap_between(short: [Event], long: [Event], kind: Trait) -> Percent {
+  gap(if each(true, false) { compare(short, long) } else { compare(long, short) }, kind)
+}
+
+// Hot keys can be up to half of the longer side.
+test "hot keys count as their share of the longer side, wherever they are" (
+  longer: Longer,
+  length: Tenths,
+  place: Tenths,
+) {
+  hot = longer * length / 20
+  start = (longer - hot) * each(0, place, 10) / 10
+  long = with_keys(longer, at => if start <= at < start + hot { "hot {at % 2}" } else { "{at}" })
+  found = gap_between(with_keys(shorter, at => "{at}"), long, each(of_keys))
+
+  // New keys have a thousandth of the shorter side each, and a hot key's first use is no repeat.
+  expect 0 <= hot * 10_000 / longer - found.units <= 40
+}
+
+test "requests that are replayed count the same in repetition, wherever they are" (
+  longer: Longer,
+  length: Tenths,
+  place: Tenths,
+) {
+  replayed = 1 + length * 45
+  short = with_keys(shorter, at => "{at}")
+  gaps = [0, place, 10].map(tenths => {
+    start = replayed + (longer - 2 * replayed) * tenths / 10
+    long =
+      with_keys(longer, at => "{if start <= at < start + replayed { at - replayed } else { at }}")
+    gap(compare(short, long), :repetition)
+  })
+
+  expect gaps[0] > 0 and gaps.all(other => other == gaps[0])
+}
+
+// Evening out the count mustn't favor any part of a stretch, or join the side's end to its start.
+type Keys = Int where 1 <= it <= 1200
+
+test "going round the same keys for longer makes next to no gap" (longer: Longer, keys: Keys) {
+  long = with_keys(longer, at => "{at % keys}")
+  expect gap_between(long[..shorter], long, each(of_keys)) <= 0.1
+}
