@@ -22,6 +22,8 @@
 15. Accepting more traits never turns a pass into a failure.
 16. A finding is marked as accepted exactly when it would have failed the report and now doesn't. So a realistic one never is.
 17. A test with half of the real pairs per request or fewer never passes at the default options.
+18. In popularity and repetition, every request of the longer side counts equally, whichever side that is. None counts less for being near the start or the end.
+19. A faithful generator is flagged no more often than README.md says.
 
 ## Other rules
 - Events at the same time happened in the order given.
@@ -34,7 +36,9 @@
 - A named operation's pairs are those of the whole sessions in which it's first or second. A pair of it with itself counts once. They're sliced, and their kinds are counted, without the other pairs.
 - If a test has lost its sessions, session order only has an example if the pairs that are left differ by more than is allowed too.
 - The allowed gap goes no more than halfway from the variation to 100%, unless `negligible_gap` is larger.
-- Popularity and repetition are compared over stretches as long as the shorter side. The other traits use each side whole.
+- In popularity and repetition, the longer side is measured as an average stretch that's as long as the shorter side. The other traits use each side whole.
+- For that, it's cut into a piece for each whole stretch that fits, and they're equal to within a request. A run of a key's uses counts by the places that it could have in a stretch, over those that it could have in its piece. A repeat from one piece to the next isn't seen.
+- Examples are of that average stretch too. So ten keys that are hot for only a part of a piece can show as its top six.
 - Ranks, reuse distances, loads and sizes that are within a tenth of each other count as the same.
 - If generated traffic is off in both directions, the top of the scale decides. So a steady load is too easy in bursts, though it's above the real lulls. Unrealistic popularity or repetition is also too easy if its widest difference on the easy side is larger than its widest on the hard side.
 - The example follows the lean. The report also gives the widest difference in the other direction (`opposite`), if that's more than is allowed.

@@ -134,6 +134,8 @@ The **gap** is the share of traffic that differs, from 0 to 100%. The real recor
 - **unknown** if there are too few observations, or if the gap is large but the real recording varies as much. A whole day often does that to bursts and the rate, so compare with its busiest hour. Steady traffic can do it too, if either side is short or there are many operations, and then it takes more events.
 - **realistic** otherwise.
 
+A longer side has more keys and more repeats. So in popularity and repetition, it's measured as an **average stretch** that's as long as the shorter side, and an example's figures are that stretch's. Every request counts equally, wherever it is.
+
 A test has **lost its sessions** if its pairs divided by its requests are half of the real figure or less. Session order's gap is then at least how far it falls short, as a share of the real figure, and it's too easy if that's more than is allowed. This is for the whole traffic only, and too few observations still come first. Its evidence has both figures as `lost_sessions`, and the text gives them:
 
 ```
@@ -163,7 +165,7 @@ NOTES.md has the finer rules.
 ## What a pass doesn't show
 - **Anything about an accepted trait.** It can be off by any amount, in either direction. If you accept the rate to run at twice the real one, a test at a tenth of it passes too, so read that finding yourself.
 - **Idle time before the first request or after the last.** The events don't show it, so a generator that stalls for good is judged on the part that it ran.
-- **Reuse of keys over a longer run than the shorter side.** A short test says nothing about a long one, and a long test can pass by replaying the same keys.
+- **Reuse of keys over a longer run than the shorter side.** A short test says nothing about a long one, and a long test can pass by replaying the same keys. A side that's at least twice as long as the other is cut into pieces, and a repeat from one piece to the next isn't seen.
 - **How long a burst lasts.** Thirty busy seconds in a row count the same as thirty apart, so compare again with a longer `burst_interval`. Do that too for brief spikes on a timer, which an interval's edge can cut in two and so cause a false alarm.
 - **That every session was kept.** A test with anything over half of the real pairs per request has no gap for those that it lost.
 - **Rare requests.** A difference in up to 2% of the traffic passes, however costly those requests are, unless they're left out altogether or you name their operation. The same goes for 2% of a named operation's own requests.

@@ -13,7 +13,8 @@ import ./report { Report, is_ranked }
 import ./sessions { Pair, pair_count, pairs }
 import ./share { Share, Shares }
 import ./side { Operation, Side }
-import ./slices { measure_real_slices, measure_slices, variation_among }
+import ./slices { measure_real_slices, variation_among }
+import ./stretches { popularity_over, repetition_over }
 import ./verdict {
   Evidence, Example, Finding, Observations, Options, Trait, allowed_gap, has_rates, has_shares,
   is_enough, is_match, is_sound, shows_lost_sessions, verdict_of,
@@ -357,11 +358,14 @@ fn Scale.measure(self, items: [Int]) -> Distribution {
   }
 }
 
-// A longer recording has more keys and more repeats, so for those traits both sides are measured in
-// stretches of the longest length that they share.
+// A longer recording has more keys and more repeats, so for those traits both sides are measured
+// over the longest length that they share.
 fn Scale.measure_beside(self, items: [Int], other_size: Int) -> Distribution {
-  if not @is_of_keys or items.size <= other_size { return @measure(items) }
-  Distribution.pool(measure_slices(items, other_size, slice => @measure(slice)))
+  match self {
+    :popularity if items.size > other_size => popularity_over(items, other_size)
+    :repetition if items.size > other_size => repetition_over(items, other_size)
+    else => @measure(items)
+  }
 }
 
 // Names the requests that are at or under this value.

@@ -24,7 +24,31 @@ pub fn repetition(keys: [Int]) -> Distribution {
 
   claim result.total == keys.size
 
-  var latest = Map<Int, Int>(), repeated = Marks.new(keys.size), distances = Map<Int, Int>()
+  found = reuses(keys)
+  var distances = Map<Int, Int>()
+  for at, reuse in found {
+    invariant every _, count in distances { 0 <= count <= at }
+    invariant distances.values().sum() == at
+    invariant every limit: Int {
+      sum_up_to(distances.entry_list(), limit) == found[..at].count(each => each.distance <= limit)
+    }
+
+    distances.increment(reuse.distance)
+  }
+
+  Distribution.of(distances, infinite: keys.size - found.size)
+}
+
+// A request whose key was last used `age` requests earlier, with `distance` other keys in between.
+pub data Reuse { distance: Int, age: Int }
+
+// Returns one for each request that isn't its key's first.
+pub fn reuses(keys: [Int]) -> List<Reuse> {
+  claim every limit: Int {
+    result.count(each => each.distance <= limit) == reuses_within(keys, limit, keys.size)
+  }
+
+  var latest = Map<Int, Int>(), repeated = Marks.new(keys.size), found = List<Reuse>()
   for at, key in keys {
     invariant every done in 0..at { latest.has(keys[done]) }
     invariant every known, last in latest { is_latest(keys, known, last, at) }
@@ -38,10 +62,8 @@ pub fn repetition(keys: [Int]) -> Distribution {
         == at - from - different_keys(keys, from, at)
     }
 
-    invariant every _, count in distances { 0 <= count <= at }
-    invariant distances.values().sum() == at - latest.size
     invariant every limit: Int {
-      sum_up_to(distances.entry_list(), limit) == reuses_within(keys, limit, at)
+      found.count(each => each.distance <= limit) == reuses_within(keys, limit, at)
     }
 
     prove every from in 0..=at {
@@ -56,11 +78,11 @@ pub fn repetition(keys: [Int]) -> Distribution {
     distance = at - before - 1 - (marks - repeated.count_before(before))
     prove distance == different_keys(keys, before + 1, at) by { drop_only_use(keys, before, at) }
     prove every limit: Int { is_reuse_within(keys, limit, at) == (distance <= limit) }
-    distances.increment(distance)
+    found.push(Reuse { distance, age: at - before })
     repeated.mark(before)
   }
 
-  Distribution.of(distances, infinite: latest.size)
+  found
 }
 
 // How many of the requests before `end` have a reuse distance that's within the limit.

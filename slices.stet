@@ -24,7 +24,7 @@ fn slice_size(observations: Observations, options: Options) -> Int {
 // Measures the fewest evenly spaced slices of this size that cover all the items, or `at_least`
 // slices if that's more. They overlap where the size doesn't divide evenly, since slices of
 // different sizes can't be compared.
-pub fn measure_slices<T, R: Owned>(
+fn measure_slices<T, R: Owned>(
   items: [T],
   size: Int,
   measure: fn([T]) -> R,

@@ -61,7 +61,7 @@ test "hot keys count as their share of the longer side, wherever they are" (
   expect 0 <= hot * 10_000 / longer - found.units <= 40
 }
 
-test "requests that are replayed count the same in repetition, wherever they are" (
+test "requests that are replayed count no less at the start or the end than anywhere else" (
   longer: Longer,
   length: Tenths,
   place: Tenths,
@@ -72,16 +72,23 @@ test "requests that are replayed count the same in repetition, wherever they are
     start = replayed + (longer - 2 * replayed) * tenths / 10
     long =
       with_keys(longer, at => "{if start <= at < start + replayed { at - replayed } else { at }}")
-    gap(compare(short, long), :repetition)
+    report = compare(short, long)
+    of_keys.map(kind => gap(report, kind))
   })
 
-  expect gaps[0] > 0 and gaps.all(other => other == gaps[0])
+  expect gaps[0][1] > 0
+  if longer < 2 * shorter { expect gaps.all(other => other == gaps[0]) }
+
+  // A longer side is cut into pieces, which can differ by a request, and a replay can span a cut.
+  for end in [gaps[0], gaps[2]] {
+    for at in 0..of_keys.size { expect end[at].units >= gaps[1][at].units - 5 }
+  }
 }
 
 // Evening out the count mustn't favor any part of a stretch, or join the side's end to its start.
 type Keys = Int where 1 <= it <= 1200
 
-test "going round the same keys for longer makes next to no gap" (longer: Longer, keys: Keys) {
+test "going round the same keys for longer makes no gap" (longer: Longer, keys: Keys) {
   long = with_keys(longer, at => "{at % keys}")
-  expect gap_between(long[..shorter], long, each(of_keys)) <= 0.1
+  expect gap_between(long[..shorter], long, each(of_keys)) == 0
 }

@@ -126,13 +126,12 @@ fn intervals_of(events: [Event], options: Options) -> List<Int> {
   events.map(event => (event.time - start) / options.burst_interval)
 }
 
-fn share(part: Int, whole: Int) -> Percent { Hundredths.units(max(part, 0) * 10_000 / whole) }
+fn share(part: i128, all: i128) -> Percent { Hundredths.units(Int(max(part, 0) * 10_000 / all)) }
 
 fn times_in(items: [Text], item: Str) -> Int { items.count(each => each == item) }
 
 // The fewest evenly spaced stretches of this length that cover the items, from `at_least` up.
-fn stretches(items: [Text], length: Int, at_least: Int = 2) -> List<List<Text>> {
-  if items.size <= length { return [copy items] }
+fn stretches(items: [Text], length: Int, at_least: Int) -> List<List<Text>> {
   var count = at_least
   while count * length < items.size { count += 1 }
   List.filled_by(count, at => copy items[at * (items.size - length) / (count - 1)..][..length])
@@ -246,8 +245,83 @@ fn values(kind: Trait, items: [Text]) -> List<Int> {
   }
 }
 
-fn share_up_to(numbers: [Int], limit: Int) -> Percent {
-  share(numbers.count(each => each <= limit), numbers.size)
+// How much of the traffic has each value.
+type Amounts = Map<Int, Int>
+
+fn amounts(numbers: [Int]) -> Amounts {
+  Map.of(numbers, value => (value, Int(numbers.count(each => each == value))))
+}
+
+fn amount_where(all: Amounts, is_counted: fn(Int) -> Bool) -> i128 {
+  all.filter((value, _) => is_counted(value)).values().sum()
+}
+
+fn total(all: Amounts) -> i128 { amount_where(all, _ => true) }
+
+// An average is kept in these parts of a request, or of a key.
+const whole = 1_048_576
+
+fn in_parts(average: F64) -> Int {
+  (average * F64(whole)).round().to_int() else panic("it's small")
+}
+
+// How much a run of requests counts for in a stretch of this length, by the places that it could
+// have there and in the whole piece.
+fn run_weight(first: Int, last: Int, keys: [Text], length: Int) -> F64 {
+  F64(max(length - (last - first), 0)) / F64(keys.size - (last - first))
+}
+
+fn repeats_in_a_stretch(keys: [Text], length: Int) -> Amounts {
+  var repeats = Map<Int, F64>()
+  for at, distance in values(:repetition, keys) {
+    before = keys[..at].find_last_where(key => key == keys[at]) else continue
+    repeats[distance] = (repeats.get(distance) else 0.0) + run_weight(before, at, keys, length)
+  }
+
+  var found = Map.of(repeats.keys(), distance => (distance, in_parts(repeats[distance])))
+  found[infinite] = length * whole - found.values().sum()
+  found.filter((_, amount) => amount > 0)
+}
+
+fn ranks_in_a_stretch(keys: [Text], length: Int) -> Amounts {
+  // The runs of each number of uses of one key. A key has one fewer for each use more, to its last.
+  var runs = List.filled(keys.size + 2, 0.0)
+  for first, key in keys {
+    var uses = 0
+    for last in first..keys.size {
+      if keys[last] != key { continue }
+      uses += 1
+      runs[uses] += run_weight(first, last, keys, length)
+    }
+  }
+
+  keys_with = List.filled_by(keys.size, fewer => in_parts(runs[fewer + 1] - runs[fewer + 2]))
+  Map.of_pairs(List.filled_by(keys.size, above => {
+    (above + 1, keys_with.sum(count => (count - above * whole).clamp(0, whole)))
+  })).filter((_, amount) => amount > 0)
+}
+
+fn amounts_beside(kind: Trait, items: [Text], other: [Text]) -> Amounts {
+  if items.size <= other.size or kind is :bursts | :sizes { return amounts(values(kind, items)) }
+
+  pieces = items.size / other.size
+  var all = Amounts()
+  for at in 0..pieces {
+    piece = items[items.size * at / pieces..items.size * (at + 1) / pieces]
+    found = if kind is :popularity {
+      ranks_in_a_stretch(piece, other.size)
+    } else {
+      repeats_in_a_stretch(piece, other.size)
+    }
+
+    for value, amount in found { all[value] = (all.get(value) else 0) + amount }
+  }
+
+  all
+}
+
+fn share_up_to(all: Amounts, limit: Int) -> Percent {
+  share(amount_where(all, each => each <= limit), total(all))
 }
 
 fn limits_in(numbers: [Int]) -> List<Int> {
@@ -255,16 +329,16 @@ fn limits_in(numbers: [Int]) -> List<Int> {
 }
 
 // How much more of a than of b is under this limit.
-fn surplus_at(a: [Int], b: [Int], limit: Int) -> Percent {
-  in_a = a.count(each => each <= limit)
-  in_b = b.count(each => each * 10 <= limit * 11)
-  share(in_a * b.size - in_b * a.size, a.size * b.size)
+fn surplus_at(a: Amounts, b: Amounts, limit: Int) -> Percent {
+  in_a = amount_where(a, each => each <= limit)
+  in_b = amount_where(b, each => each * 10 <= limit * 11)
+  share(in_a * total(b) - in_b * total(a), total(a) * total(b))
 }
 
 // The largest surplus, and the lowest limit that has it.
-fn surplus(a: [Int], b: [Int]) -> (Percent, Int) {
+fn surplus(a: Amounts, b: Amounts) -> (Percent, Int) {
   var most: (Percent, Int) = (0, 0)
-  for limit in limits_in(a) {
+  for limit in limits_in(a.keys()) {
     more = surplus_at(a, b, limit)
     if more > most.0 { most = (more, limit) }
   }
@@ -272,12 +346,12 @@ fn surplus(a: [Int], b: [Int]) -> (Percent, Int) {
   most
 }
 
-fn scale_gap(a: [Int], b: [Int]) -> Percent { max(surplus(a, b).0, surplus(b, a).0) }
+fn scale_gap(a: Amounts, b: Amounts) -> Percent { max(surplus(a, b).0, surplus(b, a).0) }
 
 // Goes down from the top of the scale until one side stands out, and says if it's the generated one
 // that has more under that limit.
-fn is_easier_at_top(real: [Int], generated: [Int], allowed: Percent) -> Bool? {
-  for limit in limits_in(real + generated).reversed() {
+fn is_easier_at_top(real: Amounts, generated: Amounts, allowed: Percent) -> Bool? {
+  for limit in limits_in(real.keys() + generated.keys()).reversed() {
     if generated.has(limit) and surplus_at(generated, real, limit) * 2 > allowed { return true }
     if real.has(limit) and surplus_at(real, generated, limit) * 2 > allowed { return false }
   }
@@ -287,13 +361,12 @@ fn is_easier_at_top(real: [Int], generated: [Int], allowed: Percent) -> Bool? {
 
 fn measure_scale(kind: Trait, real: [Text], generated: [Text], options: Options) -> Measured {
   slices = slices_of(real, generated, options).map(slice => values(kind, slice))
-  average = slices.flat_map(slice => slice)
-  slice_gaps = slices.map(slice => scale_gap(slice, average))
+  average = amounts(slices.flat_map(slice => slice))
+  slice_gaps = slices.map(slice => scale_gap(amounts(slice), average))
 
   is_of_keys = kind is :popularity | :repetition
-  length = if is_of_keys { min(real.size, generated.size) } else { max(real.size, generated.size) }
-  real_values = stretches(real, length).flat_map(stretch => values(kind, stretch))
-  generated_values = stretches(generated, length).flat_map(stretch => values(kind, stretch))
+  real_values = amounts_beside(kind, real, generated)
+  generated_values = amounts_beside(kind, generated, real)
   (easier, easier_at) = surplus(generated_values, real_values)
   (harder, harder_at) = surplus(real_values, generated_values)
 
@@ -322,7 +395,13 @@ fn measure_scale(kind: Trait, real: [Text], generated: [Text], options: Options)
   Measured { evidence, lean: if is_easier { :too_easy } else { :too_hard } }
 }
 
-fn example_at(kind: Trait, limit: Int, real: [Int], generated: [Int], options: Options) -> Example {
+fn example_at(
+  kind: Trait,
+  limit: Int,
+  real: Amounts,
+  generated: Amounts,
+  options: Options,
+) -> Example {
   Example {
     what: match kind {
       :popularity => "requests for the top {limit.with_noun("key", "keys")}"
