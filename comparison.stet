@@ -17,7 +17,7 @@ import ./slices { measure_real_slices, variation_among }
 import ./stretches { popularity_over, repetition_over }
 import ./verdict {
   Evidence, Example, Finding, Observations, Options, Trait, allowed_gap, has_rates, has_shares,
-  is_enough, is_match, is_sound, shows_lost_sessions, verdict_of,
+  is_enough, is_match, is_sound, leans_as_shown, shows_lost_sessions, verdict_of,
 }
 
 // Both sides have the same operations, in the same order.
@@ -407,6 +407,7 @@ fn compare_scales(scale: Scale, real: [Int], generated: [Int], options: Options)
   claim is_sound(result, options) and result.kind == scale.kind and result.operation is none
   claim result.observations == Observations { real: real.size, generated: generated.size }
   claim if identical(real, generated) { is_match(result) }
+  claim leans_as_shown(result)
 
   observations = Observations { real: real.size, generated: generated.size }
   if not is_enough(observations, options) { return too_few(scale.kind, observations) }

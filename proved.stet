@@ -20,7 +20,7 @@ import ./sessions {
   pairs_with,
 }
 import ./side { Side, renaming_keeps_the_side }
-import ./verdict { has_rates, has_shares, is_match, is_sound, shows_lost_sessions }
+import ./verdict { has_rates, has_shares, is_match, is_sound, leans_as_shown, shows_lost_sessions }
 
 pub proof fn renaming_changes_no_profile(events: [Event], renamed: [Event], interval: Interval) {
   require is_renaming(events, renamed)
@@ -231,6 +231,15 @@ pub proof fn lost_sessions_cannot_pass(real: [Event], generated: [Event], option
       if finding.kind == :session_order and finding.operation is none {
         finding.verdict is not :realistic
       }
+    }
+  }
+}
+
+// The harm is a finding that sends its reader the wrong way, as to ease a test that's too easy.
+pub proof fn no_finding_points_the_wrong_way(real: [Event], generated: [Event], options: Options) {
+  claim if compare(real, generated, options) returns report {
+    every finding in report.findings {
+      if finding.kind is :popularity | :repetition | :bursts | :sizes { leans_as_shown(finding) }
     }
   }
 }

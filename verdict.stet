@@ -159,6 +159,24 @@ pub spec fn is_match(finding: Finding) -> Bool {
   }
 }
 
+// This is for the traits on a scale, where a test is easier if it has more under some value. Without
+// an omission, an unrealistic one has an example that's off by more than is allowed, the way it leans.
+pub spec fn leans_as_shown(finding: Finding) -> Bool {
+  evidence = finding.evidence else return true
+  :unrealistic(lean) = finding.verdict else return true
+  if evidence.omission is not none { return true }
+  evidence.example is some(example) and is_off_by(example, lean, evidence.allowed)
+}
+
+// Whether the example is off that way, by more than the margin.
+spec fn is_off_by(example: Example, lean: Lean, margin: Percent) -> Bool {
+  match lean {
+    :too_easy => example.generated - example.real > margin
+    :too_hard => example.real - example.generated > margin
+    :different => false
+  }
+}
+
 // If the rate is judged, it's on these counts of requests and intervals. It leans the way that they
 // differ, and 70% of the real rate or less is a gap of 30% or more.
 pub spec fn has_rates(

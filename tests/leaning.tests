@@ -35,3 +35,24 @@ test "a tenth of the load is too easy, though its first second is busier than an
   expect report.finding(:bursts).evidence?.gap == 98.81
   expect report.finding(:rate).evidence?.gap == 89.89
 }
+
+// In every 200 requests, `small` are small, `small_or_medium` aren't large, and the rest are. All
+// slices are alike, so 2% is allowed, which is four of them.
+fn in_three_sizes(small: Int, small_or_medium: Int) -> List<Event> {
+  hundred_a_second(16, (at, event) => Event {
+    ..event,
+    size: if at % 200 < small { 10 } else if at % 200 < small_or_medium { 1000 } else { 100_000 },
+  })
+}
+
+test "sizes lean the only way in which they're too far off, and the top decides between two" {
+  (at_bottom, at_top) =
+    (each(-40, -5, -4, -3, 0, 3, 4, 5, 40), each(-40, -5, -4, -3, 0, 3, 4, 5, 40))
+  report = compare(in_three_sizes(50, 150), in_three_sizes(50 + at_bottom, 150 + at_top))
+  verdict = report.finding(:sizes).verdict
+  if [at_top, at_bottom].first_where(more => more.abs() > 4) is some(more) {
+    expect verdict == :unrealistic(if more > 0 { :too_easy } else { :too_hard })
+  } else {
+    expect verdict == :realistic
+  }
+}
