@@ -2,7 +2,7 @@
 
 ## Open questions
 - **Should accepting a trait also excuse too few observations of it?** The ticket says that an accepted trait's findings don't fail the report, and doesn't mention these. SPEC.md and rule 4 say that they can't pass, so for now such a finding isn't accepted, and still fails the report. Otherwise an empty test or a misspelled operation could pass. The cost is that accepting bursts and the rate doesn't help a test with under 30 busy seconds, which needs a lower `min_observations` or a shorter `burst_interval`.
-- **Is session order too easy if a test has lost its sessions, but by no more than is allowed?** That takes an allowed gap of 50% or more. If the pairs that are left differ by more still, it's called "different" for now, since a trait never leans a way in which it's within what's allowed. It fails either way, and the text gives both figures.
+- **Is session order too easy if a test has lost its sessions, but by no more than is allowed?** That takes an allowed gap of 50% or more. If the pairs that are left differ by more still, it's called "different" for now, since rule 20 says that a trait never leans a way in which it's within what's allowed. It fails either way, and the text gives both figures.
 
 ## Rules that must always hold
 1. Consistently renaming keys or sessions changes no result.
@@ -24,6 +24,7 @@
 17. A test with half of the real pairs per request or fewer never passes at the default options.
 18. In popularity and repetition, every request of the longer side counts equally, whichever side that is. None counts less for being near the start or the end.
 19. A faithful generator is flagged no more often than README.md says.
+20. Without an omission, an unrealistic trait never leans a way in which it's within what's allowed.
 
 ## Other rules
 - Events at the same time happened in the order given.
@@ -40,7 +41,7 @@
 - For that, it's cut into a piece for each whole stretch that fits, and they're equal to within a request. A run of a key's uses counts by the places that it could have in a stretch, over those that it could have in its piece. A repeat from one piece to the next isn't seen.
 - Examples are of that average stretch too. So ten keys that are hot for only a part of a piece can show as its top six.
 - Ranks, reuse distances, loads and sizes that are within a tenth of each other count as the same.
-- If generated traffic is off in both directions, the top of the scale decides. So a steady load is too easy in bursts, though it's above the real lulls. Unrealistic popularity or repetition is also too easy if its widest difference on the easy side is larger than its widest on the hard side.
+- If the widest difference in only one direction is more than is allowed, the trait leans that way. If both are, the highest difference on the scale that's over half of what's allowed decides. So a steady load is too easy in bursts, though it's above the real lulls. Popularity or repetition is then also too easy if its widest difference on the easy side is larger than its widest on the hard side.
 - The example follows the lean. The report also gives the widest difference in the other direction (`opposite`), if that's more than is allowed.
 - Real traffic has something regularly if it's in more than half of the slices, and should come up ten times in a stretch as long as the shorter side. With more than eight kinds of operation, or of pair, it's one more time for each doubling, so 21 times for 10,000 kinds.
 - Findings are listed as unrealistic, then unknown, then realistic, and within each by the gap as an exact multiple of what's allowed. A trait with too few observations counts as having no gap, and an omission doesn't add to a gap.

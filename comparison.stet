@@ -420,7 +420,7 @@ fn compare_scales(scale: Scale, real: [Int], generated: [Int], options: Options)
   real_values = scale.measure_beside(real, generated.size)
   generated_values = scale.measure_beside(generated, real.size)
   shift = generated_values.shift_from(real_values)
-  is_easier = leans_lower(shift, allowed) or (scale.is_of_keys and is_widest_below(shift, allowed))
+  is_easier = scale.is_easier(shift, allowed)
   along = largest(if is_easier { shift.lower } else { shift.higher })
   against = largest(if is_easier { shift.higher } else { shift.lower })
   example = scale.example(along.value, real_values, generated_values, options)
@@ -438,6 +438,14 @@ fn compare_scales(scale: Scale, real: [Int], generated: [Int], options: Options)
 
   verdict = verdict_of(evidence, if is_easier { :too_easy } else { :too_hard }, options)
   Finding { kind: scale.kind, verdict, observations, evidence }
+}
+
+// If only one direction is off by more than is allowed, the trait leans that way.
+fn Scale.is_easier(self, shift: Shift, allowed: Percent) -> Bool {
+  is_too_easy = largest(shift.lower).share > allowed
+  is_too_hard = largest(shift.higher).share > allowed
+  if is_too_easy != is_too_hard { return is_too_easy }
+  leans_lower(shift, allowed) or (@is_of_keys and is_widest_below(shift, allowed))
 }
 
 // Traffic can be off in both directions, as a steady rate is above the real lulls and below the

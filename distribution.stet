@@ -1,5 +1,7 @@
 // Counts observations that have an order, such as sizes.
 
+part proofs/distribution
+
 import ./percent { Percent, percent }
 
 // Says that `running` observations are at most `value`.
@@ -89,7 +91,7 @@ pub data Surplus { share: Percent, value: Int }
 
 // Returns the first of the largest surpluses, or a surplus of 0 if there are none.
 pub fn largest(surpluses: [Surplus]) -> Surplus {
-  claim if surpluses.is_empty() { result.share == 0 }
+  claim if surpluses.is_empty() { result.share == 0 } else { surpluses.has(result) }
 
   surpluses.max_by(surplus => surplus.share) else Surplus { share: 0, value: 0 }
 }
@@ -103,26 +105,53 @@ pub fn Shift.gap(self) -> Percent { max(largest(@lower).share, largest(@higher).
 // It only visits self's steps, so call it on the smaller distribution.
 internal fn Distribution.shift_from(self, other: Distribution) -> Shift {
   claim if identical(self, other) { result.gap() == 0 }
+  claim every surplus in result.lower { has_surplus(self, other, surplus) }
+  claim every surplus in result.higher { has_surplus(other, self, surplus) }
 
   var lower = List<Surplus>(), higher = List<Surplus>()
   for step in @steps {
+    invariant every surplus in lower { has_surplus(self, other, surplus) }
+
     covered = other.at_most(with_slack(step.value))
     share = lead(step.running, @total, covered, other.total)
+    prove other.at_most(step.value) <= covered
+    prove @at_most(step.value) >= step.running
+    proof shares_rise(step.running, running_at(@steps, step.value), @total)
+    proof shares_rise(running_at(other.steps, step.value), covered, other.total)
     if share > 0 { lower.push(Surplus { share, value: step.value }) }
   }
 
   // The other's lead is largest just before one of self's steps, or after the last of them.
   for at in 0..@steps.size + 1 {
+    invariant every surplus in higher { has_surplus(other, self, surplus) }
+
     count = other.steps.partition_point(
       step => at == @steps.size or with_slack(step.value) < @steps[at].value
     )
     last = other.steps.get(count - 1) else continue
     prove if identical(self, other) { count <= at and last.running <= @in_first_steps(at) }
     share = lead(last.running, other.total, @in_first_steps(at), @total)
+    prove other.at_most(last.value) >= last.running
+    prove @at_most(last.value) <= @in_first_steps(at)
+    proof shares_rise(last.running, running_at(other.steps, last.value), other.total)
+    proof shares_rise(running_at(@steps, last.value), @in_first_steps(at), @total)
     if share > 0 { higher.push(Surplus { share, value: last.value }) }
   }
 
   Shift { lower, higher }
+}
+
+// Whether the first one's share under the value is above the second's by at least the surplus.
+pub spec fn has_surplus(first: Distribution, second: Distribution, surplus: Surplus) -> Bool {
+  surplus.share > 0
+    and hundredths(running_at(first.steps, surplus.value), first.total)
+        - hundredths(running_at(second.steps, surplus.value), second.total)
+      >= surplus.share.units
+}
+
+// A fraction in hundredths of a percent, rounded down.
+spec fn hundredths(part: Int, whole: Int) -> Int {
+  if whole > 0 { part * 10_000 / whole } else { 0 }
 }
 
 // Values within a tenth count as the same. Without that, payloads of 1,000 and of 1,001 bytes would
@@ -132,11 +161,18 @@ pub fn with_slack(value: Int) -> Int { value + value.abs() / 10 }
 // How much larger the first fraction is than the second, or 0 if it isn't.
 fn lead(part: Int, whole: Int, other_part: Int, other_whole: Int) -> Percent {
   claim if whole == other_whole >= 0 and part <= other_part { result == 0 }
+  claim if result > 0 and other_part >= 0 and whole >= 0 and other_whole >= 0 {
+    hundredths(part, whole) - hundredths(other_part, other_whole) >= result.units
+  } by {
+    rounding_keeps_a_lead(part, whole, other_part, other_whole, result.units)
+  }
 
   surplus = i128(part) * other_whole - i128(other_part) * whole
   if surplus <= 0 { 0 } else { percent(surplus, i128(whole) * other_whole) }
 }
 
 internal fn Distribution.share_at_most(self, value: Int) -> Percent {
+  claim result.units == hundredths(running_at(@steps, value), @total)
+
   percent(@at_most(value), @total)
 }

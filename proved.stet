@@ -242,6 +242,12 @@ pub proof fn no_finding_points_the_wrong_way(real: [Event], generated: [Event], 
       if finding.kind is :popularity | :repetition | :bursts | :sizes { leans_as_shown(finding) }
     }
   }
+
+  if compare(real, generated, options) returns _ {
+    prove every finding in unmarked(real, generated, options) {
+      if finding.kind is :popularity | :repetition | :bursts | :sizes { leans_as_shown(finding) }
+    }
+  }
 }
 
 pub proof fn a_recording_matches_itself(events: [Event], options: Options) {

@@ -85,6 +85,8 @@ data Excess { uses: Int, requests: F64 }
 
 // A request is in the excess if the stretch also holds the one that's `uses` before it.
 fn Stretch.excess(self, places: [Int], uses: Int) -> Excess {
+  claim result.uses == uses
+
   var requests = 0.0
   for at in uses..places.size { requests += @weight(places[at] - places[at - uses]) }
   Excess { uses, requests }

@@ -159,8 +159,9 @@ pub spec fn is_match(finding: Finding) -> Bool {
   }
 }
 
-// This is for the traits on a scale, where a test is easier if it has more under some value. Without
-// an omission, an unrealistic one has an example that's off by more than is allowed, the way it leans.
+// This is for the traits on a scale, where a test is easier if it has more under some value.
+// Without an omission, an unrealistic one has an example that's off by more than is allowed, the
+// way it leans.
 pub spec fn leans_as_shown(finding: Finding) -> Bool {
   evidence = finding.evidence else return true
   :unrealistic(lean) = finding.verdict else return true

@@ -372,8 +372,13 @@ fn measure_scale(kind: Trait, real: [Text], generated: [Text], options: Options)
 
   (variation, allowed) = tolerance(slice_gaps, options)
   is_unrealistic = max(easier, harder) > allowed
-  is_easier = (is_of_keys and is_unrealistic and easier > harder)
-    or (is_easier_at_top(real_values, generated_values, allowed) else (easier > harder))
+  is_easier = if is_unrealistic and min(easier, harder) <= allowed {
+    easier > harder
+  } else {
+    (is_of_keys and is_unrealistic and easier > harder)
+      or (is_easier_at_top(real_values, generated_values, allowed) else (easier > harder))
+  }
+
   easy_example = example_at(kind, easier_at, real_values, generated_values, options)
   hard_example = example_at(kind, harder_at, real_values, generated_values, options)
   (example, opposite, opposite_gap) = if is_easier {
