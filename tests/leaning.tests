@@ -56,3 +56,29 @@ test "sizes lean the only way in which they're too far off, and the top decides 
     expect verdict == :realistic
   }
 }
+
+fn with_sizes(duration: Size, size_at: fn(Int) -> Size) -> List<Event> {
+  hundred_a_second(duration, (at, event) => Event { ..event, size: size_at(at) })
+}
+
+test "leaving out the largest sizes has an example that's too easy, and the rest after a but" {
+  real = with_sizes(240, at => if at % 100 == 0 { 100_000 } else { 1000 })
+  report = compare(real, with_sizes(240, _ => 5000))
+  expect flaws(report) == only([:sizes], :unrealistic(:too_easy))
+  expect report.finding(:sizes).evidence?.gap == 99
+  expect reasons(report, :sizes) == [
+    "requests with a size of up to 5,000 are 100.00% of generated, 99.00% of real",
+    "but requests with a size of up to 1,000 are 0.00% of generated, 99.00% of real",
+    "sizes above 5,000 are never generated",
+  ]
+}
+
+test "it has no example if they're too rare to show" {
+  real = with_sizes(1200, at => if at % 12_000 == 0 { 100_000 } else { 1000 })
+  report = compare(real, with_sizes(1200, _ => 5000))
+  expect flaws(report) == only([:sizes], :unrealistic(:too_easy))
+  expect reasons(report, :sizes) == [
+    "but requests with a size of up to 1,000 are 0.00% of generated, 99.99% of real",
+    "sizes above 5,000 are never generated",
+  ]
+}
