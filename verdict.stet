@@ -159,14 +159,22 @@ pub spec fn is_match(finding: Finding) -> Bool {
   }
 }
 
-// This is for the traits on a scale, where a test is easier if it has more under some value.
-// Without an omission, an unrealistic one has an example that's off by more than is allowed, the
-// way it leans.
+// This is for the traits on a scale, where a test is easier if it has more under some value. An
+// unrealistic one's example is off the way that it leans, and its opposite is off the other way. So
+// a gap that's too large always shows in one of them, and without an omission it's in the example.
 pub spec fn leans_as_shown(finding: Finding) -> Bool {
   evidence = finding.evidence else return true
   :unrealistic(lean) = finding.verdict else return true
-  if evidence.omission is not none { return true }
-  evidence.example is some(example) and is_off_by(example, lean, evidence.allowed)
+  other: Lean = if lean is :too_easy { :too_hard } else { :too_easy }
+  is_shown = evidence.example is some(shown) and is_off_by(shown, lean, evidence.allowed)
+  (if evidence.example is some(example) { is_off_by(example, lean, 0) })
+    and (if evidence.opposite is some(opposite) { is_off_by(opposite, other, evidence.allowed) })
+    and if evidence.omission is none {
+      is_shown
+    } else {
+      lean is :too_easy
+        and (evidence.gap <= evidence.allowed or is_shown or evidence.opposite is not none)
+    }
 }
 
 // Whether the example is off that way, by more than the margin.

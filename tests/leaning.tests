@@ -82,3 +82,14 @@ test "it has no example if they're too rare to show" {
     "sizes above 5,000 are never generated",
   ]
 }
+
+test "missing the real peaks has an easy example, whatever their height and the steady load" {
+  (usual, load) = (each(8, 10), each(8, 10))
+  real = in_seconds(seconds(2400), usual) + in_seconds(seconds(10, step: 240), each(4, 400))
+  finding = compare(real, in_seconds(seconds(2400), load)).finding(:bursts)
+  evidence = finding.evidence else panic("there are enough busy intervals")
+  expect finding.verdict == :unrealistic(:too_easy) and evidence.omission is not none
+  expect evidence.example is some(example) and example.generated > example.real
+  expect evidence.opposite.map(but => but.generated < but.real)
+    == if load > usual { true } else { none }
+}
