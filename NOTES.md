@@ -25,6 +25,7 @@
 18. In popularity and repetition, every request of the longer side counts equally, whichever side that is. None counts less for being near the start or the end.
 19. A faithful generator is flagged no more often than README.md says.
 20. Without an omission, an unrealistic trait never leans a way in which it's within what's allowed.
+21. An example never contradicts its verdict.
 
 ## Other rules
 - Events at the same time happened in the order given.
@@ -42,7 +43,7 @@
 - Examples are of that average stretch too. So ten keys that are hot for only a part of a piece can show as its top six.
 - Ranks, reuse distances, loads and sizes that are within a tenth of each other count as the same.
 - If the widest difference in only one direction is more than is allowed, the trait leans that way. If both are, the highest difference on the scale that's over half of what's allowed decides. So a steady load is too easy in bursts, though it's above the real lulls. Popularity or repetition is then also too easy if its widest difference on the easy side is larger than its widest on the hard side.
-- The example follows the lean. The report also gives the widest difference in the other direction (`opposite`), if that's more than is allowed.
+- The example follows the lean, so with an omission in sizes or bursts it's from the easy side, or absent if that has no difference to show. The report also gives the widest difference in the other direction (`opposite`), if that's more than is allowed.
 - Real traffic has something regularly if it's in more than half of the slices, and should come up ten times in a stretch as long as the shorter side. With more than eight kinds of operation, or of pair, it's one more time for each doubling, so 21 times for 10,000 kinds.
 - Findings are listed as unrealistic, then unknown, then realistic, and within each by the gap as an exact multiple of what's allowed. A trait with too few observations counts as having no gap, and an omission doesn't add to a gap.
 - On a tie, the whole traffic's findings come first, and then the operations', by the UTF-8 bytes of their names. Those of one operation, or of the whole traffic, go in the order: share or operation mix, session order, popularity, repetition, bursts, sizes, rate.

@@ -420,19 +420,19 @@ fn compare_scales(scale: Scale, real: [Int], generated: [Int], options: Options)
   real_values = scale.measure_beside(real, generated.size)
   generated_values = scale.measure_beside(generated, real.size)
   shift = generated_values.shift_from(real_values)
-  is_easier = scale.is_easier(shift, allowed)
+  omission = scale.omission(real, generated, options)
+  is_easier = omission is not none or scale.is_easier(shift, allowed)
   along = largest(if is_easier { shift.lower } else { shift.higher })
   against = largest(if is_easier { shift.higher } else { shift.lower })
   example = scale.example(along.value, real_values, generated_values, options)
   opposite = scale.example(against.value, real_values, generated_values, options)
 
-  gap = shift.gap()
   evidence = Evidence {
-    gap,
+    gap: shift.gap(),
     variation,
     allowed,
-    example: if gap == 0 { none } else { example },
-    omission: scale.omission(real, generated, options),
+    example: if along.share == 0 { none } else { example },
+    omission,
     opposite: if against.share > allowed { opposite } else { none },
   }
 

@@ -75,7 +75,7 @@ pub data Evidence {
   variation: Percent,
   // The largest gap that this variation explains.
   allowed: Percent,
-  // Where the two sides differ most in the direction that the trait leans, if there's a gap.
+  // Where the two sides differ most in the direction that the trait leans, if they do at all.
   example: Example?,
   // Names something that real traffic does regularly and the generated traffic never does.
   omission: Text? = none,

@@ -372,7 +372,10 @@ fn measure_scale(kind: Trait, real: [Text], generated: [Text], options: Options)
 
   (variation, allowed) = tolerance(slice_gaps, options)
   is_unrealistic = max(easier, harder) > allowed
-  is_easier = if is_unrealistic and min(easier, harder) <= allowed {
+  omission = if is_of_keys { none } else { omitted_top(kind, real, generated, options) }
+  is_easier = if omission is not none {
+    true
+  } else if is_unrealistic and min(easier, harder) <= allowed {
     easier > harder
   } else {
     (is_of_keys and is_unrealistic and easier > harder)
@@ -392,8 +395,8 @@ fn measure_scale(kind: Trait, real: [Text], generated: [Text], options: Options)
     gap,
     variation,
     allowed,
-    example: if gap > 0 { example } else { none },
-    omission: if is_of_keys { none } else { omitted_top(kind, real, generated, options) },
+    example: if gap == 0 or (omission is not none and easier == 0) { none } else { example },
+    omission,
     opposite: if opposite_gap > allowed { opposite } else { none },
   }
 
