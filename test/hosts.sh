@@ -7,6 +7,7 @@ trap 'rm -rf "$folder"' EXIT
 stet build --lib python -o "$folder"
 python3 -m zipfile -e "$folder"/*.whl "$folder/site"
 PYTHONPATH="$folder/site" python3 - <<'PYTHON'
+import time
 from datetime import datetime, timedelta, timezone
 from stet_realism import Event, InvalidArgument, Lean, Options, Trait, Verdict, compare, profile
 
@@ -51,4 +52,15 @@ except InvalidArgument:
     pass
 else:
     raise AssertionError("one slice has no variation, so it should be refused")
+
+names = ["pay"] + [f"operation {i}" for i in range(999)]
+events = [Event(start + timedelta(milliseconds=10 * i), "user", names[i % 1000], "record", 1000) for i in range(300_000)]
+report = compare(events, events, Options(operations=names))
+asked = [(name, kind) for name in names for kind in Trait if kind != Trait.rate]
+
+began = time.monotonic()
+found = [report.finding_of(name, kind) for name, kind in asked]
+took = time.monotonic() - began
+assert len(found) == 6000 and [(each.operation, each.kind) for each in found] == asked
+assert took < 5, f"reading the findings took {took:.0f} s"
 PYTHON
