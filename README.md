@@ -51,12 +51,23 @@ popularity:     requests for the top 10 keys are 100.00% of generated, 28.07% of
 | `compare(real, generated, options)` | A `Report`, whose `findings` are ranked with the most unrealistic first. The options can be left out. |
 | `report.passes()` | Whether every finding is realistic or accepted. One with too few observations never passes. |
 | `report.finding(:bursts)` | One trait's verdict, counts of observations and evidence, for the whole traffic. |
-| `report.finding_of("pay", :bursts)` | The same for a named operation, or none if the report has no such finding. |
+| `report.finding_of("pay", :bursts)` | The same for a named operation, or none if the report has no such finding. A script that reads many should [index them](#from-a-script). |
 | `profile(events)` | One recording's exact counts. For example, `.repetition.at_most(99)` is the hits of an LRU cache of 100 keys. |
 
-Events can be in any order, but those at the same time are taken in the order given. So reverse a newest-first log with tied times first, or its tied requests are read backward. The two sides needn't share a length, dates, keys or sessions, but an operation needs the same name in both. `stet build --lib python -o dist/python` builds it for Python, which test/hosts.sh shows in use.
+Events can be in any order, but those at the same time are taken in the order given. So reverse a newest-first log with tied times first, or its tied requests are read backward. The two sides needn't share a length, dates, keys or sessions, but an operation needs the same name in both.
 
 It all happens in memory. Comparing a million events with another million takes under a second, or about three if no operation, key or size ever repeats. Idle time costs nothing, even years of it. Naming all of a thousand operations in those events takes about four seconds.
+
+## From a script
+`stet build --lib python -o dist/python` builds it for Python, which test/hosts.sh shows in use.
+
+**Outside Stet, each call of a report's method copies the whole report.** With a thousand named operations, one call of `finding_of`, `finding` or `passes` takes about 8 ms from Python, so looking up all 6,000 findings that way takes most of a minute. Twice the names take four times as long. To read many findings, index them once, which takes about a millisecond:
+
+```python
+findings = {(each.operation, each.kind): each for each in report.findings}
+print(findings["pay", Trait.popularity].verdict)
+print(findings[None, Trait.bursts].verdict)  # The whole traffic's has no operation.
+```
 
 ## Judging an operation on its own
 Browsing can drown out the few requests that lock rows and fall over. Name those operations, exactly as the events do:

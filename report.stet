@@ -91,7 +91,8 @@ export fn Report.finding(self, kind: Trait) -> Finding {
 }
 
 // Returns an operation's finding for a trait, or none if the report doesn't have one. Its share
-// is its finding for `operation_mix`.
+// is its finding for `operation_mix`. From another language each call copies the whole report, so
+// to read many findings, index `findings` by their `operation` and `kind` instead.
 export fn Report.finding_of(self, operation: Str, kind: Trait) -> Finding? {
   claim (result is none)
     == every finding in @findings { finding.kind != kind or finding.operation != operation }

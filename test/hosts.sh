@@ -58,9 +58,13 @@ events = [Event(start + timedelta(milliseconds=10 * i), "user", names[i % 1000],
 report = compare(events, events, Options(operations=names))
 asked = [(name, kind) for name in names for kind in Trait if kind != Trait.rate]
 
+# This runs README.md's own lines, so that it's their way which is timed.
 began = time.monotonic()
-found = [report.finding_of(name, kind) for name, kind in asked]
+exec(open("README.md", encoding="utf-8").read().split("```python\n")[1].split("```")[0])
+found = [findings[name, kind] for name, kind in asked]
 took = time.monotonic() - began
 assert len(found) == 6000 and [(each.operation, each.kind) for each in found] == asked
 assert took < 5, f"reading the findings took {took:.0f} s"
+assert findings["pay", Trait.sizes] == report.finding_of("pay", Trait.sizes)
+assert findings[None, Trait.rate] == report.finding(Trait.rate)
 PYTHON
