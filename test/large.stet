@@ -62,6 +62,10 @@ fn main() {
     panic("it should pass")
   }
 
+  if not timed("a faithful one that's shorter", real, shop.traffic(2, length * 3 / 5)).passes() {
+    panic("it should pass")
+  }
+
   idle = timed("centuries of idle time", spaced(real, 1h), spaced(real, 24h))
   if idle.finding(:rate).verdict != :unrealistic(:too_easy) { panic("it should be too easy") }
 
