@@ -1,7 +1,6 @@
 # Notes
 
 ## Open questions
-- **Should accepting a trait also excuse too few observations of it?** The ticket says that an accepted trait's findings don't fail the report, and doesn't mention these. SPEC.md and rule 4 say that they can't pass, so for now such a finding isn't accepted, and still fails the report. Otherwise an empty test or a misspelled operation could pass. The cost is that accepting bursts and the rate doesn't help a test with under 30 busy seconds, which needs a lower `min_observations` or a shorter `burst_interval`.
 - **Is session order too easy if a test has lost its sessions, but by no more than is allowed?** That takes an allowed gap of 50% or more. If the pairs that are left differ by more still, it's called "different" for now, since rule 20 says that a trait never leans a way in which it's within what's allowed. It fails either way, and the text gives both figures.
 
 ## Rules that must always hold
@@ -16,7 +15,7 @@
 9. Idle time costs no time or memory.
 10. Other traffic can't hide a named operation's flaws: its popularity, repetition, bursts and sizes are exactly those of its requests alone.
 11. Naming operations changes none of the whole traffic's seven findings, so it never turns a failing report into a pass.
-12. Rules 1 to 7 hold of a named operation's findings too.
+12. Rules 1 to 7, 18, 20 and 21 hold of a named operation's findings too.
 13. Accepting a trait changes no verdict, evidence or rank.
 14. A report never passes with a finding that isn't realistic in a trait that isn't accepted.
 15. Accepting more traits never turns a pass into a failure.

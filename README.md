@@ -176,10 +176,15 @@ NOTES.md has the finer rules.
 ## What a pass doesn't show
 - **Anything about an accepted trait.** It can be off by any amount, in either direction. If you accept the rate to run at twice the real one, a test at a tenth of it passes too, so read that finding yourself.
 - **Idle time before the first request or after the last.** The events don't show it, so a generator that stalls for good is judged on the part that it ran.
+- **The real rate, if the recording has a stray event.** One stray early or late real event lowers the real rate and widens what's allowed, so a much slower test can pass. Trim the recording first.
+- **Spikes that are further apart than the test is long.** A flat test can pass if it's shorter than the time between real spikes.
 - **Reuse of keys over a longer run than the shorter side.** A short test says nothing about a long one, and a long test can pass by replaying the same keys. A side that's at least twice as long as the other is cut into pieces, and a repeat from one piece to the next isn't seen.
 - **How long a burst lasts.** Thirty busy seconds in a row count the same as thirty apart, so compare again with a longer `burst_interval`. Do that too for brief spikes on a timer, which an interval's edge can cut in two and so cause a false alarm.
 - **That every session was kept.** A test with anything over half of the real pairs per request has no gap for those that it lost.
-- **Rare requests.** A difference in up to 2% of the traffic passes, however costly those requests are, unless they're left out altogether or you name their operation. The same goes for 2% of a named operation's own requests.
+- **Rare requests.** A difference in up to 2% of the traffic passes, however costly those requests are, unless you name their operation, or real traffic has them regularly and they're left out altogether. The same goes for 2% of a named operation's own requests.
+- **That every operation is there.** An unnamed operation can be left out if it's in only half of the slices, or if it's rare and the test is short. Name it to be sure.
+- **When a named operation runs.** It has no rate of its own, so it can be crammed into a part of the test.
+- **How many very large requests there are.** If they're rare, one very large request can stand in for all of them.
 - **Other operations' uses of a named operation's keys.** Its repetition doesn't see them, so a payment for a product that was just viewed counts the same as one for a product that nobody has touched.
 - **A gap that an incident excuses.** The worst slice in eight is left out of the variation, but an incident that reaches into two slices can still widen what's allowed. Compare with a part of the recording that has none.
 
@@ -221,8 +226,9 @@ These rules hold for every call of `profile` or `compare` that returns, whatever
 - Accepting more traits never turns a pass into a failure.
 
 ## What's only tested
-- Every part of every finding is compared with a slow, plain model, on random traffic, options, named operations and accepted traits: the gap, the variation, what's allowed, the examples, the rates, the shares, the omission, the verdict, which way it's off and whether it's accepted. The model is tests/plain.tests. Its recordings have up to 200 events, and longer ones are tried with generators that have known flaws.
+- Every part of every finding is compared with a slow, plain model, on random traffic, options, named operations and accepted traits: the gap, the variation, what's allowed, the examples, the rates, the shares, the lost sessions, the omission, the verdict, which way it's off and whether it's accepted. The model is tests/plain.tests. Its recordings have up to 200 events, and longer ones are tried with generators that have known flaws.
 - Which way a trait is off, and that the report shows both directions, are tested on sizes that are built from a known answer. Which way popularity and repetition are off is tested on drawn cycles of hot and fresh keys. That chance alone omits nothing is tested with up to 30,000 kinds of item.
+- That hot or replayed keys count no less at the start or the end of the longer side is tested on drawn lengths and places. So is that going round the same keys for longer makes no gap.
 - The report's text is only tested, including its "(accepted)" mark and that no name in it can control the terminal. So is `percentile`, and that moving the dates, or reordering or repeating the named operations, changes no report.
 - The rest of a profile is compared with plain counts: its events, sessions, keys, operations, popularity, bursts and sizes. Its duration is tested on examples.
 - That no call panics is tested on generated events and options, and on a million events a side, with and without centuries of idle time, and with a thousand named operations. Indexes and arithmetic are checked at run time, and so are the limits on options.
