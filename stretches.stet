@@ -62,18 +62,21 @@ fn Stretch.popularity(self, keys: [Int]) -> Distribution {
   var places = Map<Int, List<Int>>()
   for at, key in keys { places.get_or_insert(key, []).push(at) }
 
-  // At index n, this is how many keys a stretch uses more than n times.
-  var keys_beyond = List.filled(keys.size, 0.0)
+  // At index n, these are how many keys a stretch uses more than n times, and how many the piece
+  // does.
+  var keys_beyond = List.filled(keys.size, 0.0), in_piece = List.filled(keys.size, 0)
   for _, own in places {
     @add_key(edit keys_beyond, own, @excess(own, 0), @excess(own, own.size))
+    for uses in 0..own.size { in_piece[uses] += 1 }
   }
 
   // If 2.5 keys have an nth use, then ranks 1 and 2 have one each, and rank 3 has half of one.
+  // Chance can make that more keys than the piece has, and the last of its own then takes the rest.
   var by_rank = Map<Int, Int>()
-  for amount in keys_beyond {
+  for uses, amount in keys_beyond {
     count = parts(amount)
     for above in 0..count.ceil_div(whole) {
-      by_rank.get_or_insert(above + 1, 0) += min(count - above * whole, whole)
+      by_rank.get_or_insert(min(above + 1, in_piece[uses]), 0) += min(count - above * whole, whole)
     }
   }
 

@@ -18,7 +18,9 @@ fn exact_top_shares(keys: [Int], length: Int) -> List<F64> {
   List.filled_by(10, top => {
     var requests = 0.0
     for uses in 0..keys.size {
-      requests += min(excesses[uses] - excesses[uses + 1], F64(top))
+      keys_with = excesses[uses] - excesses[uses + 1]
+      has_all = places.count(own => own.size > uses) <= top
+      requests += if has_all { keys_with } else { min(keys_with, F64(top)) }
     }
 
     requests / F64(length)

@@ -1,5 +1,6 @@
 // Tries sides of different lengths, where the longer one has hot keys for a part of its run.
 
+import random
 import realism { Event, Options, Percent, Report, Trait, compare }
 import ./paced { hundred_a_second }
 import ./reading { flaws, only }
@@ -91,4 +92,13 @@ type Keys = Int where 1 <= it <= 1200
 test "going round the same keys for longer makes no gap" (longer: Longer, keys: Keys) {
   long = with_keys(longer, at => "{at % keys}")
   expect gap_between(long[..shorter], long, each(of_keys)) == 0
+}
+
+test "ten hot keys in a random order are the top ten, and no more" (longer: Longer, seed: Int) {
+  var rng = random.new(seed)
+  hot_in_four = each(3, 4)
+  long = with_keys(longer, at => if at % 4 < hot_in_four { "hot {rng.below(10)}" } else { "{at}" })
+  example = compare(with_keys(shorter, at => "{at}"), long).finding(:popularity).evidence?.example
+  expect example?.what == "requests for the top 10 keys"
+  if hot_in_four == 4 { expect example?.generated == 100 }
 }

@@ -295,10 +295,19 @@ fn ranks_in_a_stretch(keys: [Text], length: Int) -> Amounts {
     }
   }
 
-  keys_with = List.filled_by(keys.size, fewer => in_parts(runs[fewer + 1] - runs[fewer + 2]))
-  Map.of_pairs(List.filled_by(keys.size, above => {
-    (above + 1, keys_with.sum(count => (count - above * whole).clamp(0, whole)))
-  })).filter((_, amount) => amount > 0)
+  counts = Set.of(keys).keys().map(key => times_in(keys, key))
+  var found = Amounts()
+  for uses in 1..=keys.size {
+    var left = in_parts(runs[uses] - runs[uses + 1])
+    last_rank = counts.count(count => count >= uses)
+    for rank in 1..=last_rank {
+      taken = if rank == last_rank { left } else { min(left, whole) }
+      if taken > 0 { found[rank] = (found.get(rank) else 0) + taken }
+      left -= taken
+    }
+  }
+
+  found
 }
 
 fn amounts_beside(kind: Trait, items: [Text], other: [Text]) -> Amounts {
