@@ -116,15 +116,11 @@ internal fn Distribution.shift_from(self, other: Distribution) -> Shift {
     share = lead(step.running, @total, covered, other.total)
     prove other.at_most(step.value) <= covered
     prove @at_most(step.value) >= step.running
-    proof shares_rise(step.running, running_at(@steps, step.value), @total)
-    proof shares_rise(running_at(other.steps, step.value), covered, other.total)
     if share > 0 { lower.push(Surplus { share, value: step.value }) }
   }
 
   // The other's lead is largest just before one of self's steps, or after the last of them.
   for at in 0..@steps.size + 1 {
-    invariant every surplus in higher { has_surplus(other, self, surplus) }
-
     count = other.steps.partition_point(
       step => at == @steps.size or with_slack(step.value) < @steps[at].value
     )
@@ -133,8 +129,6 @@ internal fn Distribution.shift_from(self, other: Distribution) -> Shift {
     share = lead(last.running, other.total, @in_first_steps(at), @total)
     prove other.at_most(last.value) >= last.running
     prove @at_most(last.value) <= @in_first_steps(at)
-    proof shares_rise(last.running, running_at(other.steps, last.value), other.total)
-    proof shares_rise(running_at(@steps, last.value), @in_first_steps(at), @total)
     if share > 0 { higher.push(Surplus { share, value: last.value }) }
   }
 

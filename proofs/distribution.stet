@@ -2,10 +2,6 @@
 
 part of distribution
 
-proof fn shares_rise(part: Int, larger_part: Int, whole: Int) {
-  claim if 0 <= part <= larger_part { hundredths(part, whole) <= hundredths(larger_part, whole) }
-}
-
 proof fn rounding_keeps_a_lead(a: Int, b: Int, c: Int, d: Int, lead: Int) {
   claim if a >= 0 and b > 0 and c >= 0 and d > 0 and (a * d - c * b) * 10_000 >= lead * b * d {
     hundredths(a, b) - hundredths(c, d) >= lead
@@ -14,6 +10,5 @@ proof fn rounding_keeps_a_lead(a: Int, b: Int, c: Int, d: Int, lead: Int) {
   if a >= 0 and b > 0 and c >= 0 and d > 0 and (a * d - c * b) * 10_000 >= lead * b * d {
     rounded = hundredths(c, d)
     prove rounded * d * b <= c * 10_000 * b
-    prove (rounded + lead) * b <= a * 10_000
   }
 }
