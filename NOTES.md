@@ -2,6 +2,7 @@
 
 ## Open questions
 - **Is session order too easy if a test has lost its sessions, but by no more than is allowed?** That takes an allowed gap of 50% or more. If the pairs that are left differ by more still, it's called "different" for now, since rule 20 says that a trait never leans a way in which it's within what's allowed. It fails either way, and the text gives both figures.
+- **Should a repeat count when it spans the cut between two pieces of the longer side?** That only arises from twice the shorter side's length up. For now it doesn't, though every request still counts once. Counting it would give a gap to a test that replays the recording several times with new keys, which has none.
 
 ## Rules that must always hold
 1. Consistently renaming keys or sessions changes no result.
