@@ -214,7 +214,7 @@ These rules hold for every call of `profile` or `compare` that returns, whatever
 - Unrealistic findings come first, then unknown ones, then realistic ones. Within each group, the gap that's the largest multiple of what's allowed comes first. On a tie, the whole traffic's come first, and then the operations', by name.
 - The first finding that isn't accepted, if there is one, is realistic exactly when the report passes.
 - An unrealistic rate or share is too easy if it's lower than the real one, and too hard if it's higher.
-- If popularity, repetition, bursts or sizes are unrealistic, the example's two figures differ the way that the verdict says, and a "but" line's differ the other way. Without an omission, there's always an example, and its figures differ by more than is allowed. Which way wins when both are that far off is only tested, and so is which way session order is off.
+- If popularity, repetition, bursts or sizes are unrealistic, the example's two figures differ the way that the verdict says, and those of `opposite`, which is the "but" line, differ the other way. Without an omission, there's always an example, and its figures differ by more than is allowed. Which way wins when both are that far off is only tested, and so is which way session order is off.
 
 **Named operations**
 - An operation's popularity, repetition, bursts and sizes are exactly the findings that its requests alone would get.
