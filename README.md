@@ -226,7 +226,7 @@ These rules hold for every call of `profile` or `compare` that returns, whatever
 - Accepting more traits never turns a pass into a failure.
 
 ## What's only tested
-- Every part of every finding is compared with a slow, plain model, on random traffic, options, named operations and accepted traits: the gap, the variation, what's allowed, the examples, the rates, the shares, the lost sessions, the omission, the verdict, which way it's off and whether it's accepted. The model is tests/plain.tests. Its recordings have up to 200 events, and longer ones are tried with generators that have known flaws.
+- Every part of every finding is compared with a slow, plain model, on random traffic, options, named operations and accepted traits: the gap, the variation, what's allowed, the examples, the rates, the shares, the lost sessions, the omission, the verdict, which way it's off and whether it's accepted. The model is tests/helpers/plain.tests. Its recordings have up to 200 events, and longer ones are tried with generators that have known flaws.
 - Which way a trait is off, and that the report shows both directions, are tested on sizes that are built from a known answer. Which way popularity and repetition are off is tested on drawn cycles of hot and fresh keys. That chance alone omits nothing is tested with up to 30,000 kinds of item.
 - That hot or replayed keys count no less at the start or the end of the longer side is tested on drawn lengths and places. So is that going round the same keys for longer makes no gap.
 - The report's text is only tested, including its "(accepted)" mark and that no name in it can control the terminal. So is `percentile`, and that moving the dates, or reordering or repeating the named operations, changes no report.

@@ -1,7 +1,7 @@
 // Tries load tests that differ from the real traffic on purpose.
 
 import realism { Event, Finding, Options, Report, Trait, Verdict, compare }
-import ./payments { paying_one_in, usual, with_payments }
+import ./helpers/payments { paying_one_in, usual, with_payments }
 
 // Moves each session from its own second to the one given.
 fn moved(events: [Event], second_of: fn(Int) -> Int) -> List<Event> {

@@ -2,7 +2,7 @@
 
 import random
 import realism { Event, Hundredths, Options, Trait, Verdict, compare }
-import ./plain
+import ./helpers/plain
 
 // Favors small numbers, as real traffic favors a few keys and operations.
 fn skewed(edit rng: random.Rng, limit: Int) -> Int { rng.below(1 + rng.below(limit)) }

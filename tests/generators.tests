@@ -3,14 +3,14 @@
 import random
 import realism { Event, Options, Report, Verdict, compare }
 import ../demo/shop
-import ./reading { flaws, only }
+import ./helpers/reading { flaws, only }
+import ./helpers/traffic { changed, with_operations }
 
 const length = 24_000
 
 // Compares the shop with another run of it, in which each event has been changed.
 fn with_flaw(change: fn(Int, Event) -> Event) -> Report {
-  other = shop.traffic(2, length)
-  compare(shop.traffic(1, length), List.filled_by(length, at => change(at, other[at])))
+  compare(shop.traffic(1, length), changed(shop.traffic(2, length), change))
 }
 
 test "another run of the same shop passes, whether it's shorter or longer" {
@@ -95,12 +95,10 @@ test "the right operations in a random order are unrealistic" {
   expect flaws(report) == only([:session_order], :unrealistic(:different))
 }
 
-// Makes a stretch of 100 events for each number, in which that many are writes.
+// Makes 100 events for each number, in which that many are writes.
 fn with_writes(counts: [Int]) -> List<Event> {
-  events = shop.traffic(1, counts.size * 100)
-  List.filled_by(events.size, at => Event {
-    ..events[at],
-    operation: if at % 100 < counts[at / 100] { "write" } else { "read" },
+  with_operations(shop.traffic(1, counts.size * 100), at => {
+    if at % 100 < counts[at / 100] { "write" } else { "read" }
   })
 }
 
@@ -120,8 +118,10 @@ test "one incident in the real recording doesn't excuse a gap" {
 // Makes this many requests in each second.
 fn with_loads(loads: [Int]) -> List<Event> {
   seconds = List.filled_by(loads.size, at => List.filled(loads[at], at)).flat_map(each => each)
-  events = shop.traffic(1, seconds.size)
-  List.filled_by(seconds.size, at => Event { ..events[at], time: Moment.from_seconds(seconds[at]) })
+  changed(shop.traffic(1, seconds.size), (at, event) => Event {
+    ..event,
+    time: Moment.from_seconds(seconds[at]),
+  })
 }
 
 test "one spike doesn't excuse a gap, whether or not the slices divide the recording evenly" {
@@ -159,13 +159,13 @@ test "chance alone doesn't make a faithful generator unrealistic" {
 }
 
 // The shop's traffic, with each request's operation drawn evenly from this many.
-fn with_operations(count: Int, events: Size, seed: Int) -> List<Event> {
+fn spread_over(count: Int, events: Size, seed: Int) -> List<Event> {
   var rng = random.new(seed)
-  shop.traffic(seed, events).map(event => Event { ..event, operation: "call {rng.below(count)}" })
+  with_operations(shop.traffic(seed, events), _ => "call {rng.below(count)}")
 }
 
 test "a faithful generator of a hundred operations passes" {
-  expect compare(with_operations(100, 80_000, 1), with_operations(100, 80_000, 2))
+  expect compare(spread_over(100, 80_000, 1), spread_over(100, 80_000, 2))
       .finding(:session_order).verdict
     == :realistic
 }

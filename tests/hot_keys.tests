@@ -1,18 +1,13 @@
 // Tries load tests that send some of their requests to one hot key, and the rest to fresh ones.
 
 import realism { Distribution, Event, Example, Options, Trait, compare, profile }
-import ./paced { steady }
-import ./plain
+import ./helpers/traffic { steady, with_keys }
+import ./helpers/plain
 
-fn with_keys(key_at: fn(Int) -> Text) -> List<Event> {
-  events = steady()
-  List.filled_by(events.size, at => Event { ..events[at], key: key_at(at) })
-}
-
-fn twenty_keys() -> List<Event> { with_keys(at => "key {at % 20}") }
+fn twenty_keys() -> List<Event> { with_keys(steady(), at => "key {at % 20}") }
 
 fn hot_where(is_hot: fn(Int) -> Bool) -> List<Event> {
-  with_keys(at => if is_hot(at) { "hot" } else { "fresh {at}" })
+  with_keys(steady(), at => if is_hot(at) { "hot" } else { "fresh {at}" })
 }
 
 fn mostly_hot() -> List<Event> { hot_where(at => at % 4 < 3) }
@@ -53,7 +48,7 @@ type Choice = a | b | c | d | fresh
 type Cycle = [Choice; 8]
 
 fn cycled(cycle: Cycle) -> List<Event> {
-  with_keys(at => if cycle[at % 8] is :fresh { "fresh {at}" } else { "{cycle[at % 8]}" })
+  with_keys(steady(), at => if cycle[at % 8] is :fresh { "fresh {at}" } else { "{cycle[at % 8]}" })
     .first_items(256)
 }
 

@@ -2,22 +2,17 @@
 // its slices are all alike, and any difference is at least an eighth of its requests.
 
 import realism { Event, Options, Report, compare }
-import ./plain
+import ./helpers/plain
+import ./helpers/traffic { in_seconds, seconds, with_sizes }
 
 type Digits = Int where 0 <= it <= 5
 type Cycle = [Digits; 8]
 
-fn traffic(cycle: Cycle) -> List<Event> {
-  List.filled_by(256, at => Event {
-    time: Moment.from_seconds(at),
-    session: "user",
-    operation: "read",
-    key: "record",
-    size: Int(10).pow(cycle[at % 8]),
-  })
+fn cycled(cycle: Cycle) -> List<Event> {
+  with_sizes(in_seconds(seconds(256), 1), at => Int(10).pow(cycle[at % 8]))
 }
 
-fn compared(real: Cycle, generated: Cycle) -> Report { compare(traffic(real), traffic(generated)) }
+fn compared(real: Cycle, generated: Cycle) -> Report { compare(cycled(real), cycled(generated)) }
 
 fn largest_first(cycle: Cycle) -> List<Digits> { cycle.sorted().reversed() }
 
@@ -35,7 +30,7 @@ test "sizes that cross several times get the plain model's finding" (
   generated: Cycle,
 ) {
   expect compared(real, generated).finding(:sizes)
-    == plain.finding(:sizes, traffic(real), traffic(generated), Options {})
+    == plain.finding(:sizes, cycled(real), cycled(generated), Options {})
 }
 
 // The most by which the first side leads in its share of requests up to some size, in percent.

@@ -1,19 +1,19 @@
 // Tries load tests that are off in both directions, by more than is allowed in one or in both.
 
 import realism { Event, Report, Trait, compare }
-import ./paced { hundred_a_second, in_seconds, seconds }
-import ./reading { flaws, only, reasons }
+import ./helpers/traffic { hundred_a_second, in_seconds, seconds, with_sizes }
+import ./helpers/reading { flaws, only, reasons }
 
 // The first 30 requests of each second are large, but in the first 30 seconds `early` of them are.
-fn sized(duration: Size, early: Int, small: Size) -> List<Event> {
-  hundred_a_second(duration, (at, event) => Event {
-    ..event,
-    size: if at % 100 < if at < 3000 { early } else { 30 } { 100_000 } else { small },
+fn partly_large(duration: Size, early: Int, small: Size) -> List<Event> {
+  with_sizes(hundred_a_second(duration), at => {
+    large = if at < 3000 { early } else { 30 }
+    if at % 100 < large { 100_000 } else { small }
   })
 }
 
 test "far smaller payloads are too easy, though a few more are large" {
-  report = compare(sized(240, 32, 1000), sized(30, 32, 10))
+  report = compare(partly_large(240, 32, 1000), partly_large(30, 32, 10))
   expect flaws(report) == only([:sizes], :unrealistic(:too_easy))
   expect report.finding(:sizes).evidence?.gap == 68
   expect reasons(report, :sizes)
@@ -21,7 +21,7 @@ test "far smaller payloads are too easy, though a few more are large" {
 }
 
 test "far larger payloads are too hard, though a few less are large" {
-  report = compare(sized(240, 28, 1000), sized(30, 28, 10_000))
+  report = compare(partly_large(240, 28, 1000), partly_large(30, 28, 10_000))
   expect flaws(report) == only([:sizes], :unrealistic(:too_hard))
   expect report.finding(:sizes).evidence?.gap == 70.25
   expect reasons(report, :sizes)
@@ -39,9 +39,8 @@ test "a tenth of the load is too easy, though its first second is busier than an
 // In every 200 requests, `small` are small, `small_or_medium` aren't large, and the rest are. All
 // slices are alike, so 2% is allowed, which is four of them.
 fn in_three_sizes(small: Int, small_or_medium: Int) -> List<Event> {
-  hundred_a_second(16, (at, event) => Event {
-    ..event,
-    size: if at % 200 < small { 10 } else if at % 200 < small_or_medium { 1000 } else { 100_000 },
+  with_sizes(hundred_a_second(16), at => {
+    if at % 200 < small { 10 } else if at % 200 < small_or_medium { 1000 } else { 100_000 }
   })
 }
 
@@ -57,13 +56,9 @@ test "sizes lean the only way in which they're too far off, and the top decides 
   }
 }
 
-fn with_sizes(duration: Size, size_at: fn(Int) -> Size) -> List<Event> {
-  hundred_a_second(duration, (at, event) => Event { ..event, size: size_at(at) })
-}
-
 test "leaving out the largest sizes has an example that's too easy, and the rest after a but" {
-  real = with_sizes(240, at => if at % 100 == 0 { 100_000 } else { 1000 })
-  report = compare(real, with_sizes(240, _ => 5000))
+  real = with_sizes(hundred_a_second(240), at => if at % 100 == 0 { 100_000 } else { 1000 })
+  report = compare(real, with_sizes(hundred_a_second(240), _ => 5000))
   expect flaws(report) == only([:sizes], :unrealistic(:too_easy))
   expect report.finding(:sizes).evidence?.gap == 99
   expect reasons(report, :sizes) == [
@@ -74,8 +69,8 @@ test "leaving out the largest sizes has an example that's too easy, and the rest
 }
 
 test "it has no example if they're too rare to show" {
-  real = with_sizes(1200, at => if at % 12_000 == 0 { 100_000 } else { 1000 })
-  report = compare(real, with_sizes(1200, _ => 5000))
+  real = with_sizes(hundred_a_second(1200), at => if at % 12_000 == 0 { 100_000 } else { 1000 })
+  report = compare(real, with_sizes(hundred_a_second(1200), _ => 5000))
   expect flaws(report) == only([:sizes], :unrealistic(:too_easy))
   expect reasons(report, :sizes) == [
     "but requests with a size of up to 1,000 are 0.00% of generated, 99.99% of real",

@@ -2,8 +2,8 @@
 
 import random
 import realism { Event, Options, Percent, Report, Trait, compare }
-import ./paced { hundred_a_second }
-import ./reading { flaws, only }
+import ./helpers/traffic { hundred_a_second, with_keys }
+import ./helpers/reading { flaws, only }
 
 const of_keys: List<Trait> = [:popularity, :repetition]
 
@@ -11,9 +11,8 @@ fn fresh() -> List<Event> { with_hot_seconds(0, after: 0) }
 
 // 240 seconds of new keys, and this many more that go round ten others.
 fn with_hot_seconds(count: Size, after: Int) -> List<Event> {
-  hundred_a_second(240 + count, (at, event) => Event {
-    ..event,
-    key: if after <= at / 100 < after + count { "hot {at % 10}" } else { "fresh {at}" },
+  with_keys(hundred_a_second(240 + count), at => {
+    if after <= at / 100 < after + count { "hot {at % 10}" } else { "fresh {at}" }
   })
 }
 
@@ -38,9 +37,9 @@ const shorter = 1000
 type Longer = Int where shorter < it <= 4 * shorter
 type Tenths = Int where 0 <= it <= 10
 
-fn with_keys(count: Int, key_at: fn(Int) -> Text) -> List<Event> {
-  hundred_a_second(40, (at, event) => Event { ..event, key: key_at(at) }).first_items(count)
-}
+fn requests(count: Int) -> List<Event> { hundred_a_second(40).first_items(count) }
+
+fn short_with_new_keys() -> List<Event> { with_keys(requests(shorter), at => "{at}") }
 
 // The gap between the two, whichever is the real one.
 fn gap_between(short: [Event], long: [Event], kind: Trait) -> Percent {
@@ -55,8 +54,13 @@ test "hot keys count as their share of the longer side, wherever they are" (
 ) {
   hot = longer * length / 20
   start = (longer - hot) * each(0, place, 10) / 10
-  long = with_keys(longer, at => if start <= at < start + hot { "hot {at % 2}" } else { "{at}" })
-  found = gap_between(with_keys(shorter, at => "{at}"), long, each(of_keys))
+  long = with_keys(requests(longer), at => if start <= at < start + hot {
+    "hot {at % 2}"
+  } else {
+    "{at}"
+  })
+
+  found = gap_between(short_with_new_keys(), long, each(of_keys))
 
   // New keys have a thousandth of the shorter side each, and a hot key's first use is no repeat.
   expect 0 <= hot * 10_000 / longer - found.units <= 40
@@ -68,11 +72,13 @@ test "requests that are replayed count no less at the start or the end than anyw
   place: Tenths,
 ) {
   replayed = 1 + length * 45
-  short = with_keys(shorter, at => "{at}")
+  short = short_with_new_keys()
   gaps = [0, place, 10].map(tenths => {
     start = replayed + (longer - 2 * replayed) * tenths / 10
-    long =
-      with_keys(longer, at => "{if start <= at < start + replayed { at - replayed } else { at }}")
+    long = with_keys(
+      requests(longer),
+      at => "{if start <= at < start + replayed { at - replayed } else { at }}",
+    )
     report = compare(short, long)
     of_keys.map(kind => gap(report, kind))
   })
@@ -90,15 +96,20 @@ test "requests that are replayed count no less at the start or the end than anyw
 type Keys = Int where 1 <= it <= 1200
 
 test "going round the same keys for longer makes no gap" (longer: Longer, keys: Keys) {
-  long = with_keys(longer, at => "{at % keys}")
+  long = with_keys(requests(longer), at => "{at % keys}")
   expect gap_between(long[..shorter], long, each(of_keys)) == 0
 }
 
 test "ten hot keys in a random order are the top ten, and no more" (longer: Longer, seed: Int) {
   var rng = random.new(seed)
   hot_in_four = each(3, 4)
-  long = with_keys(longer, at => if at % 4 < hot_in_four { "hot {rng.below(10)}" } else { "{at}" })
-  example = compare(with_keys(shorter, at => "{at}"), long).finding(:popularity).evidence?.example
+  long = with_keys(requests(longer), at => if at % 4 < hot_in_four {
+    "hot {rng.below(10)}"
+  } else {
+    "{at}"
+  })
+
+  example = compare(short_with_new_keys(), long).finding(:popularity).evidence?.example
   expect example?.what == "requests for the top 10 keys"
   if hot_in_four == 4 { expect example?.generated == 100 }
 }

@@ -1,14 +1,14 @@
 // Tries load tests that give some of their requests a session of their own.
 
 import realism { Event, Options, compare }
-import ./paced { hundred_a_second }
-import ./reading { flaws, only, reasons }
+import ./helpers/traffic { changed, hundred_a_second }
+import ./helpers/reading { flaws, only, reasons }
 
 const script: List<Text> = ["login", "view", "add", "pay"]
 
 // 6,000 sessions run the script in turn. Each request of one that isn't kept has its own session.
 fn keeping(is_kept: fn(Int) -> Bool) -> List<Event> {
-  hundred_a_second(240, (at, event) => Event {
+  changed(hundred_a_second(240), (at, event) => Event {
     ..event,
     session: if is_kept(at / 4) { "user {at / 4}" } else { "lost {at}" },
     operation: script[at % 4],
@@ -74,7 +74,7 @@ data Request { session: Session, is_write: Bool }
 type Cycle = [Request; 8]
 
 fn cycled(cycle: Cycle, times: Size) -> List<Event> {
-  hundred_a_second(times * 2, (at, event) => {
+  changed(hundred_a_second(times * 2), (at, event) => {
     request = cycle[at % 8]
     Event {
       ..event,

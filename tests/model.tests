@@ -1,7 +1,7 @@
 // Checks the public functions on small, crowded recordings, against plain readings of SPEC.md.
 
 import realism { Event, Finding, Options, Pair, Trait, compare, profile }
-import ./plain
+import ./helpers/plain
 
 // With so few values, times often tie, and keys and sessions often repeat.
 type Few = Int where 0 <= it < 4

@@ -3,35 +3,7 @@
 import realism {
   Event, Finding, Observations, Options, Report, Share, Shares, Trait, Verdict, compare,
 }
-
-// Session n has 100 requests, all at second n. Views go round twenty keys in turn, and payments go
-// round ten others.
-fn shop(is_payment: fn(Int, Int) -> Bool) -> List<Event> {
-  var events = List<Event>(), payments = 0
-  for session in 0..240 {
-    for place in 0..100 {
-      is_pay = is_payment(session, place)
-      events.push(Event {
-        time: Moment.from_seconds(session),
-        session: "{session}",
-        operation: if is_pay { "pay" } else { "view" },
-        key: if is_pay { "order {payments % 10}" } else { "page {(events.size - payments) % 20}" },
-        size: 1000,
-      })
-
-      if is_pay { payments += 1 }
-    }
-  }
-
-  events
-}
-
-// Each session ends in a payment.
-pub fn usual() -> List<Event> { shop((_, place) => place == 99) }
-
-pub fn with_payments(change: fn(Event) -> Event) -> List<Event> {
-  usual().map(event => if event.operation == "pay" { change(event) } else { event })
-}
+import ./helpers/payments { paying_one_in, paying_where, usual, with_payments }
 
 fn naming(operations: List<Text>) -> Options { Options { operations } }
 
@@ -74,14 +46,14 @@ test "small payments are too easy" {
 }
 
 test "paying first in half of the sessions is a different order" {
-  report = judged(shop((session, place) => place == if session % 2 == 0 { 0 } else { 99 }))
+  report = judged(paying_where((session, place) => place == if session % 2 == 0 { 0 } else { 99 }))
   finding = of_pay(report, :session_order)
   expect finding.verdict == :unrealistic(:different) and finding.evidence?.gap == 50
   expect finding.observations == counts(240, 240) and realistic(report) == 12
 }
 
 test "paying eight times in one session of eight is too hard, and a different order" {
-  report = judged(shop((session, place) => session % 8 == 0 and place >= 92))
+  report = judged(paying_where((session, place) => session % 8 == 0 and place >= 92))
   expect share(report).evidence?.gap == 0
 
   bursts = of_pay(report, :bursts)
@@ -92,11 +64,6 @@ test "paying eight times in one session of eight is too hard, and a different or
   order = of_pay(report, :session_order)
   expect order.verdict == :unrealistic(:different) and order.evidence?.gap == 87.5
   expect order.observations == counts(240, 240)
-}
-
-// Only one session in this many has its payment.
-pub fn paying_one_in(step: Int) -> List<Event> {
-  shop((session, place) => place == 99 and session % step == 0)
 }
 
 test "a quarter of the payments is too easy, and the text has the counts" {
@@ -128,7 +95,7 @@ test "a single payment has a share, and too few observations for the rest" {
 
 // The 50th request is a payment too, in one session of this many.
 fn paying_twice_in(step: Int) -> List<Event> {
-  shop((session, place) => place == 99 or (place == 49 and session % step == 0))
+  paying_where((session, place) => place == 99 or (place == 49 and session % step == 0))
 }
 
 test "a tenth more payments is no gap, and a fifth more is too hard" {
@@ -141,7 +108,7 @@ test "a tenth more payments is no gap, and a fifth more is too hard" {
 }
 
 test "real payments that stop for a while leave the share unknown" {
-  real = shop((session, place) => place == 99 and session < 180)
+  real = paying_where((session, place) => place == 99 and session < 180)
   report = compare(real, paying_one_in(4), naming(["pay"]))
   evidence = share(report).evidence else panic("there are enough requests")
   expect (evidence.gap, evidence.variation, evidence.allowed) == (66.66, 100, 100)

@@ -1,8 +1,8 @@
 // Tries load tests that run too slowly or too fast, or that sit idle.
 
 import realism { Event, Observations, Options, Percent, Report, Verdict, compare }
-import ./paced { in_seconds, seconds, steady }
-import ./reading { reasons }
+import ./helpers/traffic { in_seconds, seconds, steady }
+import ./helpers/reading { reasons }
 
 // The rate's gap, its variation and what's allowed.
 fn figures(report: Report) -> (Percent, Percent, Percent) {
