@@ -1,7 +1,10 @@
 // Tries load tests that differ from the real traffic on purpose.
 
-import realism { Event, Finding, Options, Report, Trait, Verdict, compare }
+import realism { Event, Options, Report, Trait, compare }
 import ./helpers/payments { paying_one_in, usual, with_payments }
+import ./helpers/reading {
+  flaws, gaps_of_flaws, label, only, too_easy, too_few, too_hard, varies_too_much,
+}
 
 // Moves each session from its own second to the one given.
 fn moved(events: [Event], second_of: fn(Int) -> Int) -> List<Event> {
@@ -16,29 +19,14 @@ fn judged(generated: [Event], accepted: List<Trait>, named: List<Text> = []) -> 
   compare(usual(), generated, Options { operations: named, accepted })
 }
 
-fn label(finding: Finding) -> Text {
-  name = finding.operation else return finding.kind.name
-  "{finding.kind.name} of {name}"
-}
-
-// Describes each finding that isn't realistic, in the report's order.
-fn flaws(report: Report) -> List<(Text, Verdict, Text)> {
-  report.findings
-    .filter(finding => finding.verdict != :realistic)
-    .map(each => (label(each), each.verdict, each.evidence.map(found => "{found.gap}%") else ""))
-}
-
 fn marked(report: Report) -> List<Text> {
   report.findings.filter(finding => finding.is_accepted).map(label)
 }
 
-const too_easy: Verdict = :unrealistic(:too_easy)
-const too_hard: Verdict = :unrealistic(:too_hard)
-const too_few: Verdict = :unknown(:too_few_observations)
-
 test "half the rate passes once the rate is accepted, and is still first" {
   report = judged(half_as_fast(), [:rate])
-  expect flaws(report) == [("rate", too_easy, "49.89%")] and report.findings[0].kind == :rate
+  expect flaws(report) == only(["rate"], too_easy) and gaps_of_flaws(report) == [49.89]
+  expect report.findings[0].kind == :rate
   expect report.passes() and marked(report) == ["rate"]
   expect "{report}".lines()[1].starts_with("rate           too easy (accepted)  49.89%")
   expect "{report}".contains("requests per 1s are 50.1 in generated, 100 in real")
@@ -51,7 +39,7 @@ test "accepting another trait doesn't excuse the rate" {
 
 test "twice the rate needs its bursts accepted too" {
   report = judged(twice_as_fast(), [:rate])
-  expect flaws(report) == [("bursts", too_hard, "100.00%"), ("rate", too_hard, "50.00%")]
+  expect flaws(report) == only(["bursts", "rate"], too_hard) and gaps_of_flaws(report) == [100, 50]
   expect not report.passes() and marked(report) == ["rate"]
 
   both = judged(twice_as_fast(), [:bursts, :rate])
@@ -60,12 +48,8 @@ test "twice the rate needs its bursts accepted too" {
 
 test "accepting a trait covers a named operation's finding" {
   report = judged(twice_as_fast(), [:bursts, :rate], named: ["pay"])
-  expect flaws(report) == [
-    ("bursts", too_hard, "100.00%"),
-    ("bursts of pay", too_hard, "100.00%"),
-    ("rate", too_hard, "50.00%"),
-  ]
-
+  expect flaws(report) == only(["bursts", "bursts of pay", "rate"], too_hard)
+  expect gaps_of_flaws(report) == [100, 100, 50]
   expect report.passes() and marked(report) == ["bursts", "bursts of pay", "rate"]
   expect report.findings[..3].all(finding => finding.is_accepted)
 }
@@ -73,18 +57,14 @@ test "accepting a trait covers a named operation's finding" {
 test "a flaw that wasn't intended still fails the report" {
   one_key = with_payments(event => Event { ..event, key: "order 0" })
   report = judged(moved(one_key, session => session * 2), [:rate], named: ["pay"])
-  expect flaws(report) == [
-    ("repetition of pay", too_easy, "99.58%"),
-    ("popularity of pay", too_easy, "90.00%"),
-    ("rate", too_easy, "49.89%"),
-  ]
-
+  expect flaws(report) == only(["repetition of pay", "popularity of pay", "rate"], too_easy)
+  expect gaps_of_flaws(report) == [99.58, 90, 49.89]
   expect not report.passes() and marked(report) == ["rate"]
 }
 
 test "an omission is accepted with its trait" {
   report = judged(usual().map(event => Event { ..event, size: 300 }), [:sizes])
-  expect flaws(report) == [("sizes", too_easy, "100.00%")]
+  expect flaws(report) == only(["sizes"], too_easy) and gaps_of_flaws(report) == [100]
   expect report.passes() and marked(report) == ["sizes"]
   expect "{report}".lines()[1].starts_with("sizes          too easy (accepted)  100.00%")
   expect "{report}".contains("sizes above 300 are never generated")
@@ -92,8 +72,8 @@ test "an omission is accepted with its trait" {
 
 test "an operation's share is accepted with the operation mix" {
   report = judged(paying_one_in(4), [:operation_mix], named: ["pay"])
-  expect flaws(report) == [("operation_mix of pay", too_easy, "75.00%")]
-  expect report.passes() and marked(report) == ["operation_mix of pay"]
+  expect flaws(report) == only(["operation mix of pay"], too_easy) and gaps_of_flaws(report) == [75]
+  expect report.passes() and marked(report) == ["operation mix of pay"]
   expect "{report}".lines()[1].starts_with("share of pay          too easy (accepted)  75.00%")
 }
 
@@ -109,7 +89,7 @@ test "a large gap is accepted though the real recording varies as much" {
   expect not compare(real, usual()).passes()
 
   report = compare(real, usual(), Options { accepted: [:rate] })
-  expect flaws(report) == [("rate", :unknown(:real_varies_too_much), "49.79%")]
+  expect flaws(report) == only(["rate"], varies_too_much) and gaps_of_flaws(report) == [49.79]
   expect report.passes() and marked(report) == ["rate"]
 }
 
@@ -117,7 +97,7 @@ test "too few observations fail the report, though their trait is accepted" {
   // At ten times the rate, there are only 24 busy seconds.
   rushed = moved(usual(), session => session / 10)
   report = judged(rushed, [:bursts, :rate])
-  expect flaws(report) == [("bursts", too_few, ""), ("rate", too_few, "")]
+  expect flaws(report) == only(["bursts", "rate"], too_few) and gaps_of_flaws(report) == []
   expect not report.passes() and marked(report) == []
   expect compare(usual(), rushed, Options { min_observations: 24, accepted: [:bursts, :rate] })
     .passes()

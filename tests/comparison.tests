@@ -1,7 +1,7 @@
 // Checks every part of every finding against the plain model, on traffic of many shapes.
 
 import random
-import realism { Event, Hundredths, Options, Trait, Verdict, compare }
+import realism { Event, Hundredths, Options, Report, Trait, Verdict, compare }
 import ./helpers/plain
 
 // Favors small numbers, as real traffic favors a few keys and operations.
@@ -35,59 +35,51 @@ fn some_options(edit rng: random.Rng) -> Options {
   }
 }
 
-// Returns each trait's verdict, once the package and the model have agreed on it.
-fn agreed_verdicts(seed: Int) -> List<(Trait, Verdict)> {
-  var rng = random.new(seed)
-  real = traffic(edit rng)
-  generated = traffic(edit rng)
-  options = some_options(edit rng)
+// Returns the report, once the model has agreed with each of its findings and with their order.
+fn agreed_report(real: [Event], generated: [Event], options: Options) -> Report {
   report = compare(real, generated, options)
   for kind in Trait.all {
     expect report.finding(kind) == plain.finding(kind, real, generated, options)
-  }
-
-  expect report.findings.map(plain.rank).is_sorted()
-  report.findings.map(finding => (finding.kind, finding.verdict))
-}
-
-test "every finding is the plain model's" (seed: Int) { expect agreed_verdicts(seed).size == 7 }
-
-test "the two agree on every verdict that each trait can have" {
-  set_time_limit(120s)
-  var seen = Set<(Trait, Verdict)>()
-  for seed in 0..400 { seen.extend(agreed_verdicts(seed)) }
-
-  // A trait can be realistic, unrealistic in two ways, or unknown for two reasons.
-  expect seen.size == 7 * 5
-}
-
-// The same for named operations, which either side may lack. It returns only their verdicts.
-fn agreed_verdicts_of_operations(seed: Int) -> List<(Trait, Verdict)> {
-  var rng = random.new(seed)
-  real = traffic(edit rng)
-  generated = traffic(edit rng)
-  names = List.filled_by(1 + rng.below(3), _ => "call {rng.below(5)}")
-  options = Options { ..some_options(edit rng), operations: names }
-  report = compare(real, generated, options)
-  for name in names {
-    for kind in Trait.all {
+    for name in options.operations {
       expect report.finding_of(name, kind) == plain.finding_of(name, kind, real, generated, options)
     }
   }
 
   expect report.findings.map(plain.rank).is_sorted()
-  report.findings
-    .filter(finding => finding.operation is not none)
+  report
+}
+
+// The agreed verdicts of the whole traffic, or else of some operations, which either side may lack.
+fn agreed_verdicts(seed: Int, are_named: Bool) -> List<(Trait, Verdict)> {
+  var rng = random.new(seed)
+  real = traffic(edit rng)
+  generated = traffic(edit rng)
+  names = List.filled_by(if are_named { 1 + rng.below(3) } else { 0 }, _ => "call {rng.below(5)}")
+  agreed_report(real, generated, Options { ..some_options(edit rng), operations: names }).findings
+    .filter(finding => (finding.operation is not none) == are_named)
     .map(finding => (finding.kind, finding.verdict))
 }
 
+test "every finding is the plain model's" (seed: Int) {
+  expect agreed_verdicts(seed, are_named: false).size == 7
+}
+
+test "the two agree on every verdict that each trait can have" {
+  set_time_limit(120s)
+  var seen = Set<(Trait, Verdict)>()
+  for seed in 0..400 { seen.extend(agreed_verdicts(seed, are_named: false)) }
+
+  // A trait can be realistic, unrealistic in two ways, or unknown for two reasons.
+  expect seen.size == 7 * 5
+}
+
 test "every finding of a named operation is the plain model's" (seed: Int) {
-  expect agreed_verdicts_of_operations(seed).size is 6 | 12 | 18
+  expect agreed_verdicts(seed, are_named: true).size is 6 | 12 | 18
 }
 
 test "the two agree on every verdict that each trait of an operation can have" {
   set_time_limit(120s)
   var seen = Set<(Trait, Verdict)>()
-  for seed in 0..400 { seen.extend(agreed_verdicts_of_operations(seed)) }
+  for seed in 0..400 { seen.extend(agreed_verdicts(seed, are_named: true)) }
   expect seen.size == 6 * 5
 }

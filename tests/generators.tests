@@ -3,7 +3,7 @@
 import random
 import realism { Event, Options, Report, Verdict, compare }
 import ../demo/shop
-import ./helpers/reading { flaws, only }
+import ./helpers/reading { different, evidence_of, flaws, only, too_easy, too_hard }
 import ./helpers/traffic { changed, with_operations }
 
 const length = 24_000
@@ -31,7 +31,7 @@ test "replaying the recording several times, with new keys each time, has no gap
 
 test "asking for the same ten records is too easy" {
   report = with_flaw((at, event) => Event { ..event, key: "product {at % 10}" })
-  expect flaws(report) == only([:popularity, :repetition], :unrealistic(:too_easy))
+  expect flaws(report) == only(["repetition", "popularity"], too_easy)
   expect report.finding(:popularity).evidence?.example?.what == "requests for the top 10 keys"
   expect report.finding(:repetition).evidence?.example?.what == "hits in an LRU cache of 10 keys"
 }
@@ -43,40 +43,40 @@ test "a few fresh records don't hide that the rest are the same ten" {
   })
 
   expect "{report}".contains("requests for the top 10 keys are 75.00% of generated")
-  expect flaws(report) == only([:popularity, :repetition], :unrealistic(:too_easy))
+  expect flaws(report) == only(["repetition", "popularity"], too_easy)
 }
 
 test "never asking for a record twice is too hard" {
   report = with_flaw((at, event) => Event { ..event, key: "product {at}" })
-  expect flaws(report) == only([:popularity, :repetition], :unrealistic(:too_hard))
+  expect flaws(report) == only(["popularity", "repetition"], too_hard)
 }
 
 test "looping over one slice of the real keys is too easy" {
   real = shop.traffic(1, length)
   report = with_flaw((at, event) => Event { ..event, key: real[at % (length / 8)].key })
-  expect flaws(report) == only([:popularity, :repetition], :unrealistic(:too_easy))
+  expect flaws(report) == only(["repetition", "popularity"], too_easy)
 }
 
 test "asking twice for each of the same 500 records is too easy" {
   // It gets more hits than the shop in small caches and in large ones, and fewer just under 500.
   report = with_flaw((at, event) => Event { ..event, key: "product {at / 2 % 500}" })
-  expect flaws(report) == only([:popularity, :repetition], :unrealistic(:too_easy))
+  expect flaws(report) == only(["repetition", "popularity"], too_easy)
 }
 
 test "the right popularity doesn't hide repeats that come too soon" {
   keys = shop.traffic(2, length).map(event => event.key).sorted()
   report = with_flaw((at, event) => Event { ..event, key: keys[at] })
-  expect flaws(report) == only([:repetition], :unrealistic(:too_easy))
+  expect flaws(report) == only(["repetition"], too_easy)
 }
 
 test "the right average rate with no bursts is too easy" {
   report = with_flaw((at, event) => Event { ..event, time: Moment.from_ms(at * 16) })
-  expect flaws(report) == only([:bursts], :unrealistic(:too_easy))
+  expect flaws(report) == only(["bursts"], too_easy)
 }
 
 test "ten times the rate is too hard" {
   report = with_flaw((_, event) => Event { ..event, time: Moment.from_ms(event.time.ms() / 10) })
-  expect flaws(report) == only([:bursts, :rate], :unrealistic(:too_hard))
+  expect flaws(report) == only(["rate", "bursts"], too_hard)
 }
 
 test "a clock that only has seconds changes nothing" {
@@ -85,14 +85,14 @@ test "a clock that only has seconds changes nothing" {
 
 test "the average size every time is too easy" {
   report = with_flaw((_, event) => Event { ..event, size: 1800 })
-  expect flaws(report) == only([:sizes], :unrealistic(:too_easy))
+  expect flaws(report) == only(["sizes"], too_easy)
 }
 
 test "the right operations in a random order are unrealistic" {
   var rng = random.new(3), operations = shop.traffic(2, length).map(event => event.operation)
   rng.shuffle(edit operations)
   report = with_flaw((at, event) => Event { ..event, operation: operations[at] })
-  expect flaws(report) == only([:session_order], :unrealistic(:different))
+  expect flaws(report) == only(["session order"], different)
 }
 
 // Makes 100 events for each number, in which that many are writes.
@@ -107,12 +107,12 @@ fn verdict_on_30_percent_writes(real_counts: [Int]) -> Verdict {
 }
 
 test "the same gap fails against steady traffic, and passes against traffic that varies" {
-  expect verdict_on_30_percent_writes([20, 20, 20, 20, 20, 20, 20, 20]) == :unrealistic(:different)
+  expect verdict_on_30_percent_writes([20, 20, 20, 20, 20, 20, 20, 20]) == different
   expect verdict_on_30_percent_writes([10, 30, 10, 30, 10, 30, 10, 30]) == :realistic
 }
 
 test "one incident in the real recording doesn't excuse a gap" {
-  expect verdict_on_30_percent_writes([10, 10, 10, 50, 10, 10, 10, 10]) == :unrealistic(:different)
+  expect verdict_on_30_percent_writes([10, 10, 10, 50, 10, 10, 10, 10]) == different
 }
 
 // Makes this many requests in each second.
@@ -128,7 +128,7 @@ test "one spike doesn't excuse a gap, whether or not the slices divide the recor
   real = with_loads([40] + List.filled(each(39..50), 20))
   generated = with_loads([20, 20, 20, 20, 20, 20, 20, 10, 10, 10])
   expect compare(real, generated, Options { min_observations: 5 }).finding(:bursts).verdict
-    == :unrealistic(:too_easy)
+    == too_easy
 }
 
 test "never paying is too easy, though few requests are payments" {
@@ -138,16 +138,16 @@ test "never paying is too easy, though few requests are payments" {
     event
   })
 
-  evidence = report.finding(:operation_mix).evidence else panic("there are enough events")
+  evidence = evidence_of(report.finding(:operation_mix))
   expect evidence.gap < evidence.allowed and evidence.omission == "requests that are pay"
-  expect flaws(report) == only([:operation_mix, :session_order], :unrealistic(:too_easy))
+  expect flaws(report) == only(["operation mix", "session order"], too_easy)
 }
 
 test "leaving out the few largest sizes is too easy" {
   report = with_flaw((_, event) => Event { ..event, size: min(event.size, 12_000) })
-  evidence = report.finding(:sizes).evidence else panic("there are enough events")
+  evidence = evidence_of(report.finding(:sizes))
   expect evidence.gap < evidence.allowed and evidence.omission == "sizes above 12,000"
-  expect flaws(report) == only([:sizes], :unrealistic(:too_easy))
+  expect flaws(report) == only(["sizes"], too_easy)
 }
 
 test "chance alone doesn't make a faithful generator unrealistic" {

@@ -1,8 +1,9 @@
 // Tries load tests that send some of their requests to one hot key, and the rest to fresh ones.
 
 import realism { Distribution, Event, Example, Options, Trait, compare, profile }
-import ./helpers/traffic { steady, with_keys }
 import ./helpers/plain
+import ./helpers/reading { evidence_of, too_easy, too_hard }
+import ./helpers/traffic { steady, with_keys }
 
 fn twenty_keys() -> List<Event> { with_keys(steady(), at => "key {at % 20}") }
 
@@ -14,10 +15,10 @@ fn mostly_hot() -> List<Event> { hot_where(at => at % 4 < 3) }
 
 test "three requests in four on one key are too easy" {
   report = compare(twenty_keys(), mostly_hot())
-  expect report.finding(each(:popularity, :repetition)).verdict == :unrealistic(:too_easy)
+  expect report.finding(each(:popularity, :repetition)).verdict == too_easy
   expect report.finding(:repetition).evidence?.gap == 74.95
 
-  evidence = report.finding(:popularity).evidence else panic("there are enough events")
+  evidence = evidence_of(report.finding(:popularity))
   expect evidence.gap == 70
   expect evidence.example == Example { what: "requests for the top 1 key", real: 5, generated: 75 }
   expect "{report}".contains(
@@ -27,18 +28,18 @@ test "three requests in four on one key are too easy" {
 
 test "twenty keys are too easy as well, if it's real traffic that has the fresh ones" {
   report = compare(mostly_hot(), twenty_keys())
-  expect report.finding(each(:popularity, :repetition)).verdict == :unrealistic(:too_easy)
+  expect report.finding(each(:popularity, :repetition)).verdict == too_easy
   expect report.finding(:repetition).evidence?.gap == 74.95
   expect report.finding(:popularity).evidence?.gap == 70
 }
 
 test "a key that's only a little hot leaves a test too hard, and shows once it's over the limit" {
   within = compare(twenty_keys(), hot_where(at => at < 168)).finding(:popularity)
-  expect within.verdict == :unrealistic(:too_hard) and within.evidence?.gap == 92.12
+  expect within.verdict == too_hard and within.evidence?.gap == 92.12
   expect within.evidence?.opposite is none
 
   over = compare(twenty_keys(), hot_where(at => at < 169)).finding(:popularity)
-  expect over.verdict == :unrealistic(:too_hard) and over.evidence?.gap == 92.08
+  expect over.verdict == too_hard and over.evidence?.gap == 92.08
   expect over.evidence?.opposite
     == Example { what: "requests for the top 1 key", real: 5, generated: 7.04 }
 }
@@ -78,8 +79,8 @@ test "keys that differ most on the easy side are too easy, and those with no eas
 
     // Five requests in 256 are within what's allowed, and six aren't.
     expect (verdict == :realistic) == (max(easy, hard) <= 5)
-    if easy > max(hard, 5) { expect verdict == :unrealistic(:too_easy) }
-    if easy == 0 and hard > 5 { expect verdict == :unrealistic(:too_hard) }
+    if easy > max(hard, 5) { expect verdict == too_easy }
+    if easy == 0 and hard > 5 { expect verdict == too_hard }
   }
 }
 

@@ -3,6 +3,7 @@
 
 import realism { Event, Options, Report, compare }
 import ./helpers/plain
+import ./helpers/reading { too_easy, too_hard }
 import ./helpers/traffic { in_seconds, seconds, with_sizes }
 
 type Digits = Int where 0 <= it <= 5
@@ -21,8 +22,8 @@ test "the side with the larger top sizes is the harder one, whatever its other s
   generated: Cycle,
 ) {
   verdict = compared(real, generated).finding(:sizes).verdict
-  expect (verdict == :unrealistic(:too_easy)) == (largest_first(generated) < largest_first(real))
-  expect (verdict == :unrealistic(:too_hard)) == (largest_first(generated) > largest_first(real))
+  expect (verdict == too_easy) == (largest_first(generated) < largest_first(real))
+  expect (verdict == too_hard) == (largest_first(generated) > largest_first(real))
 }
 
 test "sizes that cross several times get the plain model's finding" (

@@ -1,8 +1,9 @@
 // Tries load tests that are off in both directions, by more than is allowed in one or in both.
 
-import realism { Event, Report, Trait, compare }
+import realism { Event, compare }
+import ./helpers/payments { usual }
+import ./helpers/reading { evidence_of, flaws, only, reasons, too_easy, too_hard }
 import ./helpers/traffic { hundred_a_second, in_seconds, seconds, with_sizes }
-import ./helpers/reading { flaws, only, reasons }
 
 // The first 30 requests of each second are large, but in the first 30 seconds `early` of them are.
 fn partly_large(duration: Size, early: Int, small: Size) -> List<Event> {
@@ -14,7 +15,7 @@ fn partly_large(duration: Size, early: Int, small: Size) -> List<Event> {
 
 test "far smaller payloads are too easy, though a few more are large" {
   report = compare(partly_large(240, 32, 1000), partly_large(30, 32, 10))
-  expect flaws(report) == only([:sizes], :unrealistic(:too_easy))
+  expect flaws(report) == only(["sizes"], too_easy)
   expect report.finding(:sizes).evidence?.gap == 68
   expect reasons(report, :sizes)
     == ["requests with a size of up to 10 are 68.00% of generated, 0.00% of real"]
@@ -22,7 +23,7 @@ test "far smaller payloads are too easy, though a few more are large" {
 
 test "far larger payloads are too hard, though a few less are large" {
   report = compare(partly_large(240, 28, 1000), partly_large(30, 28, 10_000))
-  expect flaws(report) == only([:sizes], :unrealistic(:too_hard))
+  expect flaws(report) == only(["sizes"], too_hard)
   expect report.finding(:sizes).evidence?.gap == 70.25
   expect reasons(report, :sizes)
     == ["requests with a size of up to 1,000 are 0.00% of generated, 70.25% of real"]
@@ -31,7 +32,7 @@ test "far larger payloads are too hard, though a few less are large" {
 test "a tenth of the load is too easy, though its first second is busier than any real one" {
   generated = in_seconds([0], 110) + in_seconds(seconds(1000), 10)
   report = compare(in_seconds(seconds(240), 100), generated)
-  expect flaws(report) == only([:bursts, :rate], :unrealistic(:too_easy))
+  expect flaws(report) == only(["bursts", "rate"], too_easy)
   expect report.finding(:bursts).evidence?.gap == 98.81
   expect report.finding(:rate).evidence?.gap == 89.89
 }
@@ -50,7 +51,7 @@ test "sizes lean the only way in which they're too far off, and the top decides 
   report = compare(in_three_sizes(50, 150), in_three_sizes(50 + at_bottom, 150 + at_top))
   verdict = report.finding(:sizes).verdict
   if [at_top, at_bottom].first_where(more => more.abs() > 4) is some(more) {
-    expect verdict == :unrealistic(if more > 0 { :too_easy } else { :too_hard })
+    expect verdict == if more > 0 { too_easy } else { too_hard }
   } else {
     expect verdict == :realistic
   }
@@ -59,7 +60,7 @@ test "sizes lean the only way in which they're too far off, and the top decides 
 test "leaving out the largest sizes has an example that's too easy, and the rest after a but" {
   real = with_sizes(hundred_a_second(240), at => if at % 100 == 0 { 100_000 } else { 1000 })
   report = compare(real, with_sizes(hundred_a_second(240), _ => 5000))
-  expect flaws(report) == only([:sizes], :unrealistic(:too_easy))
+  expect flaws(report) == only(["sizes"], too_easy)
   expect report.finding(:sizes).evidence?.gap == 99
   expect reasons(report, :sizes) == [
     "requests with a size of up to 5,000 are 100.00% of generated, 99.00% of real",
@@ -71,7 +72,7 @@ test "leaving out the largest sizes has an example that's too easy, and the rest
 test "it has no example if they're too rare to show" {
   real = with_sizes(hundred_a_second(1200), at => if at % 12_000 == 0 { 100_000 } else { 1000 })
   report = compare(real, with_sizes(hundred_a_second(1200), _ => 5000))
-  expect flaws(report) == only([:sizes], :unrealistic(:too_easy))
+  expect flaws(report) == only(["sizes"], too_easy)
   expect reasons(report, :sizes) == [
     "but requests with a size of up to 1,000 are 0.00% of generated, 99.99% of real",
     "sizes above 5,000 are never generated",
@@ -82,8 +83,8 @@ test "missing the real peaks has an easy example, whatever their height and the 
   (usual, load) = (each(8, 10), each(8, 10))
   real = in_seconds(seconds(2400), usual) + in_seconds(seconds(10, step: 240), each(4, 400))
   finding = compare(real, in_seconds(seconds(2400), load)).finding(:bursts)
-  evidence = finding.evidence else panic("there are enough busy intervals")
-  expect finding.verdict == :unrealistic(:too_easy) and evidence.omission is not none
+  evidence = evidence_of(finding)
+  expect finding.verdict == too_easy and evidence.omission is not none
   expect evidence.example is some(example) and example.generated > example.real
   expect evidence.opposite.map(but => but.generated < but.real)
     == if load > usual { true } else { none }

@@ -2,8 +2,8 @@
 
 import random
 import realism { Event, Options, Percent, Report, Trait, compare }
+import ./helpers/reading { evidence_of, flaws, only, too_easy }
 import ./helpers/traffic { hundred_a_second, with_keys }
-import ./helpers/reading { flaws, only }
 
 const of_keys: List<Trait> = [:popularity, :repetition]
 
@@ -16,19 +16,17 @@ fn with_hot_seconds(count: Size, after: Int) -> List<Event> {
   })
 }
 
-fn gap(report: Report, kind: Trait) -> Percent {
-  report.finding(kind).evidence?.gap else panic("there are enough events")
-}
+fn gap(report: Report, kind: Trait) -> Percent { evidence_of(report.finding(kind)).gap }
 
 test "nine hot seconds fail a test, whether they're first, in the middle or last" {
   report = compare(fresh(), with_hot_seconds(9, after: each(0, 120, 240)))
-  expect flaws(report) == only(of_keys, :unrealistic(:too_easy)) and not report.passes()
+  expect flaws(report) == only(["popularity", "repetition"], too_easy) and not report.passes()
   expect 3.4 <= gap(report, each(of_keys)) <= 3.8
 }
 
 test "a test that ends with 48 hot seconds fails, though a tenth is allowed" {
   report = compare(fresh(), with_hot_seconds(48, after: 240), Options { negligible_gap: 10 })
-  expect flaws(report) == only(of_keys, :unrealistic(:too_easy)) and not report.passes()
+  expect flaws(report) == only(["popularity", "repetition"], too_easy) and not report.passes()
   expect 16 <= gap(report, each(of_keys)) <= 20
 }
 

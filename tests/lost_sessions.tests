@@ -1,8 +1,8 @@
 // Tries load tests that give some of their requests a session of their own.
 
 import realism { Event, Options, compare }
+import ./helpers/reading { evidence_of, flaws, is_flaw, only, reasons, too_easy, too_few }
 import ./helpers/traffic { changed, hundred_a_second }
-import ./helpers/reading { flaws, only, reasons }
 
 const script: List<Text> = ["login", "view", "add", "pay"]
 
@@ -19,7 +19,7 @@ fn whole() -> List<Event> { keeping(_ => true) }
 
 test "a test that keeps thirty sessions of 6,000 is too easy" {
   report = compare(whole(), keeping(session => session < 30))
-  expect flaws(report) == only([:session_order], :unrealistic(:too_easy)) and not report.passes()
+  expect flaws(report) == only(["session order"], too_easy) and not report.passes()
   expect report.finding(:session_order).evidence?.gap == 99.5
   expect reasons(report, :session_order)
     == ["requests that continue a session are 0.37% of generated, 75.00% of real"]
@@ -27,7 +27,7 @@ test "a test that keeps thirty sessions of 6,000 is too easy" {
 
 test "half of the real pairs is too easy, and any more is no gap" {
   half = compare(whole(), keeping(session => session % 2 == 0))
-  expect flaws(half) == only([:session_order], :unrealistic(:too_easy))
+  expect flaws(half) == only(["session order"], too_easy)
   expect half.finding(:session_order).evidence?.gap == 50
 
   more = compare(whole(), keeping(session => session % 2 == 0 or session == 1))
@@ -41,8 +41,7 @@ test "a loss is judged as any gap is, and only for the whole traffic" {
   expect compare(half, whole()).passes()
 
   named = compare(whole(), half, Options { operations: script })
-  expect named.findings.filter(each => each.verdict != :realistic)
-    == [named.finding(:session_order)]
+  expect named.findings.filter(is_flaw) == [named.finding(:session_order)]
 }
 
 test "pairs that are wrong as well keep their gap and their example" {
@@ -58,7 +57,7 @@ test "pairs that are wrong as well keep their gap and their example" {
   })
 
   report = compare(real, generated)
-  expect flaws(report) == only([:session_order], :unrealistic(:too_easy))
+  expect flaws(report) == only(["session order"], too_easy)
   expect report.finding(:session_order).evidence?.gap == 66.66
   expect reasons(report, :session_order) == [
     "requests that continue a session are 37.50% of generated, 75.00% of real",
@@ -99,11 +98,11 @@ test "half the real pairs per request or fewer are too easy, in any order and at
   report = compare(cycled(real, 16), cycled(generated, each(2, 16, 40)))
   finding = report.finding(:session_order)
   if pairs == 0 {
-    expect finding.verdict == :unknown(:too_few_observations)
+    expect finding.verdict == too_few
     return
   }
 
-  evidence = finding.evidence else panic("there are enough pairs")
-  expect finding.verdict == :unrealistic(:too_easy)
+  evidence = evidence_of(finding)
+  expect finding.verdict == too_easy
   expect evidence.gap.units >= (real_pairs - pairs) * 10_000 / real_pairs
 }

@@ -2,6 +2,7 @@
 
 import realism { Event, Finding, Options, Pair, Trait, compare, profile }
 import ./helpers/plain
+import ./helpers/reading { is_flaw, too_few }
 
 // With so few values, times often tie, and keys and sessions often repeat.
 type Few = Int where 0 <= it < 4
@@ -104,7 +105,7 @@ test "a recording's named operations match themselves" (requests: List<Request>,
     if finding.observations.real >= 2 {
       expect finding.verdict == :realistic and finding.evidence?.gap == 0
     } else {
-      expect finding.verdict == :unknown(:too_few_observations)
+      expect finding.verdict == too_few
     }
   }
 }
@@ -203,7 +204,7 @@ test "a report passes once every flawed trait is accepted, unless it has too few
   others: List<Trait>,
 ) {
   (a, b) = (events_of(real), events_of(generated))
-  flaws = compare(a, b, lenient(named)).findings.filter(finding => finding.verdict != :realistic)
+  flaws = compare(a, b, lenient(named)).findings.filter(is_flaw)
   enough = flaws.map(finding => finding.kind) + others
   expect compare(a, b, accepting(enough, named)).passes()
     == flaws.all(finding => finding.evidence is not none)
@@ -224,6 +225,6 @@ test "any events and options give a report" (
 
 test "two empty recordings leave every trait unknown" {
   report = compare([], [])
-  expect report.findings.all(finding => finding.verdict == :unknown(:too_few_observations))
+  expect report.findings.all(finding => finding.verdict == too_few)
   expect not report.passes()
 }

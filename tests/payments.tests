@@ -1,9 +1,10 @@
 // Tries load tests whose flaws are all in their payments, which are one request in a hundred.
 
-import realism {
-  Event, Finding, Observations, Options, Report, Share, Shares, Trait, Verdict, compare,
-}
+import realism { Event, Finding, Observations, Options, Report, Share, Shares, Trait, compare }
 import ./helpers/payments { paying_one_in, paying_where, usual, with_payments }
+import ./helpers/reading {
+  different, evidence_of, flaws, only, too_easy, too_few, too_hard, varies_too_much,
+}
 
 fn naming(operations: List<Text>) -> Options { Options { operations } }
 
@@ -15,18 +16,14 @@ fn of_pay(report: Report, kind: Trait) -> Finding {
 
 fn share(report: Report) -> Finding { of_pay(report, :operation_mix) }
 
-fn realistic(report: Report) -> Int { report.findings.count(each => each.verdict == :realistic) }
-
 fn counts(real: Int, generated: Int) -> Observations { Observations { real, generated } }
-
-const too_easy: Verdict = :unrealistic(:too_easy)
 
 test "paying for one key passes, until pay is named" {
   generated = with_payments(event => Event { ..event, key: "order 0" })
   expect compare(usual(), generated).passes()
 
   report = judged(generated)
-  expect report.findings.size == 13 and realistic(report) == 11 and not report.passes()
+  expect report.findings.size == 13 and flaws(report).size == 2 and not report.passes()
   expect report.findings[..2] == [of_pay(report, :repetition), of_pay(report, :popularity)]
   expect report.findings[0].evidence?.gap == 99.58 and report.findings[1].evidence?.gap == 90
   for finding in report.findings[..2] {
@@ -41,15 +38,15 @@ test "paying for one key passes, until pay is named" {
 test "small payments are too easy" {
   report = judged(with_payments(event => Event { ..event, size: 300 }))
   finding = of_pay(report, :sizes)
-  expect finding.verdict == too_easy and finding.evidence?.gap == 100 and realistic(report) == 12
+  expect flaws(report) == only(["sizes of pay"], too_easy) and finding.evidence?.gap == 100
   expect "{report}".ends_with("sizes of pay:  sizes above 300 are never generated")
 }
 
 test "paying first in half of the sessions is a different order" {
   report = judged(paying_where((session, place) => place == if session % 2 == 0 { 0 } else { 99 }))
   finding = of_pay(report, :session_order)
-  expect finding.verdict == :unrealistic(:different) and finding.evidence?.gap == 50
-  expect finding.observations == counts(240, 240) and realistic(report) == 12
+  expect flaws(report) == only(["session order of pay"], different)
+  expect finding.evidence?.gap == 50 and finding.observations == counts(240, 240)
 }
 
 test "paying eight times in one session of eight is too hard, and a different order" {
@@ -57,19 +54,20 @@ test "paying eight times in one session of eight is too hard, and a different or
   expect share(report).evidence?.gap == 0
 
   bursts = of_pay(report, :bursts)
-  expect bursts.verdict == :unrealistic(:too_hard) and bursts.evidence?.gap == 100
+  expect bursts.verdict == too_hard and bursts.evidence?.gap == 100
   expect bursts.observations == counts(240, 30)
 
   // A payment that follows another is one pair, and not two.
   order = of_pay(report, :session_order)
-  expect order.verdict == :unrealistic(:different) and order.evidence?.gap == 87.5
+  expect order.verdict == different and order.evidence?.gap == 87.5
   expect order.observations == counts(240, 240)
 }
 
 test "a quarter of the payments is too easy, and the text has the counts" {
   report = judged(paying_one_in(4))
-  expect share(report).verdict == too_easy and share(report).evidence?.gap == 75
-  expect share(report).observations == counts(24_000, 24_000) and realistic(report) == 12
+  expect flaws(report) == only(["operation mix of pay"], too_easy)
+    and share(report).evidence?.gap == 75
+  expect share(report).observations == counts(24_000, 24_000)
   expect share(report).evidence?.shares == Shares {
     real: Share { requests: 240, total: 24_000 },
     generated: Share { requests: 60, total: 24_000 },
@@ -81,16 +79,16 @@ test "a quarter of the payments is too easy, and the text has the counts" {
 }
 
 // The observations of each of the operation's findings that has too few.
-fn too_few(report: Report, name: Str) -> List<Observations> {
+fn with_too_few(report: Report, name: Str) -> List<Observations> {
   report.findings
-    .filter(each => each.operation == name and each.verdict == :unknown(:too_few_observations))
+    .filter(each => each.operation == name and each.verdict == too_few)
     .map(each => each.observations)
 }
 
 test "a single payment has a share, and too few observations for the rest" {
   report = judged(paying_one_in(240))
   expect share(report).verdict == too_easy and share(report).evidence?.gap == 99.58
-  expect too_few(report, "pay") == List.filled(5, counts(240, 1))
+  expect with_too_few(report, "pay") == List.filled(5, counts(240, 1))
 }
 
 // The 50th request is a payment too, in one session of this many.
@@ -104,15 +102,15 @@ test "a tenth more payments is no gap, and a fifth more is too hard" {
 
   finding = share(judged(paying_twice_in(5)))
   expect finding.evidence?.shares?.generated.requests == 288
-  expect finding.verdict == :unrealistic(:too_hard) and finding.evidence?.gap == 16.66
+  expect finding.verdict == too_hard and finding.evidence?.gap == 16.66
 }
 
 test "real payments that stop for a while leave the share unknown" {
   real = paying_where((session, place) => place == 99 and session < 180)
   report = compare(real, paying_one_in(4), naming(["pay"]))
-  evidence = share(report).evidence else panic("there are enough requests")
+  evidence = evidence_of(share(report))
   expect (evidence.gap, evidence.variation, evidence.allowed) == (66.66, 100, 100)
-  expect share(report).verdict == :unknown(:real_varies_too_much)
+  expect share(report).verdict == varies_too_much
   expect not "{report}".contains("generated requests")
 }
 
@@ -121,7 +119,7 @@ test "a name that neither side has can't pass" {
   expect report == compare(usual(), usual(), naming(["pay", "refund"]))
   expect report.findings.size == 19 and not report.passes()
   expect report.finding_of("refund", :operation_mix)?.evidence?.gap == 0
-  expect too_few(report, "refund") == List.filled(5, counts(0, 0))
+  expect with_too_few(report, "refund") == List.filled(5, counts(0, 0))
   expect report.finding_of("view", :popularity) is none and report.finding_of("pay", :rate) is none
 }
 
@@ -129,7 +127,7 @@ test "a name that only one side has is off by all of its share" {
   generated = with_payments(event => Event { ..event, operation: "refund" })
   report = compare(usual(), generated, naming(["refund", "pay", "refund"]))
   refund = report.finding_of("refund", :operation_mix) else panic("refund is named")
-  expect refund.verdict == :unrealistic(:too_hard) and refund.evidence?.gap == 100
+  expect refund.verdict == too_hard and refund.evidence?.gap == 100
   expect share(report).verdict == too_easy and share(report).evidence?.gap == 100
 }
 

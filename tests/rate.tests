@@ -1,24 +1,22 @@
 // Tries load tests that run too slowly or too fast, or that sit idle.
 
-import realism { Event, Observations, Options, Percent, Report, Verdict, compare }
+import realism { Event, Observations, Options, Percent, Report, compare }
+import ./helpers/reading {
+  evidence_of, flaws, only, reasons, too_easy, too_few, too_hard, varies_too_much,
+}
 import ./helpers/traffic { in_seconds, seconds, steady }
-import ./helpers/reading { reasons }
 
 // The rate's gap, its variation and what's allowed.
 fn figures(report: Report) -> (Percent, Percent, Percent) {
-  evidence = report.finding(:rate).evidence else panic("there are enough busy intervals")
+  evidence = evidence_of(report.finding(:rate))
   (evidence.gap, evidence.variation, evidence.allowed)
-}
-
-fn is_otherwise_realistic(report: Report) -> Bool {
-  report.findings.count(each => each.kind != :rate and each.verdict == :realistic) == 6
 }
 
 test "a test that runs one second in each minute is too easy" {
   report = compare(steady(), in_seconds(seconds(30, step: 60), 10))
   expect not report.passes()
-  expect report.findings[0].verdict == :unrealistic(:too_easy)
-  expect report.findings[0].kind == :rate and is_otherwise_realistic(report)
+  expect report.findings[0].verdict == too_easy
+  expect report.findings[0].kind == :rate and flaws(report) == only(["rate"], too_easy)
   expect report.finding(:rate).observations == Observations { real: 240, generated: 30 }
   expect figures(report) == (98.27, 0, 2)
 }
@@ -26,7 +24,7 @@ test "a test that runs one second in each minute is too easy" {
 test "one busy second fewer leaves the rate and the bursts unknown" {
   report = compare(steady(), in_seconds(seconds(29, step: 60), 10))
   finding = report.finding(each(:rate, :bursts))
-  expect finding.verdict == :unknown(:too_few_observations)
+  expect finding.verdict == too_few
   expect finding.observations == Observations { real: 240, generated: 29 }
 }
 
@@ -37,17 +35,17 @@ test "a tenth more than the real rate is no gap" {
 }
 
 test "a rate that's further off is too hard if it's higher, and too easy if it's lower" {
-  expect at_load(12).finding(:rate).verdict == :unrealistic(:too_hard)
+  expect at_load(12).finding(:rate).verdict == too_hard
   expect figures(at_load(12)) == (16.66, 0, 2)
-  expect at_load(9).finding(:rate).verdict == :unrealistic(:too_easy)
+  expect at_load(9).finding(:rate).verdict == too_easy
   expect figures(at_load(9)) == (10, 0, 2)
 }
 
 test "a long pause in the real recording leaves the rate unknown" {
   real = steady() + in_seconds(seconds(240).map(second => second + 2160), 10)
   report = compare(real, in_seconds(seconds(60), 10))
-  expect report.finding(:rate).verdict == :unknown(:real_varies_too_much)
-  expect figures(report) == (80, 80, 90) and is_otherwise_realistic(report)
+  expect flaws(report) == only(["rate"], varies_too_much)
+  expect figures(report) == (80, 80, 90)
   expect "{report}".ends_with("slices vary by 80.00%, so try a steadier part of it")
 }
 
@@ -55,7 +53,7 @@ fn sparse(step: Int) -> List<Event> { in_seconds(seconds(240, step), 1) }
 
 test "sparse traffic can have the right bursts and the wrong rate" {
   report = compare(sparse(10), sparse(100))
-  expect report.finding(:rate).verdict == :unrealistic(:too_easy)
+  expect report.finding(:rate).verdict == too_easy
   expect figures(report) == (89.99, 2.63, 5.26)
   expect report.finding(:bursts).verdict == :realistic
 }
@@ -71,7 +69,7 @@ test "a pause from one end of the clock to the other is counted, in microseconds
   ends = [-576_460_752_303, 576_460_752_303]
   generated = in_seconds(seconds(30) + ends, 10)
   report = compare(steady(), generated, Options { burst_interval: 1us })
-  expect report.finding(:rate).verdict == :unrealistic(:too_easy) and figures(report).0 == 99.99
+  expect report.finding(:rate).verdict == too_easy and figures(report).0 == 99.99
 }
 
 // Idle seconds, which come after this many busy ones.
@@ -90,5 +88,5 @@ test "seventy busy seconds in a hundred or more are too easy, wherever the pause
 
   report = compare(steady(), in_seconds(busy, 10))
   expect not report.passes()
-  expect report.findings[0].verdict == :unrealistic(:too_easy)
+  expect report.findings[0].verdict == too_easy
 }

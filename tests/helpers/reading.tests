@@ -1,17 +1,38 @@
 // Reads a report as its user would.
 
-import realism { Report, Trait, Verdict }
+import realism { Evidence, Finding, Percent, Report, Trait, Verdict }
 
-// The verdict of each trait that isn't realistic.
-pub fn flaws(report: Report) -> Map<Trait, Verdict> {
-  Map.of(
-    report.findings.filter(each => each.verdict != :realistic),
-    each => (each.kind, each.verdict),
-  )
+pub const too_easy: Verdict = :unrealistic(:too_easy)
+pub const too_hard: Verdict = :unrealistic(:too_hard)
+pub const different: Verdict = :unrealistic(:different)
+pub const too_few: Verdict = :unknown(:too_few_observations)
+pub const varies_too_much: Verdict = :unknown(:real_varies_too_much)
+
+pub fn evidence_of(finding: Finding) -> Evidence {
+  finding.evidence else panic("there are enough observations")
 }
 
-pub fn only(kinds: [Trait], verdict: Verdict) -> Map<Trait, Verdict> {
-  Map.of(kinds, kind => (kind, verdict))
+// Such as "sizes", or "sizes of pay".
+pub fn label(finding: Finding) -> Text {
+  name = finding.operation else return finding.kind.title
+  "{finding.kind.title} of {name}"
+}
+
+// The label and the verdict of each finding that isn't realistic, in the report's order.
+pub fn flaws(report: Report) -> List<(Text, Verdict)> {
+  report.findings.filter(is_flaw).map(each => (label(each), each.verdict))
+}
+
+// The gaps of the same findings, for those that have one.
+pub fn gaps_of_flaws(report: Report) -> List<Percent> {
+  report.findings.filter(is_flaw).filter_map(each => each.evidence?.gap)
+}
+
+pub fn is_flaw(finding: Finding) -> Bool { finding.verdict != :realistic }
+
+// The flaws of a report in which these findings have this verdict, and the rest are realistic.
+pub fn only(labels: [Text], verdict: Verdict) -> List<(Text, Verdict)> {
+  labels.map(each => (each, verdict))
 }
 
 // The reasons that the text gives for one of the whole traffic's traits.
