@@ -18,17 +18,6 @@ test "another run of the same shop passes, whether it's shorter or longer" {
     .passes()
 }
 
-test "replaying the recording several times, with new keys each time, has no gap in its keys" {
-  real = shop.traffic(1, length)
-  replays = List.filled_by(length * each(2, 3), at => Event {
-    ..real[at % length],
-    time: real[at % length].time + 1h * (at / length),
-    key: "{real[at % length].key} of run {at / length}",
-  })
-
-  expect compare(real, replays).finding(each(:popularity, :repetition)).evidence?.gap == 0
-}
-
 test "asking for the same ten records is too easy" {
   report = with_flaw((at, event) => Event { ..event, key: "product {at % 10}" })
   expect flaws(report) == only(["repetition", "popularity"], too_easy)

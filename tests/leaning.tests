@@ -1,9 +1,10 @@
-// Tries load tests that are off in both directions, by more than is allowed in one or in both.
+// Tests which way a trait leans when it's off in both directions, and which examples it shows.
 
-import realism { Event, compare }
+import realism { Distribution, Event, Example, Options, Report, Trait, compare, profile }
 import ./helpers/payments { usual }
+import ./helpers/plain
 import ./helpers/reading { evidence_of, flaws, only, reasons, too_easy, too_hard }
-import ./helpers/traffic { hundred_a_second, in_seconds, seconds, with_sizes }
+import ./helpers/traffic { hundred_a_second, in_seconds, seconds, steady, with_keys, with_sizes }
 
 // The first 30 requests of each second are large, but in the first 30 seconds `early` of them are.
 fn partly_large(duration: Size, early: Int, small: Size) -> List<Event> {
@@ -54,6 +55,153 @@ test "sizes lean the only way in which they're too far off, and the top decides 
     expect verdict == if more > 0 { too_easy } else { too_hard }
   } else {
     expect verdict == :realistic
+  }
+}
+
+// These sizes are built from a known answer. Each side repeats a cycle of eight, so its slices are
+// all alike, and any difference is at least an eighth of its requests.
+type Digits = Int where 0 <= it <= 5
+type SizeCycle = [Digits; 8]
+
+fn cycled_sizes(cycle: SizeCycle) -> List<Event> {
+  with_sizes(in_seconds(seconds(256), 1), at => Int(10).pow(cycle[at % 8]))
+}
+
+fn compared_sizes(real: SizeCycle, generated: SizeCycle) -> Report {
+  compare(cycled_sizes(real), cycled_sizes(generated))
+}
+
+fn largest_first(cycle: SizeCycle) -> List<Digits> { cycle.sorted().reversed() }
+
+test "the side with the larger top sizes is the harder one, whatever its other sizes are" (
+  real: SizeCycle,
+  generated: SizeCycle,
+) {
+  verdict = compared_sizes(real, generated).finding(:sizes).verdict
+  expect (verdict == too_easy) == (largest_first(generated) < largest_first(real))
+  expect (verdict == too_hard) == (largest_first(generated) > largest_first(real))
+}
+
+test "sizes that cross several times get the plain model's finding" (
+  real: SizeCycle,
+  generated: SizeCycle,
+) {
+  expect compared_sizes(real, generated).finding(:sizes)
+    == plain.finding(:sizes, cycled_sizes(real), cycled_sizes(generated), Options {})
+}
+
+// The most by which the first side leads in its share of requests up to some size, in percent.
+fn widest_size_lead(a: SizeCycle, b: SizeCycle) -> F64 {
+  leads =
+    List.filled_by(6, limit => a.count(each => each <= limit) - b.count(each => each <= limit))
+  F64(leads.max() else panic("there are six")) * 12.5
+}
+
+// Reads each "… are 70.00% of generated, 40.00% of real" in the report as 70 - 40.
+fn leads_shown(report: Report) -> List<F64> {
+  "{report}".lines().filter(line => line.ends_with("% of real")).map(line => {
+    shares = line.words().filter_map(word => word.strip_suffix("%")?.to_float())
+    shares[0] - shares[1]
+  })
+}
+
+test "a report shows where a test is easiest and where it's hardest, and nothing else" (
+  real: SizeCycle,
+  generated: SizeCycle,
+) {
+  expected = [-widest_size_lead(real, generated), widest_size_lead(generated, real)]
+  expect leads_shown(compared_sizes(real, generated)).sorted()
+    == expected.filter(lead => lead != 0.0)
+}
+
+// One hot key among fresh ones is easier than twenty keys at the top rank, and harder further down.
+fn twenty_keys() -> List<Event> { with_keys(steady(), at => "key {at % 20}") }
+
+fn hot_where(is_hot: fn(Int) -> Bool) -> List<Event> {
+  with_keys(steady(), at => if is_hot(at) { "hot" } else { "fresh {at}" })
+}
+
+fn mostly_hot() -> List<Event> { hot_where(at => at % 4 < 3) }
+
+test "three requests in four on one key are too easy" {
+  report = compare(twenty_keys(), mostly_hot())
+  expect report.finding(each(:popularity, :repetition)).verdict == too_easy
+  expect report.finding(:repetition).evidence?.gap == 74.95
+
+  evidence = evidence_of(report.finding(:popularity))
+  expect evidence.gap == 70
+  expect evidence.example == Example { what: "requests for the top 1 key", real: 5, generated: 75 }
+  expect "{report}".contains(
+    "but requests for the top 20 keys are 75.79% of generated, 100.00% of real"
+  )
+}
+
+test "twenty keys are too easy as well, if it's real traffic that has the fresh ones" {
+  report = compare(mostly_hot(), twenty_keys())
+  expect report.finding(each(:popularity, :repetition)).verdict == too_easy
+  expect report.finding(:repetition).evidence?.gap == 74.95
+  expect report.finding(:popularity).evidence?.gap == 70
+}
+
+test "a key that's only a little hot leaves a test too hard, and shows once it's over the limit" {
+  within = compare(twenty_keys(), hot_where(at => at < 168)).finding(:popularity)
+  expect within.verdict == too_hard and within.evidence?.gap == 92.12
+  expect within.evidence?.opposite is none
+
+  over = compare(twenty_keys(), hot_where(at => at < 169)).finding(:popularity)
+  expect over.verdict == too_hard and over.evidence?.gap == 92.08
+  expect over.evidence?.opposite
+    == Example { what: "requests for the top 1 key", real: 5, generated: 7.04 }
+}
+
+// Each side repeats a cycle of eight requests, so its slices are all alike and 2% is allowed.
+type Choice = a | b | c | d | fresh
+type KeyCycle = [Choice; 8]
+
+fn cycled_keys(cycle: KeyCycle) -> List<Event> {
+  with_keys(steady(), at => if cycle[at % 8] is :fresh { "fresh {at}" } else { "{cycle[at % 8]}" })
+    .first_items(256)
+}
+
+// The most requests by which the first side leads, at any rank or reuse distance.
+fn widest_key_lead(first: Distribution, second: Distribution) -> Int {
+  var widest = 0
+  for limit in 0..=256 {
+    widest = max(widest, first.at_most(limit) - second.at_most(limit + limit / 10))
+  }
+
+  widest
+}
+
+test "keys that differ most on the easy side are too easy, and those with no easy side aren't" (
+  real: KeyCycle,
+  generated: KeyCycle,
+) {
+  report = compare(cycled_keys(real), cycled_keys(generated))
+  (of_real, of_generated) = (profile(cycled_keys(real)), profile(cycled_keys(generated)))
+  for (kind, real_counts, generated_counts) in [
+    (Trait.popularity, of_real.popularity, of_generated.popularity),
+    (Trait.repetition, of_real.repetition, of_generated.repetition),
+  ] {
+    easy = widest_key_lead(generated_counts, real_counts)
+    hard = widest_key_lead(real_counts, generated_counts)
+    verdict = report.finding(kind).verdict
+
+    // Five requests in 256 are within what's allowed, and six aren't.
+    expect (verdict == :realistic) == (max(easy, hard) <= 5)
+    if easy > max(hard, 5) { expect verdict == too_easy }
+    if easy == 0 and hard > 5 { expect verdict == too_hard }
+  }
+}
+
+test "keys that cross several times get the plain model's finding" (
+  real: KeyCycle,
+  generated: KeyCycle,
+) {
+  report = compare(cycled_keys(real), cycled_keys(generated))
+  for kind in [Trait.popularity, :repetition] {
+    expect report.finding(kind)
+      == plain.finding(kind, cycled_keys(real), cycled_keys(generated), Options {})
   }
 }
 

@@ -1,7 +1,8 @@
-// Tries sides of different lengths, where the longer one has hot keys for a part of its run.
+// Tests that every request of the longer side counts equally in popularity and repetition.
 
 import random
 import realism { Event, Options, Percent, Report, Trait, compare }
+import ../demo/shop
 import ./helpers/reading { evidence_of, flaws, only, too_easy }
 import ./helpers/traffic { hundred_a_second, with_keys }
 
@@ -110,4 +111,16 @@ test "ten hot keys in a random order are the top ten, and no more" (longer: Long
   example = compare(short_with_new_keys(), long).finding(:popularity).evidence?.example
   expect example?.what == "requests for the top 10 keys"
   if hot_in_four == 4 { expect example?.generated == 100 }
+}
+
+test "replaying the recording several times, with new keys each time, has no gap in its keys" {
+  length = 24_000
+  real = shop.traffic(1, length)
+  replays = List.filled_by(length * each(2, 3), at => Event {
+    ..real[at % length],
+    time: real[at % length].time + 1h * (at / length),
+    key: "{real[at % length].key} of run {at / length}",
+  })
+
+  expect compare(real, replays).finding(each(:popularity, :repetition)).evidence?.gap == 0
 }
