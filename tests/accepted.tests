@@ -1,9 +1,10 @@
 // Tries load tests that differ from the real traffic on purpose.
 
-import realism { Event, Options, Report, Trait, compare }
+import realism { Event, Finding, Options, Report, Trait, compare }
+import ./helpers/crowded { Few, Request, events_of, lenient }
 import ./helpers/payments { paying_one_in, usual, with_payments }
 import ./helpers/reading {
-  flaws, gaps_of_flaws, label, only, too_easy, too_few, too_hard, varies_too_much,
+  flaws, gaps_of_flaws, is_flaw, label, only, too_easy, too_few, too_hard, varies_too_much,
 }
 
 // Moves each session from its own second to the one given.
@@ -106,4 +107,38 @@ test "too few observations fail the report, though their trait is accepted" {
 test "accepting every trait passes neither an empty test nor a misspelled name" {
   expect not judged([], copy Trait.all).passes()
   expect not judged(usual(), copy Trait.all, named: ["Pay"]).passes()
+}
+
+fn accepting(accepted: List<Trait>, named: [Few]) -> Options {
+  Options { ..lenient(named), accepted }
+}
+
+test "accepting traits only marks findings, whatever their order and repeats" (
+  real: List<Request>,
+  generated: List<Request>,
+  named: List<Few>,
+  accepted: List<Trait>,
+) {
+  (a, b) = (events_of(real), events_of(generated))
+  report = compare(a, b, accepting(accepted, named))
+  expect report.findings.map(finding => Finding { ..finding, is_accepted: false })
+    == compare(a, b, lenient(named)).findings
+  expect report == compare(a, b, accepting(accepted.reversed() + accepted, named))
+}
+
+test "a report passes once every flawed trait is accepted, unless it has too few observations" (
+  real: List<Request>,
+  generated: List<Request>,
+  named: List<Few>,
+  others: List<Trait>,
+) {
+  (a, b) = (events_of(real), events_of(generated))
+  flaws = compare(a, b, lenient(named)).findings.filter(is_flaw)
+  enough = flaws.map(finding => finding.kind) + others
+  expect compare(a, b, accepting(enough, named)).passes()
+    == flaws.all(finding => finding.evidence is not none)
+
+  for flaw in flaws {
+    expect not compare(a, b, accepting(enough.filter(kind => kind != flaw.kind), named)).passes()
+  }
 }

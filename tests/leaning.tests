@@ -1,7 +1,6 @@
 // Tests which way a trait leans when it's off in both directions, and which examples it shows.
 
 import realism { Distribution, Event, Example, Options, Report, Trait, compare, profile }
-import ./helpers/payments { usual }
 import ./helpers/plain
 import ./helpers/reading { evidence_of, flaws, only, reasons, too_easy, too_hard }
 import ./helpers/traffic { hundred_a_second, in_seconds, seconds, steady, with_keys, with_sizes }

@@ -1,6 +1,7 @@
 // Tries load tests whose flaws are all in their payments, which are one request in a hundred.
 
 import realism { Event, Finding, Observations, Options, Report, Share, Shares, Trait, compare }
+import ./helpers/crowded { Few, Request, events_of, lenient }
 import ./helpers/payments { paying_one_in, paying_where, usual, with_payments }
 import ./helpers/reading {
   different, evidence_of, flaws, only, too_easy, too_few, too_hard, varies_too_much,
@@ -137,4 +138,35 @@ test "findings that tie are the whole traffic's, and then each operation's by na
   expect report.passes() and report.findings.map(each => each.kind) == own + [:rate] + own + own
   expect report.findings.map(each => each.operation else "all")
     == List.filled(7, "all") + List.filled(6, "pay") + List.filled(6, "view")
+}
+
+test "a named operation's keys, bursts and sizes are those of its requests alone" (
+  real: List<Request>,
+  generated: List<Request>,
+  named: List<Few>,
+) {
+  report = compare(events_of(real), events_of(generated), lenient(named))
+  for operation in Set.of(named) {
+    alone = compare(
+      events_of(real.filter(request => request.operation == operation)),
+      events_of(generated.filter(request => request.operation == operation)),
+      lenient(),
+    )
+
+    for kind in [Trait.popularity, :repetition, :bursts, :sizes] {
+      expect report.finding_of("{operation}", kind)
+        == Finding { ..alone.finding(kind), operation: "{operation}" }
+    }
+  }
+}
+
+test "naming operations only adds findings, whatever their order and repeats" (
+  real: List<Request>,
+  generated: List<Request>,
+  named: List<Few>,
+) {
+  report = compare(events_of(real), events_of(generated), lenient(named))
+  expect report.findings.filter(finding => finding.operation is none)
+    == compare(events_of(real), events_of(generated), lenient()).findings
+  expect report == compare(events_of(real), events_of(generated), lenient(named.reversed() + named))
 }

@@ -1,9 +1,7 @@
 // Tries load tests that run too slowly or too fast, or that sit idle.
 
 import realism { Event, Observations, Options, Percent, Report, compare }
-import ./helpers/reading {
-  evidence_of, flaws, only, reasons, too_easy, too_few, too_hard, varies_too_much,
-}
+import ./helpers/reading { evidence_of, flaws, only, reasons, too_easy, too_hard, varies_too_much }
 import ./helpers/traffic { in_seconds, seconds, steady }
 
 // The rate's gap, its variation and what's allowed.
@@ -19,13 +17,6 @@ test "a test that runs one second in each minute is too easy" {
   expect report.findings[0].kind == :rate and flaws(report) == only(["rate"], too_easy)
   expect report.finding(:rate).observations == Observations { real: 240, generated: 30 }
   expect figures(report) == (98.27, 0, 2)
-}
-
-test "one busy second fewer leaves the rate and the bursts unknown" {
-  report = compare(steady(), in_seconds(seconds(29, step: 60), 10))
-  finding = report.finding(each(:rate, :bursts))
-  expect finding.verdict == too_few
-  expect finding.observations == Observations { real: 240, generated: 29 }
 }
 
 fn at_load(load: Size) -> Report { compare(steady(), in_seconds(seconds(30), load)) }

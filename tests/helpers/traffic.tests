@@ -21,6 +21,17 @@ pub fn steady() -> List<Event> { in_seconds(seconds(240), 10) }
 
 pub fn hundred_a_second(duration: Size) -> List<Event> { in_seconds(seconds(duration), 100) }
 
+// Ten requests a second with new keys, in sessions that each run the script once.
+pub fn scripted(script: [Str], count: Size) -> List<Event> {
+  List.filled_by(count, at => Event {
+    time: Moment.from_ms(at * 100),
+    session: "user {at / script.size}",
+    operation: script[at % script.size],
+    key: "item {at}",
+    size: 100,
+  })
+}
+
 // Each event as `change` makes it from its position.
 pub fn changed(events: [Event], change: fn(Int, Event) -> Event) -> List<Event> {
   List.filled_by(events.size, at => change(at, events[at]))

@@ -2,6 +2,7 @@
 
 import random
 import realism { Event, Hundredths, Options, Report, Trait, Verdict, compare }
+import ./helpers/crowded { Few, Request, events_of, lenient }
 import ./helpers/plain
 
 // Favors small numbers, as real traffic favors a few keys and operations.
@@ -82,4 +83,16 @@ test "the two agree on every verdict that each trait of an operation can have" {
   var seen = Set<(Trait, Verdict)>()
   for seed in 0..400 { seen.extend(agreed_verdicts(seed, are_named: true)) }
   expect seen.size == 6 * 5
+}
+
+test "a crowded comparison is the plain model's" (real: List<Request>, generated: List<Request>) {
+  expect agreed_report(events_of(real), events_of(generated), lenient()).findings.size == 7
+}
+
+test "a crowded comparison of one operation is the plain model's" (
+  real: List<Request>,
+  generated: List<Request>,
+  named: Few,
+) {
+  expect agreed_report(events_of(real), events_of(generated), lenient([named])).findings.size == 13
 }

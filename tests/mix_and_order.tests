@@ -1,0 +1,23 @@
+// Tests the operation mix, and the order of operations in a session.
+
+import realism { Example, compare }
+import ./helpers/reading { different }
+import ./helpers/traffic { scripted }
+
+test "a different mix of operations is unrealistic" {
+  report = compare(
+    scripted(["view", "view", "add", "pay"], 800),
+    scripted(["view", "view", "view", "view", "add", "pay"], 600),
+  )
+  finding = report.finding(:operation_mix)
+  expect finding.verdict == different
+  expect finding.evidence?.gap == 16.66
+  expect finding.evidence?.example
+    == Example { what: "requests that are view", real: 50, generated: 66.66 }
+}
+
+test "the right operations in the wrong order are unrealistic" {
+  report = compare(scripted(["view", "add", "pay"], 960), scripted(["pay", "add", "view"], 960))
+  expect report.finding(:operation_mix).verdict == :realistic
+  expect report.findings[0].kind == :session_order and report.findings[0].evidence?.gap == 100
+}
