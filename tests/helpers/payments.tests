@@ -1,6 +1,6 @@
-// Builds traffic in which about one request in a hundred is a payment.
+// Builds traffic in which about one request in a hundred is a payment, and judges those.
 
-import realism { Event }
+import realism { Event, Finding, Options, Report, Trait, compare }
 
 // Session n has 100 requests, all at second n. Views go round twenty keys in turn, and payments go
 // round ten others.
@@ -34,4 +34,13 @@ pub fn with_payments(change: fn(Event) -> Event) -> List<Event> {
 // Only one session in this many has its payment.
 pub fn paying_one_in(step: Int) -> List<Event> {
   paying_where((session, place) => place == 99 and session % step == 0)
+}
+
+// Compares a test with the usual traffic, with "pay" named.
+pub fn judging_pay(generated: [Event], accepted: List<Trait> = []) -> Report {
+  compare(usual(), generated, Options { operations: ["pay"], accepted })
+}
+
+pub fn of_pay(report: Report, kind: Trait) -> Finding {
+  report.finding_of("pay", kind) else panic("pay is named")
 }

@@ -1,8 +1,8 @@
-// Tries load tests that differ from the real traffic on purpose.
+// Tests accepting a trait, on load tests that differ from the real traffic on purpose.
 
 import realism { Event, Finding, Options, Report, Trait, compare }
 import ./helpers/crowded { Few, Request, events_of, lenient }
-import ./helpers/payments { paying_one_in, usual, with_payments }
+import ./helpers/payments { judging_pay, paying_one_in, usual, with_payments }
 import ./helpers/reading {
   flaws, gaps_of_flaws, is_flaw, label, only, too_easy, too_few, too_hard, varies_too_much,
 }
@@ -16,8 +16,8 @@ fn half_as_fast() -> List<Event> { moved(usual(), session => session * 2) }
 
 fn twice_as_fast() -> List<Event> { moved(usual(), session => session / 2) }
 
-fn judged(generated: [Event], accepted: List<Trait>, named: List<Text> = []) -> Report {
-  compare(usual(), generated, Options { operations: named, accepted })
+fn judged(generated: [Event], accepted: List<Trait>) -> Report {
+  compare(usual(), generated, Options { accepted })
 }
 
 fn marked(report: Report) -> List<Text> {
@@ -48,7 +48,7 @@ test "twice the rate needs its bursts accepted too" {
 }
 
 test "accepting a trait covers a named operation's finding" {
-  report = judged(twice_as_fast(), [:bursts, :rate], named: ["pay"])
+  report = judging_pay(twice_as_fast(), [:bursts, :rate])
   expect flaws(report) == only(["bursts", "bursts of pay", "rate"], too_hard)
   expect gaps_of_flaws(report) == [100, 100, 50]
   expect report.passes() and marked(report) == ["bursts", "bursts of pay", "rate"]
@@ -57,7 +57,7 @@ test "accepting a trait covers a named operation's finding" {
 
 test "a flaw that wasn't intended still fails the report" {
   one_key = with_payments(event => Event { ..event, key: "order 0" })
-  report = judged(moved(one_key, session => session * 2), [:rate], named: ["pay"])
+  report = judging_pay(moved(one_key, session => session * 2), [:rate])
   expect flaws(report) == only(["repetition of pay", "popularity of pay", "rate"], too_easy)
   expect gaps_of_flaws(report) == [99.58, 90, 49.89]
   expect not report.passes() and marked(report) == ["rate"]
@@ -72,7 +72,7 @@ test "an omission is accepted with its trait" {
 }
 
 test "an operation's share is accepted with the operation mix" {
-  report = judged(paying_one_in(4), [:operation_mix], named: ["pay"])
+  report = judging_pay(paying_one_in(4), [:operation_mix])
   expect flaws(report) == only(["operation mix of pay"], too_easy) and gaps_of_flaws(report) == [75]
   expect report.passes() and marked(report) == ["operation mix of pay"]
   expect "{report}".lines()[1].starts_with("share of pay          too easy (accepted)  75.00%")
@@ -106,7 +106,8 @@ test "too few observations fail the report, though their trait is accepted" {
 
 test "accepting every trait passes neither an empty test nor a misspelled name" {
   expect not judged([], copy Trait.all).passes()
-  expect not judged(usual(), copy Trait.all, named: ["Pay"]).passes()
+  expect not compare(usual(), usual(), Options { operations: ["Pay"], accepted: copy Trait.all })
+    .passes()
 }
 
 fn accepting(accepted: List<Trait>, named: [Few]) -> Options {
