@@ -3,6 +3,7 @@
 import random
 import realism { Event, Options, Percent, Report, Trait, compare }
 import ../demo/shop
+import ./helpers/flawed_shop { shop_length }
 import ./helpers/reading { evidence_of, flaws, only, too_easy }
 import ./helpers/traffic { hundred_a_second, with_keys }
 
@@ -114,12 +115,11 @@ test "ten hot keys in a random order are the top ten, and no more" (longer: Long
 }
 
 test "replaying the recording several times, with new keys each time, has no gap in its keys" {
-  length = 24_000
-  real = shop.traffic(1, length)
-  replays = List.filled_by(length * each(2, 3), at => Event {
-    ..real[at % length],
-    time: real[at % length].time + 1h * (at / length),
-    key: "{real[at % length].key} of run {at / length}",
+  real = shop.traffic(1, shop_length)
+  replays = List.filled_by(shop_length * each(2, 3), at => Event {
+    ..real[at % shop_length],
+    time: real[at % shop_length].time + 1h * (at / shop_length),
+    key: "{real[at % shop_length].key} of run {at / shop_length}",
   })
 
   expect compare(real, replays).finding(each(:popularity, :repetition)).evidence?.gap == 0

@@ -1,7 +1,10 @@
 // Tests the operation mix, and the order of operations in a session.
 
-import realism { Example, compare }
-import ./helpers/reading { different }
+import random
+import realism { Event, Example, compare }
+import ../demo/shop
+import ./helpers/flawed_shop { shop_length, with_flaw }
+import ./helpers/reading { different, flaws, only }
 import ./helpers/traffic { scripted }
 
 test "a different mix of operations is unrealistic" {
@@ -20,4 +23,11 @@ test "the right operations in the wrong order are unrealistic" {
   report = compare(scripted(["view", "add", "pay"], 960), scripted(["pay", "add", "view"], 960))
   expect report.finding(:operation_mix).verdict == :realistic
   expect report.findings[0].kind == :session_order and report.findings[0].evidence?.gap == 100
+}
+
+test "the right operations in a random order are unrealistic" {
+  var rng = random.new(3), operations = shop.traffic(2, shop_length).map(event => event.operation)
+  rng.shuffle(edit operations)
+  report = with_flaw((at, event) => Event { ..event, operation: operations[at] })
+  expect flaws(report) == only(["session order"], different)
 }
