@@ -24,6 +24,8 @@ test "an unknown trait keeps a report from passing" {
     .passes()
 }
 
+expect Report { findings: [] }.passes()
+
 test "the text says why a trait is unknown" {
   few = Finding {
     kind: :sizes,

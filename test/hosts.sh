@@ -9,7 +9,8 @@ python3 -m zipfile -e "$folder"/*.whl "$folder/site"
 PYTHONPATH="$folder/site" python3 - <<'PYTHON'
 import time
 from datetime import datetime, timedelta, timezone
-from stet_realism import Event, InvalidArgument, Lean, Options, Trait, Verdict, compare, profile
+from decimal import Decimal
+from stet_realism import Doubt, Event, InvalidArgument, Lean, Options, Trait, Verdict, compare, profile
 
 start = datetime(2027, 1, 1, tzinfo=timezone.utc)
 
@@ -46,12 +47,22 @@ report = compare(traffic(400), slow, Options(accepted=[Trait.rate, Trait.bursts,
 assert report.passes() and "too easy (accepted)" in str(report)
 assert [each.kind for each in report.findings if each.is_accepted] == [Trait.bursts, Trait.rate]
 
-try:
-    compare([], [], Options(slices=1))
-except InvalidArgument:
-    pass
-else:
-    raise AssertionError("one slice has no variation, so it should be refused")
+for invalid in [
+    {"slices": 1},
+    {"negligible_gap": 0},
+    {"negligible_gap": Decimal("25.01")},
+    {"min_observations": 0},
+    {"burst_interval": timedelta(0)},
+]:
+    try:
+        compare([], [], Options(**invalid))
+    except InvalidArgument:
+        pass
+    else:
+        raise AssertionError(f"{invalid} should be refused")
+
+report = compare([], [], Options(negligible_gap=25))
+assert [each.verdict for each in report.findings] == [Verdict.unknown(Doubt.too_few_observations)] * 7
 
 names = ["pay"] + [f"operation {i}" for i in range(999)]
 events = [Event(start + timedelta(milliseconds=10 * i), "user", names[i % 1000], "record", 1000) for i in range(300_000)]

@@ -73,8 +73,8 @@ test "an omission is accepted with its trait" {
 
 test "an operation's share is accepted with the operation mix" {
   report = judging_pay(paying_one_in(4), [:operation_mix])
-  expect flaws(report) == only(["operation mix of pay"], too_easy) and gaps_of_flaws(report) == [75]
-  expect report.passes() and marked(report) == ["operation mix of pay"]
+  expect flaws(report) == only(["share of pay"], too_easy) and gaps_of_flaws(report) == [75]
+  expect report.passes() and marked(report) == ["share of pay"]
   expect "{report}".lines()[1].starts_with("share of pay          too easy (accepted)  75.00%")
 }
 

@@ -50,9 +50,9 @@ test "sparse traffic can have the right bursts and the wrong rate" {
 }
 
 test "the text gives both rates, however low they are" {
-  expect reasons(compare(sparse(10), sparse(100)), :rate)
+  expect reasons(compare(sparse(10), sparse(100)), "rate")
     == ["requests per 1s are 0.01 in generated, 0.1 in real"]
-  expect reasons(compare(sparse(10), sparse(1), Options { burst_interval: 1ms }), :rate)
+  expect reasons(compare(sparse(10), sparse(1), Options { burst_interval: 1ms }), "rate")
     == ["requests per 1ms are 0.001 in generated, 0.0001 in real"]
 }
 

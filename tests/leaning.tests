@@ -17,7 +17,7 @@ test "far smaller payloads are too easy, though a few more are large" {
   report = compare(partly_large(240, 32, 1000), partly_large(30, 32, 10))
   expect flaws(report) == only(["sizes"], too_easy)
   expect report.finding(:sizes).evidence?.gap == 68
-  expect reasons(report, :sizes)
+  expect reasons(report, "sizes")
     == ["requests with a size of up to 10 are 68.00% of generated, 0.00% of real"]
 }
 
@@ -25,7 +25,7 @@ test "far larger payloads are too hard, though a few less are large" {
   report = compare(partly_large(240, 28, 1000), partly_large(30, 28, 10_000))
   expect flaws(report) == only(["sizes"], too_hard)
   expect report.finding(:sizes).evidence?.gap == 70.25
-  expect reasons(report, :sizes)
+  expect reasons(report, "sizes")
     == ["requests with a size of up to 1,000 are 0.00% of generated, 70.25% of real"]
 }
 
@@ -209,7 +209,7 @@ test "leaving out the largest sizes has an example that's too easy, and the rest
   report = compare(real, with_sizes(hundred_a_second(240), _ => 5000))
   expect flaws(report) == only(["sizes"], too_easy)
   expect report.finding(:sizes).evidence?.gap == 99
-  expect reasons(report, :sizes) == [
+  expect reasons(report, "sizes") == [
     "requests with a size of up to 5,000 are 100.00% of generated, 99.00% of real",
     "but requests with a size of up to 1,000 are 0.00% of generated, 99.00% of real",
     "sizes above 5,000 are never generated",
@@ -220,7 +220,7 @@ test "it has no example if they're too rare to show" {
   real = with_sizes(hundred_a_second(1200), at => if at % 12_000 == 0 { 100_000 } else { 1000 })
   report = compare(real, with_sizes(hundred_a_second(1200), _ => 5000))
   expect flaws(report) == only(["sizes"], too_easy)
-  expect reasons(report, :sizes) == [
+  expect reasons(report, "sizes") == [
     "but requests with a size of up to 1,000 are 0.00% of generated, 99.99% of real",
     "sizes above 5,000 are never generated",
   ]

@@ -4,7 +4,7 @@ import random
 import realism { Event, Options, Percent, Report, Trait, compare }
 import ../demo/shop
 import ./helpers/flawed_shop { shop_length }
-import ./helpers/reading { evidence_of, flaws, only, too_easy }
+import ./helpers/reading { evidence_of, flaws, gaps_of_flaws, only, too_easy }
 import ./helpers/traffic { hundred_a_second, with_keys }
 
 const of_keys: List<Trait> = [:popularity, :repetition]
@@ -30,6 +30,27 @@ test "a test that ends with 48 hot seconds fails, though a tenth is allowed" {
   report = compare(fresh(), with_hot_seconds(48, after: 240), Options { negligible_gap: 10 })
   expect flaws(report) == only(["popularity", "repetition"], too_easy) and not report.passes()
   expect 16 <= gap(report, each(of_keys)) <= 20
+}
+
+test "nine hot seconds of the real recording are the same gap, which its variation explains" {
+  report = compare(with_hot_seconds(9, after: 240), fresh())
+  expect report.passes() and gap(report, each(of_keys)) == 3.57
+}
+
+// 480 seconds of new keys, but for 24 that repeat the 24 before them.
+fn replaying_at(second: Int) -> List<Event> {
+  with_keys(hundred_a_second(480), at => {
+    "{if second <= at / 100 < second + 24 { at - 2400 } else { at }}"
+  })
+}
+
+test "a replay counts within a piece, and not across the cut between two" {
+  within = compare(fresh(), replaying_at(24))
+  expect flaws(within) == only(["repetition", "popularity"], too_easy)
+  expect gaps_of_flaws(within) == [5, 4]
+
+  across = compare(fresh(), replaying_at(240))
+  expect across.passes() and gap(across, each(of_keys)) == 0
 }
 
 // The shorter side has 1,000 requests, and the longer has up to four times as many.

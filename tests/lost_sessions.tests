@@ -1,8 +1,10 @@
 // Tries load tests that give some of their requests a session of their own.
 
 import realism { Event, Options, compare }
-import ./helpers/reading { evidence_of, flaws, is_flaw, only, reasons, too_easy, too_few }
-import ./helpers/traffic { changed, hundred_a_second }
+import ./helpers/reading {
+  different, evidence_of, flaws, gaps_of_flaws, is_flaw, only, reasons, too_easy, too_few,
+}
+import ./helpers/traffic { changed, hundred_a_second, with_operations }
 
 const script: List<Text> = ["login", "view", "add", "pay"]
 
@@ -17,11 +19,13 @@ fn keeping(is_kept: fn(Int) -> Bool) -> List<Event> {
 
 fn whole() -> List<Event> { keeping(_ => true) }
 
+fn allowing_half() -> Options { Options { negligible_gap: 50, max_passing_gap: 50 } }
+
 test "a test that keeps thirty sessions of 6,000 is too easy" {
   report = compare(whole(), keeping(session => session < 30))
   expect flaws(report) == only(["session order"], too_easy) and not report.passes()
   expect report.finding(:session_order).evidence?.gap == 99.5
-  expect reasons(report, :session_order)
+  expect reasons(report, "session order")
     == ["requests that continue a session are 0.37% of generated, 75.00% of real"]
 }
 
@@ -36,7 +40,7 @@ test "half of the real pairs is too easy, and any more is no gap" {
 
 test "a loss is judged as any gap is, and only for the whole traffic" {
   half = keeping(session => session % 2 == 0)
-  expect compare(whole(), half, Options { negligible_gap: 50, max_passing_gap: 50 }).passes()
+  expect compare(whole(), half, allowing_half()).passes()
   expect compare(whole(), half, Options { accepted: [:session_order] }).passes()
   expect compare(half, whole()).passes()
 
@@ -59,11 +63,41 @@ test "pairs that are wrong as well keep their gap and their example" {
   report = compare(real, generated)
   expect flaws(report) == only(["session order"], too_easy)
   expect report.finding(:session_order).evidence?.gap == 66.66
-  expect reasons(report, :session_order) == [
+  expect reasons(report, "session order") == [
     "requests that continue a session are 37.50% of generated, 75.00% of real",
     "steps from login to pay are 33.33% of generated, 66.66% of real",
     "steps from pay to login are never generated",
   ]
+}
+
+// Every other session is lost, and those that are kept run the script that they're given.
+fn keeping_half(script_of: fn(Int) -> List<Text>) -> List<Event> {
+  with_operations(keeping(session => session % 2 == 0), at => {
+    if at / 4 % 2 == 0 { script_of(at / 4)[at % 4] } else { script[at % 4] }
+  })
+}
+
+test "wrong pairs are too easy beside a loss that's too large, and different if it's allowed" {
+  generated = keeping_half(session => if session == 0 { script } else { script.reversed() })
+  for (options, verdict) in [(Options {}, too_easy), (allowing_half(), different)] {
+    report = compare(whole(), generated, options)
+    expect flaws(report) == only(["session order"], verdict) and gaps_of_flaws(report) == [99.96]
+    expect not report.passes()
+      and reasons(report, "session order") == [
+        "requests that continue a session are 37.50% of generated, 75.00% of real",
+        "steps from login to view are 0.01% of generated, 33.33% of real",
+      ]
+  }
+}
+
+test "a step that's never generated is too easy, and the only reason if the loss is allowed" {
+  report = compare(whole(), keeping_half(_ => ["login", "view", "add", "add"]), allowing_half())
+  expect flaws(report) == only(["session order"], too_easy)
+  expect reasons(report, "session order") == ["steps from add to pay are never generated"]
+
+  evidence = evidence_of(report.finding(:session_order))
+  expect evidence.gap == 50 and evidence.allowed == 50
+  expect evidence.lost_sessions.map(figures => (figures.generated, figures.real)) == (37.5, 75)
 }
 
 // Each side repeats a cycle of eight requests, so its slices are all alike and 2% is allowed. A

@@ -4,8 +4,8 @@ import random
 import realism { Event, Example, compare }
 import ../demo/shop
 import ./helpers/flawed_shop { shop_length, with_flaw }
-import ./helpers/reading { different, flaws, only }
-import ./helpers/traffic { scripted }
+import ./helpers/reading { different, flaws, gaps_of_flaws, only, reasons }
+import ./helpers/traffic { hundred_a_second, scripted, with_operations }
 
 test "a different mix of operations is unrealistic" {
   report = compare(
@@ -30,4 +30,16 @@ test "the right operations in a random order are unrealistic" {
   rng.shuffle(edit operations)
   report = with_flaw((at, event) => Event { ..event, operation: operations[at] })
   expect flaws(report) == only(["session order"], different)
+}
+
+test "with an operation for every URL, the example's figures round to nothing" {
+  report = compare(
+    with_operations(hundred_a_second(240), at => "/a/{at}"),
+    with_operations(hundred_a_second(240), at => "/b/{at}"),
+  )
+
+  expect flaws(report) == only(["session order", "operation mix"], different)
+  expect gaps_of_flaws(report) == [100, 100]
+  expect reasons(report, "operation mix")
+    == ["requests that are /a/0 are 0.00% of generated, 0.00% of real"]
 }

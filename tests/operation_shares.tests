@@ -8,8 +8,7 @@ fn share(report: Report) -> Finding { of_pay(report, :operation_mix) }
 
 test "a quarter of the payments is too easy, and the text has the counts" {
   report = judging_pay(paying_one_in(4))
-  expect flaws(report) == only(["operation mix of pay"], too_easy)
-    and share(report).evidence?.gap == 75
+  expect flaws(report) == only(["share of pay"], too_easy) and share(report).evidence?.gap == 75
   expect share(report).observations == Observations { real: 24_000, generated: 24_000 }
   expect share(report).evidence?.shares == Shares {
     real: Share { requests: 240, total: 24_000 },

@@ -1,7 +1,8 @@
 // Tests that the names of keys and sessions, and the dates, change no result.
 
-import realism { Event, compare }
+import realism { Event, compare, profile }
 import ./helpers/crowded { Few, Request, events_of, lenient }
+import ./helpers/traffic { hundred_a_second }
 
 test "new names and a new date change no report" (
   real: List<Request>,
@@ -20,4 +21,13 @@ test "new names and a new date change no report" (
 
   expect compare(events_of(real), moved, lenient(named))
     == compare(events_of(real), events_of(generated), lenient(named))
+}
+
+test "the empty text is a name like any other" {
+  real = hundred_a_second(240)
+  unnamed = real.map(event => Event { ..event, session: "", key: "" })
+  found = profile(unnamed)
+  expect (found.sessions, found.keys, found.pairs.values().sum()) == (1, 1, 23_999)
+  expect found.repetition.at_most(0) == 23_999
+  expect compare(real, unnamed) == compare(real, real)
 }

@@ -1,6 +1,6 @@
 // Reads a report as its user would.
 
-import realism { Evidence, Finding, Percent, Report, Trait, Verdict }
+import realism { Evidence, Finding, Percent, Report, Verdict }
 
 pub const too_easy: Verdict = :unrealistic(:too_easy)
 pub const too_hard: Verdict = :unrealistic(:too_hard)
@@ -12,10 +12,10 @@ pub fn evidence_of(finding: Finding) -> Evidence {
   finding.evidence else panic("there are enough observations")
 }
 
-// Such as "sizes", or "sizes of pay".
+// What the text calls a finding, such as "sizes", "sizes of pay" or "share of pay".
 pub fn label(finding: Finding) -> Text {
   name = finding.operation else return finding.kind.title
-  "{finding.kind.title} of {name}"
+  "{if finding.kind == :operation_mix { "share" } else { finding.kind.title }} of {name}"
 }
 
 // The label and the verdict of each finding that isn't realistic, in the report's order.
@@ -35,8 +35,8 @@ pub fn only(labels: [Text], verdict: Verdict) -> List<(Text, Verdict)> {
   labels.map(each => (each, verdict))
 }
 
-// The reasons that the text gives for one of the whole traffic's traits.
-pub fn reasons(report: Report, kind: Trait) -> List<Text> {
+// The reasons that the text gives for the finding with this label.
+pub fn reasons(report: Report, labeled: Str) -> List<Text> {
   "{report}".lines()
-    .filter_map(line => line.strip_prefix("{kind.title}:").map(rest => "{rest.trim()}"))
+    .filter_map(line => line.strip_prefix("{labeled}:").map(rest => "{rest.trim()}"))
 }
