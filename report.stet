@@ -166,30 +166,30 @@ fn reasons(finding: Finding) -> List<Text> {
     )
   }
 
-  if evidence.gap > evidence.allowed and evidence.lost_sessions is some(figures) {
-    lines.push(shares(figures))
-  }
+  if evidence.gap > evidence.allowed { lines.append(reasons_for_gap(evidence)) }
+  if evidence.opposite is some(example) { lines.push("but {describe(example)}") }
+  if evidence.omission is some(what) { lines.push("{what} are never generated") }
+  lines
+}
 
-  if evidence.gap > evidence.allowed and evidence.example is some(example) {
-    lines.push(shares(example))
-  }
-
-  if evidence.gap > evidence.allowed and evidence.rates is some(rates) {
+fn reasons_for_gap(evidence: Evidence) -> List<Text> {
+  var lines = List<Text>()
+  if evidence.lost_sessions is some(figures) { lines.push(describe(figures)) }
+  if evidence.example is some(example) { lines.push(describe(example)) }
+  if evidence.rates is some(rates) {
     lines.push(
       "requests per {rates.interval} are {rates.generated} in generated, {rates.real} in real"
     )
   }
 
   // These are counts, since a rare share would round to 0.00%.
-  if evidence.gap > evidence.allowed and evidence.shares is some(exact) {
-    lines.push("{exact.generated} generated requests and {exact.real} real ones")
+  if evidence.shares is some(shares) {
+    lines.push("{shares.generated} generated requests and {shares.real} real ones")
   }
 
-  if evidence.opposite is some(example) { lines.push("but {shares(example)}") }
-  if evidence.omission is some(what) { lines.push("{what} are never generated") }
   lines
 }
 
-fn shares(example: Example) -> Text {
+fn describe(example: Example) -> Text {
   "{example.what} are {example.generated}% of generated, {example.real}% of real"
 }
