@@ -6,7 +6,7 @@ import ./key_use { popularity, repetition }
 import ./mix { Mix, tally }
 import ./omissions { exceeded_peak, omitted_item }
 import ./percent { Percent, percent }
-import ./rate { Rate, Rates, rate_gap, shortfall }
+import ./rate { Rate, Rates }
 import ./ratios { Ratios }
 import ./recording { Recording }
 import ./report { Report, is_ranked }
@@ -483,18 +483,23 @@ fn compare_rates(real: [BusyInterval], generated: [BusyInterval], options: Optio
 
   real_rate = Rate.of(real)
   generated_rate = Rate.of(generated)
-  slice_gaps =
-    measure_real_slices(real, observations, options, slice => shortfall(Rate.of(slice), real_rate))
+  both = generated_rate.beside(real_rate)
+  slice_gaps = measure_real_slices(
+    real,
+    observations,
+    options,
+    slice => Rate.of(slice).beside(real_rate).shortfall(),
+  )
   variation = variation_among(slice_gaps)
   evidence = Evidence {
-    gap: rate_gap(generated_rate, real_rate),
+    gap: both.gap(),
     variation,
     allowed: allowed_gap(variation, options),
     example: none,
     rates: Rates { real: real_rate, generated: generated_rate, interval: options.burst_interval },
   }
 
-  is_easier = generated_rate.is_below(real_rate)
+  is_easier = both.is_first_lower()
   verdict = verdict_of(evidence, if is_easier { :too_easy } else { :too_hard }, options)
   Finding { kind: :rate, verdict, observations, evidence }
 }

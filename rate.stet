@@ -1,7 +1,6 @@
 // Measures how fast requests arrive on average, counting the time in which none do.
 
 import ./bursts { BusyInterval, Interval }
-import ./percent { Percent }
 import ./ratios { Ratios }
 
 // So many requests in so many burst intervals, idle ones included.
@@ -30,23 +29,6 @@ internal fn Rate.of(busy: [BusyInterval]) -> Rate {
   }
 }
 
-internal fn Rate.is_below(self, other: Rate) -> Bool { @beside(other).is_first_lower() }
-
-// How far the lower rate falls short of the higher, as a share of the higher.
-pub fn shortfall(a: Rate, b: Rate) -> Percent { a.beside(b).shortfall() }
-
-// The shortfall, or 0 if the higher rate is at most a tenth above the lower.
-pub fn rate_gap(a: Rate, b: Rate) -> Percent {
-  claim if is_far_below(a, b) { result >= 30 }
-
-  a.beside(b).gap()
-}
-
-// Whether a is 70% of b or less.
-pub spec fn is_far_below(a: Rate, b: Rate) -> Bool {
-  a.requests * b.intervals * 10 <= b.requests * a.intervals * 7
-}
-
-fn Rate.beside(self, other: Rate) -> Ratios {
+internal fn Rate.beside(self, other: Rate) -> Ratios {
   Ratios.of(@requests, @intervals, other.requests, other.intervals)
 }

@@ -6,13 +6,14 @@ test "a rate runs from the first busy interval to the last" {
 }
 
 test "half the rate is a gap of 50%, whichever side has it" {
-  expect rate_gap(rate(5, 10), rate(7, 7)) == 50 and rate_gap(rate(7, 7), rate(5, 10)) == 50
+  expect rate(5, 10).beside(rate(7, 7)).gap() == 50 and rate(7, 7).beside(rate(5, 10)).gap() == 50
 }
 
 test "a rate that's a tenth higher has a shortfall and no gap" {
-  expect shortfall(rate(1100, 3), rate(1000, 3)) == 9.09
-  expect rate_gap(rate(1100, 3), rate(1000, 3)) == 0 and rate_gap(rate(1000, 3), rate(1100, 3)) == 0
-  expect rate_gap(rate(1101, 3), rate(1000, 3)) == 9.17
+  (lower, higher) = (rate(1000, 3), rate(1100, 3))
+  expect higher.beside(lower).shortfall() == 9.09
+  expect higher.beside(lower).gap() == 0 and lower.beside(higher).gap() == 0
+  expect rate(1101, 3).beside(lower).gap() == 9.17
 }
 
 test "a rate is written to three digits, or as a whole number" {

@@ -24,6 +24,8 @@ pub fn Ratios.shortfall(self) -> Percent {
 
 // The shortfall, or 0 if the higher is at most a tenth above the lower.
 pub fn Ratios.gap(self) -> Percent {
+  claim if @first * 10 <= @second * 7 and @second > 0 { result >= 30 }
+
   if @higher() * 10 <= @lower() * 11 { 0 } else { @shortfall() }
 }
 

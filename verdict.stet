@@ -2,7 +2,7 @@
 
 import ./bursts { Interval }
 import ./percent { Hundredths, Percent }
-import ./rate { Rates, is_far_below }
+import ./rate { Rates }
 import ./share { Shares }
 
 pub data Options {
@@ -198,14 +198,14 @@ pub spec fn has_rates(
   evidence = finding.evidence else return true
   rates = evidence.rates else return false
   (real, generated) = (rates.real, rates.generated)
-  surplus = generated.requests * real.intervals - real.requests * generated.intervals
+  (sent, expected) = (generated.requests * real.intervals, real.requests * generated.intervals)
   real.requests == real_requests
     and real.intervals == real_intervals
     and generated.requests == generated_requests
     and generated.intervals == generated_intervals
-    and (if is_far_below(generated, real) { evidence.gap >= 30 })
+    and (if sent * 10 <= expected * 7 { evidence.gap >= 30 })
     and if finding.verdict is :unrealistic(lean) {
-      (lean is :too_easy and surplus < 0) or (lean is :too_hard and surplus > 0)
+      (lean is :too_easy and sent < expected) or (lean is :too_hard and sent > expected)
     }
 }
 
