@@ -1,8 +1,9 @@
 // Measures the gap in each trait, and the real recording's variation in it.
 
 import ./bursts { BusyInterval, busy_count, busy_intervals, crowding, loads, span, time_span }
-import ./distribution { Distribution, Shift, largest }
+import ./distribution { Distribution, largest }
 import ./key_use { popularity, repetition }
+import ./leaning { lean_of }
 import ./mix { Mix, tally }
 import ./omissions { exceeded_peak, omitted_item }
 import ./percent { Percent, percent }
@@ -301,7 +302,12 @@ fn compare_mixes<T: Key + Copy + Owned>(
     omission,
   }
 
-  Finding { kind, verdict: verdict_of(evidence, :different, options), observations, evidence }
+  Finding {
+    kind,
+    verdict: verdict_of(evidence, lean_of(:in_mix, evidence), options),
+    observations,
+    evidence,
+  }
 }
 
 // The pairs that are left can be the right ones though most sessions are lost, so this compares how
@@ -334,8 +340,7 @@ fn compare_sessions(real: Recording, generated: Recording, options: Options) -> 
     },
   }
 
-  verdict =
-    verdict_of(evidence, if loss > evidence.allowed { :too_easy } else { :different }, options)
+  verdict = verdict_of(evidence, lean_of(:in_sessions(loss), evidence), options)
   Finding { ..finding, verdict, evidence }
 }
 
@@ -420,50 +425,27 @@ fn compare_scales(scale: Scale, real: [Int], generated: [Int], options: Options)
   real_values = scale.measure_beside(real, generated.size)
   generated_values = scale.measure_beside(generated, real.size)
   shift = generated_values.shift_from(real_values)
-  omission = scale.omission(real, generated, options)
-  is_easier = omission is not none or scale.is_easier(shift, allowed)
-  along = largest(if is_easier { shift.lower } else { shift.higher })
-  against = largest(if is_easier { shift.higher } else { shift.lower })
-  example = scale.example(along.value, real_values, generated_values, options)
-  opposite = scale.example(against.value, real_values, generated_values, options)
-
-  evidence = Evidence {
+  var evidence = Evidence {
     gap: shift.gap(),
     variation,
     allowed,
-    example: if along.share == 0 { none } else { example },
-    omission,
-    opposite: if against.share > allowed { opposite } else { none },
+    example: none,
+    omission: scale.omission(real, generated, options),
   }
 
-  verdict = verdict_of(evidence, if is_easier { :too_easy } else { :too_hard }, options)
+  (easy, hard) = (largest(shift.lower), largest(shift.higher))
+  lean = lean_of(if scale.is_of_keys { :in_keys(shift) } else { :in_amounts(shift) }, evidence)
+  (along, against) = if lean is :too_easy { (easy, hard) } else { (hard, easy) }
+  if along.share > 0 {
+    evidence.example = scale.example(along.value, real_values, generated_values, options)
+  }
+
+  if against.share > allowed {
+    evidence.opposite = scale.example(against.value, real_values, generated_values, options)
+  }
+
+  verdict = verdict_of(evidence, lean, options)
   Finding { kind: scale.kind, verdict, observations, evidence }
-}
-
-// If only one direction is off by more than is allowed, the trait leans that way.
-fn Scale.is_easier(self, shift: Shift, allowed: Percent) -> Bool {
-  is_too_easy = largest(shift.lower).share > allowed
-  is_too_hard = largest(shift.higher).share > allowed
-  if is_too_easy != is_too_hard { return is_too_easy }
-  leans_lower(shift, allowed) or (@is_of_keys and is_widest_below(shift, allowed))
-}
-
-// Traffic can be off in both directions, as a steady rate is above the real lulls and below the
-// real peaks. The top of the scale then decides, since that's what strains a server. A surplus
-// counts from half of what's allowed, because it only has to stand out from the variation.
-fn leans_lower(shift: Shift, allowed: Percent) -> Bool {
-  if shift.lower.last_where(surplus => surplus.share * 2 > allowed) is some(lower)
-      and shift.higher.last_where(surplus => surplus.share * 2 > allowed) is some(higher) {
-    lower.value > higher.value
-  } else {
-    largest(shift.lower).share > largest(shift.higher).share
-  }
-}
-
-// Whether the gap is too large, and comes from the easy side. A few fresh keys make any test look
-// hard at the top of the scale, and mustn't hide that the rest of its requests go to a hot one.
-fn is_widest_below(shift: Shift, allowed: Percent) -> Bool {
-  largest(shift.lower).share > max(largest(shift.higher).share, allowed)
 }
 
 fn compare_rates(real: [BusyInterval], generated: [BusyInterval], options: Options) -> Finding {
@@ -499,8 +481,7 @@ fn compare_rates(real: [BusyInterval], generated: [BusyInterval], options: Optio
     rates: Rates { real: real_rate, generated: generated_rate, interval: options.burst_interval },
   }
 
-  is_easier = both.is_first_lower()
-  verdict = verdict_of(evidence, if is_easier { :too_easy } else { :too_hard }, options)
+  verdict = verdict_of(evidence, lean_of(:in_ratio(both), evidence), options)
   Finding { kind: :rate, verdict, observations, evidence }
 }
 
@@ -557,11 +538,7 @@ fn compare_share(name: Text, shares: Shares, slices: [Mix<Text>], options: Optio
 
   Finding {
     kind: :operation_mix,
-    verdict: verdict_of(
-      evidence,
-      if both.is_first_lower() { :too_easy } else { :too_hard },
-      options,
-    ),
+    verdict: verdict_of(evidence, lean_of(:in_ratio(both), evidence), options),
     observations: Observations { real: shares.real.total, generated: shares.generated.total },
     evidence,
     operation: name,

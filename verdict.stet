@@ -127,8 +127,7 @@ pub fn verdict_of(evidence: Evidence, lean: Lean, options: Options) -> Verdict {
   claim if result is :realistic { evidence.gap <= options.max_passing_gap }
   claim if evidence.gap == 0 and evidence.omission is none { result is :realistic }
 
-  if evidence.omission is not none { return :unrealistic(:too_easy) }
-  if evidence.gap > evidence.allowed { return :unrealistic(lean) }
+  if evidence.gap > evidence.allowed or evidence.omission is not none { return :unrealistic(lean) }
   if evidence.gap > options.max_passing_gap { :unknown(:real_varies_too_much) } else { :realistic }
 }
 

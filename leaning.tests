@@ -1,9 +1,68 @@
 // Tests which way a trait leans when it's off in both directions, and which examples it shows.
 
-import realism { Distribution, Event, Example, Options, Report, Trait, compare, profile }
-import ./helpers/plain
-import ./helpers/reading { evidence_of, flaws, only, reasons, too_easy, too_hard }
-import ./helpers/traffic { hundred_a_second, in_seconds, seconds, steady, with_keys, with_sizes }
+import ./realism { Distribution, Event, Example, Options, Report, Trait, compare, profile }
+import ./tests/helpers/plain
+import ./tests/helpers/reading { evidence_of, flaws, only, reasons, too_easy, too_hard }
+import ./tests/helpers/traffic {
+  hundred_a_second, in_seconds, seconds, steady, with_keys, with_sizes,
+}
+
+// Each surplus is a share and the value where it shows. `easy` has those of the generated traffic.
+fn shift_of(easy: [(Percent, Int)], hard: [(Percent, Int)]) -> Shift {
+  Shift {
+    lower: easy.map(((share, value)) => Surplus { share, value }),
+    higher: hard.map(((share, value)) => Surplus { share, value }),
+  }
+}
+
+// In the tests that use this, a gap of 20% is allowed.
+fn lean(difference: Difference, omission: Text? = none) -> Lean {
+  lean_of(difference, Evidence { gap: 0, variation: 10, allowed: 20, example: none, omission })
+}
+
+fn of_sizes(easy: [(Percent, Int)], hard: [(Percent, Int)]) -> Lean {
+  lean(:in_amounts(shift_of(easy, hard)))
+}
+
+fn of_keys(easy: [(Percent, Int)], hard: [(Percent, Int)]) -> Lean {
+  lean(:in_keys(shift_of(easy, hard)))
+}
+
+test "an omission is too easy, whatever else is off" {
+  harder = shift_of(easy: [], hard: [(60, 5)])
+  differences: List<Difference> = [:in_mix, :in_sessions(20), :in_keys(harder), :in_amounts(harder)]
+  for difference in differences {
+    expect lean(difference) != :too_easy and lean(difference, omission: "writes") == :too_easy
+  }
+}
+
+test "the only direction that's over what's allowed decides, whatever is at the top" {
+  top = each<Percent>(10, 10.01, 20)
+  expect of_sizes(easy: [(top, 900)], hard: [(60, 5)]) == :too_hard
+  expect of_sizes(easy: [(60, 5)], hard: [(top, 900)]) == :too_easy
+}
+
+test "keys are too easy if that side is over the hard side, and over what's allowed" {
+  expect of_keys(easy: [(60.01, 5)], hard: [(60, 900)]) == :too_easy
+  expect of_keys(easy: [(60, 5)], hard: [(60, 900)]) == :too_hard
+  expect of_keys(easy: [(20.01, 5)], hard: [(15, 900)]) == :too_easy
+  expect of_keys(easy: [(20, 5)], hard: [(15, 900)]) == :too_hard
+  expect of_sizes(easy: [(60.01, 5)], hard: [(60, 900)]) == :too_hard
+}
+
+test "if both directions are too far off, the highest that's over half of what's allowed decides" {
+  expect of_sizes(easy: [(30, 1), (10.01, 900)], hard: [(60, 5)]) == :too_easy
+  expect of_sizes(easy: [(30, 1), (10, 900)], hard: [(60, 5)]) == :too_hard
+  expect of_sizes(easy: [(60, 5)], hard: [(30, 1), (10.01, 900)]) == :too_hard
+  expect of_sizes(easy: [(60, 5)], hard: [(30, 1), (10, 900)]) == :too_easy
+}
+
+test "if neither is, the top decides once both are over half, and until then the wider does" {
+  expect of_sizes(easy: [(10.01, 900)], hard: [(20, 5)]) == :too_easy
+  expect of_sizes(easy: [(10, 900)], hard: [(20, 5)]) == :too_hard
+  expect of_sizes(easy: [(20, 5)], hard: [(10.01, 900)]) == :too_hard
+  expect of_sizes(easy: [(20, 5)], hard: [(10, 900)]) == :too_easy
+}
 
 // The first 30 requests of each second are large, but in the first 30 seconds `early` of them are.
 fn partly_large(duration: Size, early: Int, small: Size) -> List<Event> {
