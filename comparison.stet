@@ -2,6 +2,7 @@
 
 import ./bursts { BusyInterval, busy_count, busy_intervals, crowding, loads, span, time_span }
 import ./distribution { Distribution, largest }
+import ./judging { judge, weigh }
 import ./key_use { popularity, repetition }
 import ./leaning { lean_of }
 import ./mix { Mix, tally }
@@ -275,39 +276,34 @@ fn compare_mixes<T: Key + Copy + Owned>(
   claim if identical(real, generated) { is_match(result) }
 
   observations = Observations { real: real.size, generated: generated.size }
-  if not is_enough(observations, options) { return too_few(kind, observations) }
+  judge(kind, observations, options, () => {
+    evidence = weigh_mixes(real, generated, options, describe)
+    (evidence, lean_of(:in_mix, evidence))
+  })
+}
 
+fn weigh_mixes<T: Key + Copy + Owned>(
+  real: [T],
+  generated: [T],
+  options: Options,
+  describe: fn(T) -> Text,
+) -> Evidence {
+  observations = Observations { real: real.size, generated: generated.size }
   real_mix = Mix.of(real)
   generated_mix = Mix.of(generated)
-  gap = generated_mix.gap(real_mix)
   slice_gaps =
     measure_real_slices(real, observations, options, slice => Mix.of(slice).gap(real_mix))
-  variation = variation_among(slice_gaps)
-  example = if gap == 0 {
-    none
-  } else {
-    real_mix.most_different(generated_mix).map(item => Example {
+  var evidence = weigh(generated_mix.gap(real_mix), slice_gaps, options)
+  if evidence.gap > 0 {
+    evidence.example = real_mix.most_different(generated_mix).map(item => Example {
       what: describe(item),
       real: real_mix.share(item),
       generated: generated_mix.share(item),
     })
   }
 
-  omission = omitted_item(real, generated, options).map(item => describe(item))
-  evidence = Evidence {
-    gap,
-    variation,
-    allowed: allowed_gap(variation, options),
-    example,
-    omission,
-  }
-
-  Finding {
-    kind,
-    verdict: verdict_of(evidence, lean_of(:in_mix, evidence), options),
-    observations,
-    evidence,
-  }
+  evidence.omission = omitted_item(real, generated, options).map(item => describe(item))
+  evidence
 }
 
 // The pairs that are left can be the right ones though most sessions are lost, so this compares how
@@ -322,26 +318,26 @@ fn compare_sessions(real: Recording, generated: Recording, options: Options) -> 
   // Pairs are found before any slicing, so that none is lost at the edge of a slice.
   real_pairs = pairs(real.sessions, real.operations)
   generated_pairs = pairs(generated.sessions, generated.operations)
-  finding = compare_mixes(:session_order, real_pairs, generated_pairs, options, describe_pair)
-  of_mix = finding.evidence else return finding
+  observations = Observations { real: real_pairs.size, generated: generated_pairs.size }
+  judge(:session_order, observations, options, () => {
+    of_mix = weigh_mixes(real_pairs, generated_pairs, options, describe_pair)
+    both = Ratios.of(generated_pairs.size, generated.times.size, real_pairs.size, real.times.size)
+    if not both.is_first_half_or_less() { return (of_mix, lean_of(:in_mix, of_mix)) }
 
-  both = Ratios.of(generated_pairs.size, generated.times.size, real_pairs.size, real.times.size)
-  if not both.is_first_half_or_less() { return finding }
+    loss = both.shortfall()
+    evidence = Evidence {
+      ..of_mix,
+      gap: max(of_mix.gap, loss),
+      example: if of_mix.gap > of_mix.allowed { of_mix.example } else { none },
+      lost_sessions: Example {
+        what: "requests that continue a session",
+        real: percent(real_pairs.size, real.times.size),
+        generated: percent(generated_pairs.size, generated.times.size),
+      },
+    }
 
-  loss = both.shortfall()
-  evidence = Evidence {
-    ..of_mix,
-    gap: max(of_mix.gap, loss),
-    example: if of_mix.gap > of_mix.allowed { of_mix.example } else { none },
-    lost_sessions: Example {
-      what: "requests that continue a session",
-      real: percent(real_pairs.size, real.times.size),
-      generated: percent(generated_pairs.size, generated.times.size),
-    },
-  }
-
-  verdict = verdict_of(evidence, lean_of(:in_sessions(loss), evidence), options)
-  Finding { ..finding, verdict, evidence }
+    (evidence, lean_of(:in_sessions(loss), evidence))
+  })
 }
 
 fn describe_pair(pair: Pair) -> Text { "steps from {pair.first} to {pair.next}" }
@@ -415,37 +411,30 @@ fn compare_scales(scale: Scale, real: [Int], generated: [Int], options: Options)
   claim leans_as_shown(result)
 
   observations = Observations { real: real.size, generated: generated.size }
-  if not is_enough(observations, options) { return too_few(scale.kind, observations) }
+  judge(scale.kind, observations, options, () => {
+    slices = measure_real_slices(real, observations, options, slice => scale.measure(slice))
+    average = Distribution.pool(slices)
+    slice_gaps = slices.map(slice => slice.shift_from(average).gap())
 
-  slices = measure_real_slices(real, observations, options, slice => scale.measure(slice))
-  average = Distribution.pool(slices)
-  variation = variation_among(slices.map(slice => slice.shift_from(average).gap()))
-  allowed = allowed_gap(variation, options)
+    real_values = scale.measure_beside(real, generated.size)
+    generated_values = scale.measure_beside(generated, real.size)
+    shift = generated_values.shift_from(real_values)
+    var evidence = weigh(shift.gap(), slice_gaps, options)
+    evidence.omission = scale.omission(real, generated, options)
 
-  real_values = scale.measure_beside(real, generated.size)
-  generated_values = scale.measure_beside(generated, real.size)
-  shift = generated_values.shift_from(real_values)
-  var evidence = Evidence {
-    gap: shift.gap(),
-    variation,
-    allowed,
-    example: none,
-    omission: scale.omission(real, generated, options),
-  }
+    (easy, hard) = (largest(shift.lower), largest(shift.higher))
+    lean = lean_of(if scale.is_of_keys { :in_keys(shift) } else { :in_amounts(shift) }, evidence)
+    (along, against) = if lean is :too_easy { (easy, hard) } else { (hard, easy) }
+    if along.share > 0 {
+      evidence.example = scale.example(along.value, real_values, generated_values, options)
+    }
 
-  (easy, hard) = (largest(shift.lower), largest(shift.higher))
-  lean = lean_of(if scale.is_of_keys { :in_keys(shift) } else { :in_amounts(shift) }, evidence)
-  (along, against) = if lean is :too_easy { (easy, hard) } else { (hard, easy) }
-  if along.share > 0 {
-    evidence.example = scale.example(along.value, real_values, generated_values, options)
-  }
+    if against.share > evidence.allowed {
+      evidence.opposite = scale.example(against.value, real_values, generated_values, options)
+    }
 
-  if against.share > allowed {
-    evidence.opposite = scale.example(against.value, real_values, generated_values, options)
-  }
-
-  verdict = verdict_of(evidence, lean, options)
-  Finding { kind: scale.kind, verdict, observations, evidence }
+    (evidence, lean)
+  })
 }
 
 fn compare_rates(real: [BusyInterval], generated: [BusyInterval], options: Options) -> Finding {
@@ -461,28 +450,21 @@ fn compare_rates(real: [BusyInterval], generated: [BusyInterval], options: Optio
   )
 
   observations = Observations { real: real.size, generated: generated.size }
-  if not is_enough(observations, options) { return too_few(:rate, observations) }
+  judge(:rate, observations, options, () => {
+    rates = Rates {
+      real: Rate.of(real),
+      generated: Rate.of(generated),
+      interval: options.burst_interval,
+    }
 
-  real_rate = Rate.of(real)
-  generated_rate = Rate.of(generated)
-  both = generated_rate.beside(real_rate)
-  slice_gaps = measure_real_slices(
-    real,
-    observations,
-    options,
-    slice => Rate.of(slice).beside(real_rate).shortfall(),
-  )
-  variation = variation_among(slice_gaps)
-  evidence = Evidence {
-    gap: both.gap(),
-    variation,
-    allowed: allowed_gap(variation, options),
-    example: none,
-    rates: Rates { real: real_rate, generated: generated_rate, interval: options.burst_interval },
-  }
+    slice_gaps = measure_real_slices(real, observations, options, slice => {
+      Rate.of(slice).beside(rates.real).shortfall()
+    })
 
-  verdict = verdict_of(evidence, lean_of(:in_ratio(both), evidence), options)
-  Finding { kind: :rate, verdict, observations, evidence }
+    both = rates.generated.beside(rates.real)
+    evidence = Evidence { ..weigh(both.gap(), slice_gaps, options), rates }
+    (evidence, lean_of(:in_ratio(both), evidence))
+  })
 }
 
 // Judges every named operation's share at once, so that the recording is only sliced once.
@@ -499,52 +481,43 @@ fn compare_shares(real: Side, generated: Side, options: Options) -> List<Finding
     every finding in result { is_match(finding) }
   }
 
+  if real.operations.is_empty() { return [] }
+
   observations = Observations { real: real.whole.times.size, generated: generated.whole.times.size }
-  if real.operations.is_empty() or not is_enough(observations, options) {
-    return real.operations.map(each => Finding {
-      ..too_few(:operation_mix, observations),
-      operation: each.name,
-    })
+  slices: List<Mix<Text>> = if is_enough(observations, options) {
+    measure_real_slices(real.whole.operations, observations, options, slice => Mix.of(slice))
+  } else {
+    []
   }
 
-  slices = measure_real_slices(real.whole.operations, observations, options, slice => Mix.of(slice))
-  List.filled_by(real.operations.size, at => {
+  List.filled_by(real.operations.size, at => compare_share(real, generated, at, slices, options))
+}
+
+// Judges the share of the operation at this position. The slices are the operation mix's.
+fn compare_share(
+  real: Side,
+  generated: Side,
+  at: Int,
+  slices: [Mix<Text>],
+  options: Options,
+) -> Finding {
+  require 0 <= at < real.operations.size == generated.operations.size
+  claim is_sound(result, options) and result.kind == :operation_mix
+  claim is_about(result, real, generated, at, options)
+  claim if real == generated { is_match(result) }
+
+  name = real.operations[at].name
+  observations = Observations { real: real.whole.times.size, generated: generated.whole.times.size }
+  finding = judge(:operation_mix, observations, options, () => {
     shares = Shares { real: real.share(at), generated: generated.share(at) }
-    compare_share(real.operations[at].name, shares, slices, options)
+    slice_gaps = slices.map(slice => {
+      Share { requests: slice.count(name), total: slice.total }.beside(shares.real).shortfall()
+    })
+
+    both = shares.generated.beside(shares.real)
+    evidence = Evidence { ..weigh(both.gap(), slice_gaps, options), shares }
+    (evidence, lean_of(:in_ratio(both), evidence))
   })
-}
 
-fn compare_share(name: Text, shares: Shares, slices: [Mix<Text>], options: Options) -> Finding {
-  claim result.kind == :operation_mix and result.operation == name
-  claim result.observations
-    == Observations { real: shares.real.total, generated: shares.generated.total }
-  claim if is_enough(result.observations, options) { is_sound(result, options) }
-  claim has_shares(result, shares.real.requests, shares.generated.requests)
-  claim if shares.real == shares.generated { is_match(result) }
-
-  slice_gaps = slices.map(
-    slice => Share { requests: slice.count(name), total: slice.total }.beside(shares.real)
-      .shortfall()
-  )
-  variation = variation_among(slice_gaps)
-  both = shares.generated.beside(shares.real)
-  evidence = Evidence {
-    gap: both.gap(),
-    variation,
-    allowed: allowed_gap(variation, options),
-    example: none,
-    shares,
-  }
-
-  Finding {
-    kind: :operation_mix,
-    verdict: verdict_of(evidence, lean_of(:in_ratio(both), evidence), options),
-    observations: Observations { real: shares.real.total, generated: shares.generated.total },
-    evidence,
-    operation: name,
-  }
-}
-
-fn too_few(kind: Trait, observations: Observations) -> Finding {
-  Finding { kind, verdict: :unknown(:too_few_observations), observations, evidence: none }
+  Finding { ..finding, operation: name }
 }
