@@ -3,13 +3,14 @@
 part proofs/laws
 
 import ./bursts { busy_count, changes_interval, time_span }
-import ./comparison { compare_sides, is_about, is_measured_from, observed, observed_alone }
+import ./comparison { compare_sides }
 import ./key_use { different_keys, is_new_since, is_reuse_within, reuses_within }
 import ./meaning {
   brings_key_between, completes_pair, continues_session, earliest_time, intervals_spanned,
   is_next_in_session, is_next_use, is_repeat_within, keys_between, latest_time, observations_for,
   observations_of, completes_pair_with, requests_of, opens_interval, repeats_within, times_of_pair,
 }
+import ./origins { is_about, is_measured_from, observed, observed_alone }
 import ./realism { Event, Finding, Interval, Options, Pair, Trait, compare, profile }
 import ./recording {
   Recording, is_recording_of, is_renaming, is_time_order, order_of, renaming_keeps_the_recording,

@@ -2,6 +2,8 @@
 
 part of proved
 
+import ../origins
+
 // A count is the same over the rows as over the events, if each row agrees with its event.
 proof fn count_by_rows(order: [Int], of_row: fn(Int) -> Bool, of_event: fn(Int) -> Bool) {
   require is_permutation(order, range_list(0, order.size))
