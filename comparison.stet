@@ -1,7 +1,7 @@
 // Puts a report together, from the findings of the whole traffic and of each named operation.
 
-import ./bursts { busy_intervals, loads, time_span }
-import ./mix_findings { compare_mixes, compare_sessions, describe_pair }
+import ./bursts { BusyInterval, busy_intervals, loads, time_span }
+import ./mix_findings { compare_mixes, compare_sessions, describe_operation, describe_pair }
 import ./origins { is_about, is_measured_from, observed, observed_alone }
 import ./ratio_findings { compare_rates, compare_shares }
 import ./recording { Recording }
@@ -72,7 +72,7 @@ pub fn compare_sides(real: Side, generated: Side, options: Options) -> Report {
   Report.ranking(findings)
 }
 
-// Judges the whole traffic.
+// Judges the whole traffic. Findings that tie in rank stay in the order that they're made in.
 pub fn compare_recordings(
   real: Recording,
   generated: Recording,
@@ -114,21 +114,16 @@ pub fn compare_recordings(
 
   real_busy = busy_intervals(real.times, options.burst_interval)
   generated_busy = busy_intervals(generated.times, options.burst_interval)
-  [
+  var findings: List<Finding> = [
     compare_mixes(
-      :operation_mix,
-      real.operations,
-      generated.operations,
-      options,
-      name => "requests that are {name}",
+      :operation_mix, real.operations, generated.operations, options, describe_operation,
     ),
     compare_sessions(real, generated, options),
-    compare_scales(:popularity, real.keys, generated.keys, options),
-    compare_scales(:repetition, real.keys, generated.keys, options),
-    compare_scales(:bursts, loads(real_busy), loads(generated_busy), options),
-    compare_scales(:sizes, real.sizes, generated.sizes, options),
-    compare_rates(real_busy, generated_busy, options),
   ]
+
+  findings.append(compare_every_scale(real, generated, real_busy, generated_busy, options))
+  findings.push(compare_rates(real_busy, generated_busy, options))
+  findings
 }
 
 // Judges all that an operation has, but for its share.
@@ -157,11 +152,24 @@ fn compare_operations(real: Operation, generated: Operation, options: Options) -
 
   real_busy = busy_intervals(real.requests.times, options.burst_interval)
   generated_busy = busy_intervals(generated.requests.times, options.burst_interval)
+  order = compare_mixes(:session_order, real.pairs, generated.pairs, options, describe_pair)
+  scales =
+    compare_every_scale(real.requests, generated.requests, real_busy, generated_busy, options)
+  ([order] + scales).map(finding => Finding { ..finding, operation: real.name })
+}
+
+// Takes each side's busy intervals too, so that the rate needn't find them again.
+fn compare_every_scale(
+  real: Recording,
+  generated: Recording,
+  real_busy: [BusyInterval],
+  generated_busy: [BusyInterval],
+  options: Options,
+) -> List<Finding> {
   [
-    compare_mixes(:session_order, real.pairs, generated.pairs, options, describe_pair),
-    compare_scales(:popularity, real.requests.keys, generated.requests.keys, options),
-    compare_scales(:repetition, real.requests.keys, generated.requests.keys, options),
+    compare_scales(:popularity, real.keys, generated.keys, options),
+    compare_scales(:repetition, real.keys, generated.keys, options),
     compare_scales(:bursts, loads(real_busy), loads(generated_busy), options),
-    compare_scales(:sizes, real.requests.sizes, generated.requests.sizes, options),
-  ].map(finding => Finding { ..finding, operation: real.name })
+    compare_scales(:sizes, real.sizes, generated.sizes, options),
+  ]
 }

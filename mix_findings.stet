@@ -90,4 +90,6 @@ pub fn compare_sessions(real: Recording, generated: Recording, options: Options)
   })
 }
 
+pub fn describe_operation(name: Text) -> Text { "requests that are {name}" }
+
 pub fn describe_pair(pair: Pair) -> Text { "steps from {pair.first} to {pair.next}" }
