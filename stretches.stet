@@ -4,6 +4,17 @@
 // Stretches that overlap would count some requests twice, and joining the side's end to its start
 // would make up repeats. So the side is cut into pieces that don't overlap, and what a piece's
 // average stretch holds is worked out from how far apart each key's uses are, wherever they are.
+//
+// For example, take a stretch of 3 requests in the piece "X X B X C D", where key X has the places
+// 0, 1 and 3. stretches.tests checks these figures.
+// - `weight`: Two requests that are 1 apart could have 2 places in the stretch and 5 in the piece,
+//   so they weigh 0.4. Those that are 2 apart weigh 0.25, and those that are 3 apart don't fit. One
+//   request, which is 0 apart from itself, weighs 0.5.
+// - `Excess`: The stretch has 3 × 0.5 = 1.5 requests for X. Those after its first use there follow
+//   another use of X, so they're 0.4 + 0.25 = 0.65. None is after its second, since the three uses
+//   don't fit.
+// - `drop`: So X has a first use in 1.5 - 0.65 = 0.85 of the stretches, and a second in 0.65 of
+//   them. Adding up every key's drops gives how many keys have each use, and so the ranks.
 
 import ./distribution { Distribution }
 import ./key_use { reuses }
@@ -25,58 +36,72 @@ fn over_pieces(
   count = keys.size / length
   Distribution.pool(List.filled_by(count, at => {
     piece = keys[at * keys.size / count..(at + 1) * keys.size / count]
-    measure(Stretch { length, piece: piece.size }, piece)
+    measure(Stretch { length, piece_length: piece.size }, piece)
   }))
 }
 
-// Averages are rounded to this many parts of a request, or of a key.
-const whole = 1 << 20
+// A Distribution counts in Ints, so averages go into it in fixed point, where this is one request
+// or one key.
+const fixed_one = 1 << 20
 
-fn parts(amount: F64) -> Int {
-  (amount * F64(whole)).round().to_int() else panic("it's no more than a side's requests")
+fn to_fixed_point(average: F64) -> Int {
+  (average * F64(fixed_one)).round().to_int() else panic("it's no more than a side's requests")
 }
 
-// A stretch of `length` requests, in a piece that has `piece` of them.
-data Stretch { length: Int, piece: Int } where 1 <= length <= piece
+// Both lengths are in requests.
+data Stretch { length: Int, piece_length: Int } where 1 <= length <= piece_length
 
 // How often a stretch holds two requests that are this far apart, for each time that the piece
 // does. It's the places that they could have in a stretch, over those that they could have in the
 // piece.
 fn Stretch.weight(self, apart: Int) -> F64 {
-  if apart < @length { F64(@length - apart) / F64(@piece - apart) } else { 0.0 }
+  if apart < @length { F64(@length - apart) / F64(@piece_length - apart) } else { 0.0 }
 }
 
-fn Stretch.repetition(self, keys: [Int]) -> Distribution {
+fn Stretch.repetition(self, piece: [Int]) -> Distribution {
   var repeats = Map<Int, F64>()
-  for reuse in reuses(keys) {
+  for reuse in reuses(piece) {
     if reuse.age < @length {
       repeats.get_or_insert(reuse.distance, 0.0) += @weight(reuse.age)
     }
   }
 
-  counts = Map.of(repeats.entry_list(), entry => (entry.key, parts(entry.value)))
-  Distribution.of(counts, infinite: @length * whole - counts.values().sum())
+  counts = Map.of(repeats.entry_list(), entry => (entry.key, to_fixed_point(entry.value)))
+  Distribution.of(counts, infinite: @length * fixed_one - counts.values().sum())
 }
 
-fn Stretch.popularity(self, keys: [Int]) -> Distribution {
-  var places = Map<Int, List<Int>>()
-  for at, key in keys { places.get_or_insert(key, []).push(at) }
+fn Stretch.popularity(self, piece: [Int]) -> Distribution {
+  ranked(@count_uses(places_by_key(piece)))
+}
 
-  // At index n, these are how many keys a stretch uses more than n times, and how many the piece
-  // does.
-  var keys_beyond = List.filled(keys.size, 0.0), in_piece = List.filled(keys.size, 0)
+fn places_by_key(piece: [Int]) -> Map<Int, List<Int>> {
+  var places = Map<Int, List<Int>>()
+  for at, key in piece { places.get_or_insert(key, []).push(at) }
+  places
+}
+
+// At index n, each list has how many keys are used more than n times.
+data KeysBeyond { in_stretch: List<F64>, in_piece: List<Int> }
+
+fn Stretch.count_uses(self, places: Map<Int, List<Int>>) -> KeysBeyond {
+  var in_stretch = List.filled(@piece_length, 0.0), in_piece = List.filled(@piece_length, 0)
   for _, own in places {
-    @add_key(edit keys_beyond, own, @excess(own, 0), @excess(own, own.size))
+    @add_key(edit in_stretch, own, @excess(own, 0), @excess(own, own.size))
     for uses in 0..own.size { in_piece[uses] += 1 }
   }
 
-  // If 2.5 keys have an nth use, then ranks 1 and 2 have one each, and rank 3 has half of one.
-  // Chance can make that more keys than the piece has, and the last of its own then takes the rest.
+  KeysBeyond { in_stretch, in_piece }
+}
+
+// If 2.5 keys have an nth use, then ranks 1 and 2 have one each, and rank 3 has half of one. Chance
+// can make that more keys than the piece has, and the last of its own then takes the rest.
+fn ranked(keys_beyond: KeysBeyond) -> Distribution {
   var by_rank = Map<Int, Int>()
-  for uses, amount in keys_beyond {
-    count = parts(amount)
-    for above in 0..count.ceil_div(whole) {
-      by_rank.get_or_insert(min(above + 1, in_piece[uses]), 0) += min(count - above * whole, whole)
+  for uses, average in keys_beyond.in_stretch {
+    keys = to_fixed_point(average)
+    for above in 0..keys.ceil_div(fixed_one) {
+      rank = min(above + 1, keys_beyond.in_piece[uses])
+      by_rank.get_or_insert(rank, 0) += min(keys - above * fixed_one, fixed_one)
     }
   }
 
@@ -100,11 +125,17 @@ fn drop(from: Excess, to: Excess) -> F64 {
   (from.requests - to.requests) / F64(to.uses - from.uses)
 }
 
-// Finding every excess takes quadratic time. So if a key has more than a few uses, its excess is
-// taken to be a straight line over a narrow range that bends far less than a report could show. A
-// wide range isn't trusted, since two bends in it can cancel out.
+// Finding every excess of a key takes quadratic time, so it's only done for one with this many uses
+// or fewer. That costs about 128 steps a request at most, and is exact at the plain model's sizes.
+// A key with more has its excess taken as a straight line over narrow ranges that hardly bend.
 const few_uses = 256
+
+// A range is narrow if this many fit in the key's uses. A wide one isn't trusted, since two bends
+// in it can cancel out. Halving to this width keeps to about the same cost for each request.
 const narrow_ranges = 64
+
+// How far a range's middle may be from the line, as a part of the key's requests. It's a hundredth
+// of the 0.01% that a report can show, which leaves room for many ranges' errors to add up.
 const slight_bend = 0.000_001
 
 // Counts a key for each number of uses from `low` to `high`, by halving that range.
