@@ -56,7 +56,7 @@ pub fn reuses(keys: [Int]) -> List<Reuse> {
     invariant repeated.marked.size == at - latest.size
     invariant every each in repeated.marked { each < at }
 
-    // In any stretch that ends here, each request is either marked or the last use of its key.
+    // In any range that ends here, each request is either marked or the last use of its key.
     invariant every from in 0..=at {
       repeated.marked.size - marks_before(repeated.marked, from)
         == at - from - different_keys(keys, from, at)

@@ -13,7 +13,7 @@ pub fn measure_real_slices<T, R: Owned>(
   require observations.real == real.size, is_enough(observations, options)
   claim result.size >= options.slices
 
-  measure_slices(real, slice_size(observations, options), measure, at_least: options.slices)
+  measure_slices(real, slice_size(observations, options), options.slices, measure)
 }
 
 // A slice is no longer than the generated traffic, so it's at least as noisy.
@@ -27,15 +27,15 @@ fn slice_size(observations: Observations, options: Options) -> Int {
 fn measure_slices<T, R: Owned>(
   items: [T],
   size: Int,
+  at_least: Int,
   measure: fn([T]) -> R,
-  at_least: Int = 1,
 ) -> List<R> {
-  require 1 <= size <= items.size
+  require 1 <= size <= items.size, at_least >= 2
   claim result.size >= at_least
 
   count = max(items.size.ceil_div(size), at_least)
   List.filled_by(count, index => {
-    start = index * (items.size - size) / max(count - 1, 1)
+    start = index * (items.size - size) / (count - 1)
     measure(items[start..start + size])
   })
 }

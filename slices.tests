@@ -1,5 +1,5 @@
 fn cut(count: Size, size: Int) -> List<List<Int>> {
-  measure_slices(List.filled_by(count, at => Int(at)), size, slice => copy slice)
+  measure_slices(List.filled_by(count, at => Int(at)), size, 2, slice => copy slice)
 }
 
 expect cut(4, 2) == [[0, 1], [2, 3]]

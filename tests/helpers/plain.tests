@@ -130,15 +130,12 @@ fn share(part: i128, all: i128) -> Percent { Hundredths.units(Int(max(part, 0) *
 
 fn times_in(items: [Text], item: Str) -> Int { items.count(each => each == item) }
 
-// The fewest evenly spaced stretches of this length that cover the items, from `at_least` up.
-fn stretches(items: [Text], length: Int, at_least: Int) -> List<List<Text>> {
-  var count = at_least
-  while count * length < items.size { count += 1 }
-  List.filled_by(count, at => copy items[at * (items.size - length) / (count - 1)..][..length])
-}
-
+// The fewest evenly spaced slices that cover the real items, from `options.slices` up.
 fn slices_of(real: [Text], generated: [Text], options: Options) -> List<List<Text>> {
-  stretches(real, min(real.size.ceil_div(options.slices), generated.size), at_least: options.slices)
+  length = min(real.size.ceil_div(options.slices), generated.size)
+  var count = options.slices
+  while count * length < real.size { count += 1 }
+  List.filled_by(count, at => copy real[at * (real.size - length) / (count - 1)..][..length])
 }
 
 // Returns the variation, and the gap that it allows.
