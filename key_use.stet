@@ -4,7 +4,7 @@ part proofs/key_use
 
 import ./distribution { Distribution, running_at, sum_up_to }
 import ./mix { tally }
-import ./sessions { is_latest }
+import ./recording { is_latest }
 
 // Observes each request's key by its rank, where 1 is the most requested. Keys that tie have equal
 // counts, so it doesn't matter which of them ranks first.

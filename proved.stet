@@ -1,6 +1,6 @@
 // Laws about the package's public functions. This file is only here for its proofs.
 
-part proofs/laws
+part proofs/findings, proofs/rows
 
 import ./bursts { busy_count, changes_interval, time_span }
 import ./comparison { compare_sides }
@@ -13,12 +13,12 @@ import ./meaning {
 import ./origins { is_about, is_measured_from, observed, observed_alone }
 import ./realism { Event, Finding, Interval, Options, Pair, Trait, compare, profile }
 import ./recording {
-  Recording, is_recording_of, is_renaming, is_time_order, order_of, renaming_keeps_the_recording,
+  Recording, is_latest, is_recording_of, is_renaming, is_time_order, order_of,
+  renaming_keeps_the_recording,
 }
 import ./report { is_ranked }
 import ./sessions {
-  completes, completes_with, has_earlier, is_in, is_latest, occurrences, pair_count, pairs,
-  pairs_with,
+  completes, completes_with, has_earlier, is_in, occurrences, pair_count, pairs, pairs_with,
 }
 import ./side { Side, renaming_keeps_the_side }
 import ./verdict { has_rates, has_shares, is_match, is_sound, leans_as_shown, shows_lost_sessions }

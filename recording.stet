@@ -98,6 +98,14 @@ spec fn is_first_use(names: [Text], at: Int, first: Int) -> Bool {
     and every earlier in 0..first { names[earlier] != names[at] }
 }
 
+// Whether row `last` is the last one before `end` to have this number, in a column of sessions or
+// of keys.
+pub spec fn is_latest(column: [Int], number: Int, last: Int, end: Int) -> Bool {
+  0 <= last < end <= column.size
+    and column[last] == number
+    and every later in last + 1..end { column[later] != number }
+}
+
 // Whether b is a with its keys and its sessions renamed, so that two names are equal afterward
 // exactly when they were equal before.
 pub spec fn is_renaming(a: [Event], b: [Event]) -> Bool {

@@ -1,5 +1,7 @@
 // Finds which operations follow which within a session.
 
+import ./recording { is_latest }
+
 // Two operations that one session ran one after the other.
 pub data Pair { first: Text, next: Text }
 
@@ -71,11 +73,4 @@ pub spec fn completes_with(sessions: [Int], operations: [Text], name: Text, at: 
     is_latest(sessions, sessions[at], before, at)
       and (operations[before] == name or operations[at] == name)
   }
-}
-
-// Whether the event at `last` is the session's last one before `end`.
-pub spec fn is_latest(sessions: [Int], session: Int, last: Int, end: Int) -> Bool {
-  0 <= last < end <= sessions.size
-    and sessions[last] == session
-    and every later in last + 1..end { sessions[later] != session }
 }
