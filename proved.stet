@@ -1,4 +1,8 @@
-// Laws about the package's public functions. This file is only here for its proofs.
+// The laws of `profile` and `compare`, under the headings of README.md's "What's proved".
+//
+// A law is its `require` and `claim` lines. The calls after those are its proof, whose steps are in
+// proofs/. meaning.stet defines what the laws count, verdict.stet has their terms for a finding,
+// and report.stet says what it is to be ranked, and to pass.
 
 part proofs/findings, proofs/rows
 
@@ -22,6 +26,8 @@ import ./sessions {
 }
 import ./side { Side, renaming_keeps_the_side }
 import ./verdict { has_rates, has_shares, is_match, is_sound, leans_as_shown, shows_lost_sessions }
+
+// ---- Names and counts ----
 
 pub proof fn renaming_changes_no_profile(events: [Event], renamed: [Event], interval: Interval) {
   require is_renaming(events, renamed)
@@ -48,6 +54,12 @@ pub proof fn renaming_changes_no_report(
   // A comparison sees only the two Sides, and neither of those changes.
   renaming_keeps_the_side(real, renamed_real, options.names())
   renaming_keeps_the_side(generated, renamed_generated, options.names())
+}
+
+pub proof fn a_recording_matches_itself(events: [Event], options: Options) {
+  claim if compare(events, events, options) returns report {
+    every finding in report.findings { is_match(finding) }
+  }
 }
 
 pub proof fn pairs_are_exact(events: [Event], interval: Interval, pair: Pair) {
@@ -99,28 +111,45 @@ pub proof fn observations_are_exact(real: [Event], generated: [Event], options: 
     }
   }
 
-  observations_by_rows(real, options.names(), options.for_judging())
-  observations_by_rows(generated, options.names(), options.for_judging())
-  if compare(real, generated, options) returns _ {
-    real_side = Side.of(real, options.names())
-    generated_side = Side.of(generated, options.names())
-    report = compare_sides(real_side, generated_side, options.for_judging())
-    prove every finding in report.findings {
-      every at in 0..options.names().size {
-        if is_about(finding, real_side, generated_side, at, options.for_judging()) {
-          finding.observations.real
-              == observations_for(finding.operation, finding.kind, real, interval)
-            and finding.observations.generated
-              == observations_for(finding.operation, finding.kind, generated, interval)
-        }
+  sides_give_the_observations(real, generated, options)
+}
+
+pub proof fn rates_are_exact(real: [Event], generated: [Event], options: Options) {
+  claim if compare(real, generated, options) returns report {
+    every finding in report.findings {
+      if finding.kind == :rate {
+        has_rates(
+          finding,
+          real.size,
+          intervals_spanned(real, options.burst_interval),
+          generated.size,
+          intervals_spanned(generated, options.burst_interval),
+        )
       }
     }
+  }
 
-    prove every finding in report.findings {
-      finding.observations.real == observations_for(finding.operation, finding.kind, real, interval)
-        and finding.observations.generated
-          == observations_for(finding.operation, finding.kind, generated, interval)
+  sides_give_the_rates(real, generated, options)
+}
+
+pub proof fn shares_are_exact(real: [Event], generated: [Event], options: Options, name: Text) {
+  claim if compare(real, generated, options) returns report {
+    every finding in report.findings {
+      if finding.kind == :operation_mix and finding.operation == name {
+        has_shares(finding, requests_of(real, name).size, requests_of(generated, name).size)
+      }
     }
+  }
+
+  sides_give_the_shares(real, generated, options, name)
+}
+
+// ---- What can't pass ----
+
+// What each verdict means, in terms of a finding's observations, gap, variation and omission.
+pub proof fn verdicts_follow_the_evidence(real: [Event], generated: [Event], options: Options) {
+  claim if compare(real, generated, options) returns report {
+    every finding in report.findings { is_sound(finding, options) }
   }
 }
 
@@ -146,12 +175,8 @@ pub proof fn too_few_observations_cannot_pass(
   }
 
   observations_are_exact(real, generated, options)
-  each_trait_is_judged_once(real, generated, options)
-
-  // The report does have that finding, which is what keeps it from passing.
-  if compare(real, generated, options) returns report {
-    prove any finding in report.findings { finding.kind == kind and finding.operation == operation }
-  }
+  verdicts_follow_the_evidence(real, generated, options)
+  has_finding(real, generated, options, operation, kind)
 }
 
 // The harm to rule out is a load test that's approved on almost no data.
@@ -162,41 +187,24 @@ pub proof fn a_few_events_pass_nothing(real: [Event], generated: [Event], option
     not report.passes() and every finding in report.findings { finding.verdict is :unknown(_) }
   }
 
-  observations_are_exact(real, generated, options)
-  each_trait_is_judged_once(real, generated, options)
+  observations_are_at_most_the_events(real, generated, options)
+  has_finding(real, generated, options, none, :sizes)
+  verdicts_follow_the_evidence(real, generated, options)
 }
 
-pub proof fn rates_are_exact(real: [Event], generated: [Event], options: Options) {
-  claim if compare(real, generated, options) returns report {
-    every finding in report.findings {
-      if finding.kind == :rate {
-        has_rates(
-          finding,
-          real.size,
-          intervals_spanned(real, options.burst_interval),
-          generated.size,
-          intervals_spanned(generated, options.burst_interval),
-        )
-      }
-    }
-  }
+// The harm is a misspelled name, which would seem to approve an operation that nobody looked at.
+pub proof fn a_missing_operation_cannot_pass(
+  real: [Event],
+  generated: [Event],
+  options: Options,
+  name: Text,
+) {
+  require options.operations.has(name)
+  require real.all(event => event.operation != name)
+    or generated.all(event => event.operation != name)
+  claim if compare(real, generated, options) returns report { not report.passes() }
 
-  // Each side's first and last rows are its earliest and latest events.
-  span_by_rows(Recording.of(real), real, order_of(real), options.burst_interval)
-  span_by_rows(Recording.of(generated), generated, order_of(generated), options.burst_interval)
-  if compare(real, generated, options) returns _ {
-    prove every finding in unmarked(real, generated, options) {
-      if finding.kind == :rate {
-        has_rates(
-          finding,
-          real.size,
-          intervals_spanned(real, options.burst_interval),
-          generated.size,
-          intervals_spanned(generated, options.burst_interval),
-        )
-      }
-    }
-  }
+  too_few_observations_cannot_pass(real, generated, options, name, :sizes)
 }
 
 // The harm is a load test that's approved though it sends far too little. This one has at most 70%
@@ -209,6 +217,30 @@ pub proof fn a_slow_test_cannot_pass(real: [Event], generated: [Event], options:
 
   rates_are_exact(real, generated, options)
   each_trait_is_judged_once(real, generated, options)
+  verdicts_follow_the_evidence(real, generated, options)
+}
+
+// The harm is a load test that's approved though it leaves out much of a named operation. This one
+// has at most 70% of its real share, however small that is.
+pub proof fn a_low_share_cannot_pass(
+  real: [Event],
+  generated: [Event],
+  options: Options,
+  name: Text,
+) {
+  require options.max_passing_gap < 30, options.operations.has(name)
+  require not options.accepted.has(:operation_mix)
+  require requests_of(generated, name).size * real.size * 10
+    <= requests_of(real, name).size * generated.size * 7
+  claim if compare(real, generated, options) returns report { not report.passes() }
+
+  if requests_of(real, name).size == 0 {
+    too_few_observations_cannot_pass(real, generated, options, name, :sizes)
+  } else {
+    has_finding(real, generated, options, name, :operation_mix)
+    marks_are_exact(real, generated, options)
+    a_low_share_is_not_realistic(real, generated, options, name)
+  }
 }
 
 // The harm is a load test that's approved though it has lost its sessions. This one has at most
@@ -219,57 +251,11 @@ pub proof fn lost_sessions_cannot_pass(real: [Event], generated: [Event], option
     <= observations_of(:session_order, real, options.burst_interval) * generated.size
   claim if compare(real, generated, options) returns report { not report.passes() }
 
-  observations_are_exact(real, generated, options)
   each_trait_is_judged_once(real, generated, options)
-  if compare(real, generated, options) returns report {
-    prove every finding in unmarked(real, generated, options) {
-      if finding.kind == :session_order and finding.operation is none {
-        shows_lost_sessions(finding, real.size, generated.size)
-      }
-    }
-
-    prove every finding in report.findings {
-      if finding.kind == :session_order and finding.operation is none {
-        finding.verdict is not :realistic
-      }
-    }
-  }
+  lost_sessions_are_not_realistic(real, generated, options)
 }
 
-// The harm is a finding that sends its reader the wrong way, as to ease a test that's too easy.
-pub proof fn no_finding_points_the_wrong_way(real: [Event], generated: [Event], options: Options) {
-  claim if compare(real, generated, options) returns report {
-    every finding in report.findings {
-      if finding.kind is :popularity | :repetition | :bursts | :sizes { leans_as_shown(finding) }
-    }
-  }
-
-  if compare(real, generated, options) returns _ {
-    prove every finding in unmarked(real, generated, options) {
-      if finding.kind is :popularity | :repetition | :bursts | :sizes { leans_as_shown(finding) }
-    }
-  }
-}
-
-pub proof fn a_recording_matches_itself(events: [Event], options: Options) {
-  claim if compare(events, events, options) returns report {
-    every finding in report.findings { is_match(finding) }
-  }
-}
-
-pub proof fn the_worst_trait_is_first(real: [Event], generated: [Event], options: Options) {
-  claim if compare(real, generated, options) returns report { is_ranked(report.findings) }
-
-  // The harm is a reader who stops at the first line that isn't marked as accepted, and takes a
-  // failing report for a pass.
-  claim if compare(real, generated, options) returns report {
-    every at, finding in report.findings {
-      if not finding.is_accepted and every above in 0..at { report.findings[above].is_accepted } {
-        report.passes() == (finding.verdict is :realistic)
-      }
-    }
-  }
-}
+// ---- The report ----
 
 pub proof fn each_trait_is_judged_once(real: [Event], generated: [Event], options: Options) {
   claim if compare(real, generated, options) returns report {
@@ -287,10 +273,36 @@ pub proof fn each_trait_is_judged_once(real: [Event], generated: [Event], option
     }
   }
 
+  sides_give_every_operation(real, generated, options)
+  marking_keeps_every_finding(real, generated, options)
+}
+
+pub proof fn the_worst_trait_is_first(real: [Event], generated: [Event], options: Options) {
+  claim if compare(real, generated, options) returns report { is_ranked(report.findings) }
+
+  // The harm is a reader who stops at the first line that isn't marked as accepted, and takes a
+  // failing report for a pass.
   claim if compare(real, generated, options) returns report {
-    every finding in report.findings { is_sound(finding, options) }
+    every at, finding in report.findings {
+      if not finding.is_accepted and every above in 0..at { report.findings[above].is_accepted } {
+        report.passes() == (finding.verdict is :realistic)
+      }
+    }
   }
 }
+
+// The harm is a finding that sends its reader the wrong way, as to ease a test that's too easy.
+pub proof fn no_finding_points_the_wrong_way(real: [Event], generated: [Event], options: Options) {
+  claim if compare(real, generated, options) returns report {
+    every finding in report.findings {
+      if finding.kind is :popularity | :repetition | :bursts | :sizes { leans_as_shown(finding) }
+    }
+  }
+
+  scales_lean_as_shown(real, generated, options)
+}
+
+// ---- Named operations ----
 
 // The second report is of the operation's requests and nothing else.
 pub proof fn other_traffic_hides_nothing(
@@ -342,95 +354,12 @@ pub proof fn naming_only_adds_findings(real: [Event], generated: [Event], option
     if compare(real, generated, unnamed) returns before { before.passes() or not report.passes() }
   }
 
-  if compare(real, generated, options) returns _ and compare(real, generated, unnamed) returns _ {
-    with_names = unmarked(real, generated, options)
-    without_names = unmarked(real, generated, unnamed)
-    prove every finding in without_names { with_names.has(finding) }
-    prove every finding in with_names {
-      finding.operation is not none or without_names.has(finding)
-    }
-  }
+  names_leave_the_whole_alone(real, generated, options)
+  marking_keeps_every_finding(real, generated, unnamed)
+  marking_keeps_every_finding(real, generated, options)
 }
 
-// The harm is a misspelled name, which would seem to approve an operation that nobody looked at.
-pub proof fn a_missing_operation_cannot_pass(
-  real: [Event],
-  generated: [Event],
-  options: Options,
-  name: Text,
-) {
-  require options.operations.has(name)
-  require real.all(event => event.operation != name)
-    or generated.all(event => event.operation != name)
-  claim if compare(real, generated, options) returns report { not report.passes() }
-
-  too_few_observations_cannot_pass(real, generated, options, name, :sizes)
-}
-
-pub proof fn shares_are_exact(real: [Event], generated: [Event], options: Options, name: Text) {
-  claim if compare(real, generated, options) returns report {
-    every finding in report.findings {
-      if finding.kind == :operation_mix and finding.operation == name {
-        has_shares(finding, requests_of(real, name).size, requests_of(generated, name).size)
-      }
-    }
-  }
-
-  counted_alone(real, options.names(), name)
-  counted_alone(generated, options.names(), name)
-}
-
-// The harm is a load test that's approved though it leaves out much of a named operation. This one
-// has at most 70% of its real share, however small that is.
-pub proof fn a_low_share_cannot_pass(
-  real: [Event],
-  generated: [Event],
-  options: Options,
-  name: Text,
-) {
-  require options.max_passing_gap < 30, options.operations.has(name)
-  require not options.accepted.has(:operation_mix)
-  require requests_of(generated, name).size * real.size * 10
-    <= requests_of(real, name).size * generated.size * 7
-  claim if compare(real, generated, options) returns report { not report.passes() }
-
-  shares_are_exact(real, generated, options, name)
-  each_trait_is_judged_once(real, generated, options)
-  if requests_of(real, name).size == 0 {
-    too_few_observations_cannot_pass(real, generated, options, name, :sizes)
-  }
-
-  if compare(real, generated, options) returns report {
-    prove every finding in report.findings {
-      if finding.kind == :operation_mix
-          and finding.operation == name
-          and requests_of(real, name).size > 0 {
-        finding.verdict is not :realistic
-      }
-    }
-
-    // The share is in the report, and nothing excuses it.
-    prove any finding in report.findings {
-      finding.kind == :operation_mix and finding.operation == name and not finding.is_accepted
-    }
-  }
-}
-
-// The two reports have the same findings in the same places, but for their marks.
-pub proof fn accepting_changes_only_marks(
-  real: [Event],
-  generated: [Event],
-  options: Options,
-  accepted: List<Trait>,
-) {
-  claim if compare(real, generated, options) returns before {
-    if compare(real, generated, Options { ..options, accepted }) returns after {
-      after.findings.size == before.findings.size and every at, finding in after.findings {
-        finding == Finding { ..before.findings[at], is_accepted: finding.is_accepted }
-      }
-    }
-  }
-}
+// ---- Accepted traits ----
 
 pub proof fn marks_are_exact(real: [Event], generated: [Event], options: Options) {
   claim if compare(real, generated, options) returns report {
@@ -453,16 +382,18 @@ pub proof fn other_flaws_cannot_pass(real: [Event], generated: [Event], options:
   }
 }
 
-pub proof fn accepting_more_keeps_a_pass(
+// The two reports have the same findings in the same places, but for their marks.
+pub proof fn accepting_changes_only_marks(
   real: [Event],
   generated: [Event],
   options: Options,
-  more: List<Trait>,
+  accepted: List<Trait>,
 ) {
-  require every kind in options.accepted { more.has(kind) }
   claim if compare(real, generated, options) returns before {
-    if compare(real, generated, Options { ..options, accepted: more }) returns after {
-      after.passes() or not before.passes()
+    if compare(real, generated, Options { ..options, accepted }) returns after {
+      after.findings.size == before.findings.size and every at, finding in after.findings {
+        finding == Finding { ..before.findings[at], is_accepted: finding.is_accepted }
+      }
     }
   }
 }
@@ -479,4 +410,21 @@ pub proof fn order_and_repeats_of_accepted_change_nothing(
       after == before
     }
   }
+}
+
+pub proof fn accepting_more_keeps_a_pass(
+  real: [Event],
+  generated: [Event],
+  options: Options,
+  more: List<Trait>,
+) {
+  require every kind in options.accepted { more.has(kind) }
+  claim if compare(real, generated, options) returns before {
+    if compare(real, generated, Options { ..options, accepted: more }) returns after {
+      after.passes() or not before.passes()
+    }
+  }
+
+  passes_unless_a_flaw_is_left(real, generated, options)
+  passes_unless_a_flaw_is_left(real, generated, Options { ..options, accepted: more })
 }
