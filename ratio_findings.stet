@@ -81,7 +81,10 @@ fn compare_share(
   require 0 <= at < real.operations.size == generated.operations.size
   claim is_sound(result, options) and result.kind == :operation_mix
   claim is_about(result, real, generated, at, options)
-  claim if real == generated { is_match(result) }
+  claim if real.operations[at].requests.times.size == generated.operations[at].requests.times.size
+      and real.whole.times.size == generated.whole.times.size {
+    is_match(result)
+  }
 
   name = real.operations[at].name
   observations = Observations { real: real.whole.times.size, generated: generated.whole.times.size }
