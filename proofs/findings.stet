@@ -97,12 +97,6 @@ proof fn observations_are_at_most_the_events(real: [Event], generated: [Event], 
   }
 
   observations_are_exact(real, generated, options)
-  prove every operation: Text? {
-    every kind: Trait {
-      observations_for(operation, kind, real, options.burst_interval) <= real.size
-        and observations_for(operation, kind, generated, options.burst_interval) <= generated.size
-    }
-  }
 }
 
 proof fn sides_give_the_rates(real: [Event], generated: [Event], options: Options) {
@@ -251,8 +245,6 @@ proof fn measured_alone(
     }
   }
 
-  recorded_alone(real, own_real, options.names(), name)
-  recorded_alone(generated, own_generated, options.names(), name)
   if compare(real, generated, options) returns _ {
     measured_by_sides(
       Side.of(real, options.names()),
@@ -294,15 +286,6 @@ proof fn measured_by_sides(
   claim if compare_sides(real, generated, options) returns report {
     every finding in report.findings {
       if finding.operation == name { is_measured_from(finding, own_real, own_generated, options) }
-    }
-  }
-}
-
-proof fn recorded_alone(events: [Event], own: [Event], names: [Text], name: Text) {
-  require own == requests_of(events, name)
-  claim if Side.of(events, names) returns side {
-    every at, operation in side.operations {
-      if names[at] == name { identical(operation.requests, Recording.of(own)) }
     }
   }
 }
