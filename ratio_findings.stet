@@ -1,7 +1,7 @@
 // Judges the traits that are one ratio on each side: the rate, and a named operation's share.
 
 import ./bursts { BusyInterval, span }
-import ./judging { judge }
+import ./judging { judge, weigh }
 import ./leaning { lean_of }
 import ./mix { Mix }
 import ./origins { is_about }
@@ -38,7 +38,7 @@ pub fn compare_rates(real: [BusyInterval], generated: [BusyInterval], options: O
     })
 
     both = rates.generated.beside(rates.real)
-    evidence = Evidence { ..judging.weigh(both.gap(), slice_gaps, options), rates }
+    evidence = Evidence { ..weigh(both.gap(), slice_gaps, options), rates }
     (evidence, lean_of(:in_ratio(both), evidence))
   })
 }
@@ -96,7 +96,7 @@ fn compare_share(
     })
 
     both = shares.generated.beside(shares.real)
-    evidence = Evidence { ..judging.weigh(both.gap(), slice_gaps, options), shares }
+    evidence = Evidence { ..weigh(both.gap(), slice_gaps, options), shares }
     (evidence, lean_of(:in_ratio(both), evidence))
   })
 
